@@ -1,0 +1,13 @@
+// Directions in space. In the moon's own frame, z points to the north pole and x to longitude 0.
+pub data Vector { x: F64, y: F64, z: F64 }
+
+// The point of the unit sphere at a latitude and a longitude, both in degrees.
+pub fn Vector.at(latitude: F64, longitude: F64) -> Vector {
+  (north, east) = (latitude.to_radians(), longitude.to_radians())
+  Vector { x: north.cos() * east.cos(), y: north.cos() * east.sin(), z: north.sin() }
+}
+
+pub fn Vector.dot(self, other: Vector) -> F64 { @x * other.x + @y * other.y + @z * other.z }
+
+// The angle between two unit vectors, in radians.
+pub fn Vector.angle_to(self, other: Vector) -> F64 { @dot(other).clamp(-1.0, 1.0).acos() }
