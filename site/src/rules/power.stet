@@ -1,0 +1,127 @@
+// Shares out the power that's being made at one moment: to homes first, and then to mines.
+import ./calendar { Quarter }
+import ./equipment { Cable }
+import ./network { Network, Share, number_grids }
+import ./sites { Site, site_count }
+
+// Kilowatts at each site, in the order of Site.all.
+pub type BySite = List<Size> where it.size == site_count
+
+data Route { from: Site, to: Site, share: Share }
+
+spec fn has_route(routes: [Route], from: Site, to: Site) -> Bool {
+  any route in routes { route.from == from and route.to == to }
+}
+
+// The routes are in order of their losses, so power is used as near to its field as it can be.
+pub type Wiring { grids: List<Int>, routes: List<Route>, pub readonly network: Network }
+  claim @grids.size == site_count
+  claim every route in @routes { @grids[Int(route.from)] == @grids[Int(route.to)] }
+  claim every from: Site {
+    every to: Site {
+      if @grids[Int(from)] == @grids[Int(to)] { has_route(@routes, from, to) }
+    }
+  }
+
+pub fn Wiring.new(cables: [Cable], now: Quarter) -> Wiring {
+  claim every cable in cables { result.connects(cable.from, cable.to) }
+
+  (grids, paths) = (number_grids(cables), Network(cables, now))
+  var routes = List<Route>()
+  for row, from in Site.all {
+    invariant every a: Site {
+      every b: Site {
+        if Int(a) < row and grids[Int(a)] == grids[Int(b)] { has_route(routes, a, b) }
+      }
+    }
+
+    for column, to in Site.all {
+      invariant every a: Site {
+        every b: Site {
+          if (Int(a) < row or (a == from and Int(b) < column)) and grids[Int(a)] == grids[Int(b)] {
+            has_route(routes, a, b)
+          }
+        }
+      }
+
+      if grids[Int(from)] == grids[Int(to)] {
+        routes.push(Route { from, to, share: paths.share(from, to) })
+      }
+    }
+  }
+
+  routes.sort_by(route => -route.share)
+  Wiring { grids, routes, network: paths }
+}
+
+pub fn Wiring.connects(self, a: Site, b: Site) -> Bool { @grids[Int(a)] == @grids[Int(b)] }
+
+// `sent` is what leaves, before any of it is lost.
+pub data Transfer { from: Site, to: Site, sent: Size }
+
+pub data Flow { spare: BySite, homes_short: BySite, mines_short: BySite, transfers: List<Transfer> }
+
+pub fn Wiring.share_out(self, supply: BySite, homes: BySite, mines: BySite) -> Flow {
+  // No mine gets any power while a home that's connected to it is short.
+  claim every home: Site {
+    every mine: Site {
+      if @connects(home, mine) and result.homes_short[Int(home)] > 0 {
+        result.mines_short[Int(mine)] == mines[Int(mine)]
+      }
+    }
+  }
+
+  // Nothing goes short while a field that's connected to it has power to spare.
+  claim every field: Site {
+    every site: Site {
+      if @connects(field, site) and result.spare[Int(field)] > 0 {
+        result.homes_short[Int(site)] == 0 and result.mines_short[Int(site)] == 0
+      }
+    }
+  }
+
+  // No more is delivered than the fields gave up.
+  claim homes.sum() - result.homes_short.sum() + mines.sum() - result.mines_short.sum()
+    <= supply.sum() - result.spare.sum()
+  claim every i in 0..site_count {
+    result.homes_short[i] <= homes[i] and result.mines_short[i] <= mines[i]
+  }
+
+  var spare: BySite = supply, homes_short: BySite = homes, mines_short: BySite = mines
+  var transfers = serve(@routes, edit spare, edit homes_short)
+  transfers.append(serve(@routes, edit spare, edit mines_short))
+  Flow { spare, homes_short, mines_short, transfers }
+}
+
+fn serve(routes: [Route], edit spare: BySite, edit short: BySite) -> List<Transfer> {
+  claim every route in routes { spare[Int(route.from)] == 0 or short[Int(route.to)] == 0 }
+  claim every i in 0..site_count { spare[i] <= old spare[i] and short[i] <= old short[i] }
+  claim every i in 0..site_count {
+    short[i] == old short[i]
+      or any route in routes { Int(route.to) == i and old spare[Int(route.from)] > 0 }
+  }
+
+  claim old short.sum() - short.sum() <= old spare.sum() - spare.sum()
+
+  var transfers = List<Transfer>()
+  for route in routes {
+    (from, to) = (Int(route.from), Int(route.to))
+    if spare[from] == 0 or short[to] == 0 { continue }
+    (sent, received) = send(spare[from], short[to], route.share)
+    spare[from] -= sent
+    short[to] -= received
+    transfers.push(Transfer { from: route.from, to: route.to, sent })
+  }
+
+  transfers
+}
+
+// Returns what's sent and what's received. It sends enough to cover the losses, if it can.
+fn send(spare: Size, wanted: Size, share: Share) -> (Size, Size) {
+  claim result.1 <= result.0 <= spare and result.1 <= wanted
+  claim result.0 == spare or result.1 == wanted
+  claim result.1 == result.0 * share / 1000
+
+  sent = min(spare, (wanted * 1000).ceil_div(share))
+  (sent, sent * share / 1000)
+}
