@@ -1,0 +1,154 @@
+// The roll of everyone who is alive. Only this file can add, remove or move a person.
+import json { Json }
+import ./calendar { Quarter, quarters_a_year }
+import ./colonist { Colonist, Journey, warm_enough_for_children }
+import ./sites { Site, site_count }
+import ./sky { Percent }
+
+pub const founders = 100
+
+// How warm the homes are at each site, in the order of Site.all.
+pub type Warmths = List<Percent> where it.size == site_count
+
+pub type Roll {
+  pub readonly people: List<Colonist>,
+  pub readonly ever_lived: u32,
+  pub readonly died_old: Size = 0,
+  pub readonly froze: Size = 0,
+}
+  // Everyone who ever lived is either on the roll or among the dead, and nobody is on it twice.
+  claim @people.size + @died_old + @froze == @ever_lived
+  claim every person in @people { person.id < @ever_lived }
+  claim every i in 1..@people.size { @people[i - 1].id < @people[i].id }
+
+pub Roll is Json
+
+// The founders are from 20 to 56 years old.
+pub fn Roll.new(home: Site) -> Roll {
+  claim result.people.size == founders and every person in result.people { person.lives_at(home) }
+
+  people = List.filled_by(founders, id => Colonist {
+    id: u32(id),
+    born: -20 * quarters_a_year - id * 53 % 148,
+    place: :settled(home),
+  })
+
+  Roll { people, ever_lived: founders }
+}
+
+fn living_at(people: [Colonist], site: Site) -> Size {
+  people.count(person => person.lives_at(site))
+}
+
+pub fn Roll.residents(self, site: Site) -> Size { living_at(@people, site) }
+
+fn beds_at(people: [Colonist], site: Site) -> Size { people.count(person => person.bed() == site) }
+
+pub fn Roll.beds_taken(self, site: Site) -> Size { beds_at(@people, site) }
+
+// Starts `count` people on a journey. They're picked at even steps along the roll, so that the
+// young and the old both go and stay.
+pub fn Roll.send(edit self, count: Size, journey: Journey) {
+  proved require count <= @residents(journey.from)
+  claim @residents(journey.from) == old @residents(journey.from) - count
+  claim identical(self, Roll { ..old self, people: @people }) and @people.size == old @people.size
+  claim every i, person in old @people {
+    @people[i] == person
+      or (person.lives_at(journey.from)
+        and @people[i] == Colonist { ..person, place: :moving(journey) })
+  }
+
+  claim every site: Site {
+    @beds_taken(site) <= old @beds_taken(site) + (if site == journey.to { count } else { 0 })
+  }
+
+  residents = @residents(journey.from)
+  var people = List<Colonist>(), seen = 0, picked = 0
+  for at, person in @people {
+    invariant seen == living_at(@people[..at], journey.from)
+    invariant living_at(people, journey.from) == seen - picked
+    invariant if seen == 0 {
+      picked == 0
+    } else {
+      picked * residents <= seen * count < (picked + 1) * residents
+    }
+
+    invariant every site: Site {
+      beds_at(people, site)
+        <= beds_at(@people[..at], site) + (if site == journey.to { picked } else { 0 })
+    }
+
+    if person.lives_at(journey.from) { seen += 1 }
+    if person.lives_at(journey.from) and (picked + 1) * residents <= seen * count {
+      people.push(Colonist { ..person, place: :moving(journey) })
+      picked += 1
+    } else {
+      people.push(person)
+    }
+  }
+
+  prove seen == residents
+  prove picked == count
+  @people = people
+}
+
+// Takes everyone through the quarter that ends `now`.
+pub fn Roll.pass_quarter(edit self, now: Quarter, warmths: Warmths) {
+  // No traveler is lost. Each is still on the way, or is at the place they set out for, on time.
+  claim every person in old @people {
+    if person.place is :moving(journey) {
+      @people.has(
+        if now < journey.arrives {
+          person
+        } else {
+          Colonist { ..person, place: :settled(journey.to) }
+        }
+      )
+    }
+  }
+
+  claim if warmths.all(warmth => warmth >= 70) { @froze == old @froze }
+  claim every site: Site { @beds_taken(site) <= old @beds_taken(site) }
+
+  var survivors = List<Colonist>()
+  for at, person in @people {
+    invariant survivors.size + @died_old + @froze == at + old @died_old + old @froze
+    invariant if survivors.size > 0 and at < @people.size {
+      survivors[survivors.size - 1].id < @people[at].id
+    }
+
+    invariant every site: Site { beds_at(survivors, site) <= beds_at(@people[..at], site) }
+
+    warmth = warmths[Int(person.bed())]
+    match person.fate(now, warmth) {
+      :lives => survivors.push(person.a_quarter_later(now, warmth))
+      :dies_old => @died_old += 1
+      :freezes => @froze += 1
+    }
+  }
+
+  @people = survivors
+}
+
+// The homes of those who would have a child now, if there's a bed for it.
+pub fn Roll.expecting(self, now: Quarter, warmths: Warmths) -> List<Site> {
+  @people.filter_map(person => {
+    :settled(site) = person.place else return none
+    if person.is_due_a_child(now) and warmths[Int(site)] >= warm_enough_for_children {
+      some(site)
+    } else {
+      none
+    }
+  })
+}
+
+pub fn Roll.add_child(edit self, home: Site, now: Quarter) {
+  claim every site: Site {
+    @beds_taken(site) == old @beds_taken(site) + (if site == home { 1 } else { 0 })
+  }
+
+  claim every person in old @people { @people.has(person) }
+
+  @people.push(Colonist { id: @ever_lived, born: now, place: :settled(home) })
+  @ever_lived += 1
+}

@@ -1,0 +1,47 @@
+fn everywhere(warmth: Percent) -> Warmths { List.filled(site_count, warmth) }
+
+const trek = Journey { from: :gertrude, to: :ursula, left: 0, arrives: 2 }
+
+test "travelers live nowhere until they arrive" {
+  var roll = Roll(:gertrude)
+  roll.send(25, trek)
+  expect roll.people.filter(person => person.bed() == :ursula).all(person => person.id % 4 == 3)
+  roll.pass_quarter(1, everywhere(100))
+  expect (roll.residents(:gertrude), roll.residents(:ursula)) == (75, 0)
+  roll.pass_quarter(2, everywhere(100))
+  expect (roll.residents(:gertrude), roll.residents(:ursula)) == (75, 25)
+}
+
+test "without power, the frailest last half a year and the hardiest four years" {
+  var roll = Roll(:gertrude)
+  for now in 1..=2 { roll.pass_quarter(now, everywhere(0)) }
+  expect roll.froze == 0
+  for now in 3..=16 { roll.pass_quarter(now, everywhere(0)) }
+  expect 90 < roll.froze < 100
+  roll.pass_quarter(17, everywhere(0))
+  expect roll.people.is_empty() and roll.froze == 100
+}
+
+test "a chill wears off in the warm" {
+  var roll = Roll(:gertrude)
+  for now in 1..=40 {
+    roll.pass_quarter(now, everywhere(if now % 4 == 0 { 0 } else { 100 }))
+  }
+
+  expect roll.froze == 0
+}
+
+test "the old die at home, and never on the road" {
+  var roll = Roll(:gertrude)
+  roll.send(10, Journey { ..trek, arrives: 400 })
+  roll.pass_quarter(400, everywhere(100))
+  expect roll.died_old == 90 and roll.residents(:ursula) == 10
+}
+
+test "each adult is due one child in thirty years, if their home is warm" {
+  roll = Roll(:gertrude)
+  (warmth, expected) = each((Percent(90), 100), (Percent(89), 0))
+  var children = 0
+  for now in 1..=120 { children += roll.expecting(now, everywhere(warmth)).size }
+  expect children == expected
+}
