@@ -4,10 +4,11 @@ import ./calendar { Quarter, whole_years }
 import ./sites { Kilometers, Site, distance }
 import ./sky { Height, light }
 
-pub table Kind | title: Str    | price: Size {
-  solar_field  | "solar field" | 1200
-  ice_mine     | "ice mine"    | 1800
-  habitat      | "habitat"     | 2400
+// `most` is how many a site has room for.
+pub table Kind | title: Str    | price: Size | most: Size {
+  solar_field  | "solar field" | 1200        | 10
+  ice_mine     | "ice mine"    | 1800        | 8
+  habitat      | "habitat"     | 2400        | 5
 }
 
 pub const field_kilowatts = 150

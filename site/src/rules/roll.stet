@@ -92,21 +92,19 @@ pub fn Roll.send(edit self, count: Size, journey: Journey) {
   @people = people
 }
 
-// Takes everyone through the quarter that ends `now`.
-pub fn Roll.pass_quarter(edit self, now: Quarter, warmths: Warmths) {
-  // No traveler is lost. Each is still on the way, or is at the place they set out for, on time.
-  claim every person in old @people {
+// Each traveler is still on the way, or else has settled where they set out for, on time.
+pub spec fn loses_no_traveler(before: [Colonist], after: [Colonist], now: Quarter) -> Bool {
+  every person in before {
     if person.place is :moving(journey) {
-      @people.has(
-        if now < journey.arrives {
-          person
-        } else {
-          Colonist { ..person, place: :settled(journey.to) }
-        }
-      )
+      arrived = Colonist { ..person, place: :settled(journey.to) }
+      after.has(if now < journey.arrives { person } else { arrived })
     }
   }
+}
 
+// Takes everyone through the quarter that ends `now`.
+pub fn Roll.pass_quarter(edit self, now: Quarter, warmths: Warmths) {
+  claim loses_no_traveler(old @people, @people, now)
   claim if warmths.all(warmth => warmth >= 70) { @froze == old @froze }
   claim every site: Site { @beds_taken(site) <= old @beds_taken(site) }
 

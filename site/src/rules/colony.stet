@@ -1,0 +1,128 @@
+// The whole game: the player's orders, and the passing of time.
+import json { Json }
+import ./calendar { Quarter, last_quarter }
+import ./colonist { Journey }
+import ./equipment { Building, Cable, Kind, cable_price }
+import ./orders { Order, Party, Refusal, fare, journey_quarters }
+import ./roll { Roll, founders, loses_no_traveler }
+import ./sites { Site }
+import ./survey { Survey, take_census }
+import ./works { Works }
+
+pub const landing_site = Site.gertrude
+const starting_credits = 6000
+
+pub type Colony {
+  pub readonly now: Quarter,
+  pub readonly credits: Size,
+  pub readonly works: Works,
+  pub readonly roll: Roll,
+}
+  // Everyone has a bed, and one is waiting for each traveler.
+  claim every site in Site.all { @roll.beds_taken(site) <= @works.beds(site) }
+
+pub Colony is Json
+
+pub fn Colony.new() -> Colony {
+  var works = Works {}
+  for _ in 0..3 {
+    for kind in Kind.all {
+      works.buildings.push(Building { kind, site: landing_site, new_since: 0 })
+    }
+  }
+
+  Colony { now: 0, credits: starting_credits, works, roll: Roll(landing_site) }
+}
+
+pub fn Colony.population(self) -> Size { @roll.people.size }
+
+pub fn Colony.free_beds(self, site: Site) -> Int { @works.beds(site) - @roll.beds_taken(site) }
+
+pub fn Colony.survey(self) -> Survey { Survey(@works, take_census(@roll, @now), @now) }
+
+pub type Outcome = grew | dwindled | died_out
+
+// This is none while the game goes on.
+pub fn Colony.outcome(self) -> Outcome? {
+  claim (result == some(:grew)) == (@now == 2 * 84 * 4 and @roll.people.size > founders)
+
+  if @population() == 0 { return :died_out }
+  if @now < last_quarter { return none }
+  if @population() > founders { :grew } else { :dwindled }
+}
+
+pub fn Colony.is_over(self) -> Bool { @outcome() is not none }
+
+pub fn Colony.price(self, order: Order) -> Size {
+  match order {
+    :build(kind, _) => kind.price
+    :lay_cable(from, to) => cable_price(from, to)
+    :refit(area) => @works.refit_price(area, @now)
+    :move(from, to, party) => party * fare(from, to)
+  }
+}
+
+pub fn Colony.refusal(self, order: Order) -> Refusal? {
+  if @is_over() { return :game_over }
+  match order {
+    :build(kind, site) if @works.count(kind, site) >= kind.most => :site_full
+    :lay_cable(from, to) | :move(from, to, _) if from == to => :same_site
+    :lay_cable(from, to) if @works.cables.any(cable => cable.joins(from, to)) => :already_joined
+    :refit(_) if @price(order) == 0 => :nothing_worn
+    :move(from, _, party) if party > @roll.residents(from) => :too_few_people(@roll.residents(from))
+    :move(_, to, party) if party > @free_beds(to) => :too_few_beds(@free_beds(to))
+    :move(from, to, _) if @now + journey_quarters(from, to) > last_quarter => :too_late
+    _ if @price(order) > @credits => :too_dear(@price(order) - @credits)
+    else => none
+  }
+}
+
+pub fn Colony.carry_out(edit self, order: Order) {
+  claim fails == ((old self).refusal(order) is not none)
+  claim if fails {
+    identical(self, old self)
+  } else {
+    @credits == old @credits - (old self).price(order)
+  }
+
+  claim @population() == old @population() and @now == old @now
+  claim if order is :move(from, _, party) {
+    fails or @roll.residents(from) == old @roll.residents(from) - party
+  } else {
+    identical(@roll, old @roll)
+  }
+
+  if @refusal(order) is some(refusal) { fail refusal }
+  @credits -= @price(order)
+  match order {
+    :build(kind, site) => @works.buildings.push(Building { kind, site, new_since: @now })
+    :lay_cable(from, to) => @works.cables.push(Cable { from, to, new_since: @now })
+    :refit(area) => @works.refit(area, @now)
+    :move(from, to, party) => @roll.send(party, Journey {
+      from,
+      to,
+      left: @now,
+      arrives: @now + journey_quarters(from, to),
+    })
+  }
+}
+
+pub fn Colony.pass_quarter(edit self) {
+  claim if (old self).is_over() {
+    identical(self, old self)
+  } else {
+    @now == old @now + 1 and loses_no_traveler(old @roll.people, @roll.people, @now)
+  }
+
+  if @is_over() { return }
+  day = @survey().day()
+  @credits += day.income()
+  @now += 1
+  homes = @roll.expecting(@now, day.warmths())
+  @roll.pass_quarter(@now, day.warmths())
+  for home in homes {
+    invariant loses_no_traveler(old @roll.people, @roll.people, @now)
+
+    if @free_beds(home) > 0 { @roll.add_child(home, @now) }
+  }
+}

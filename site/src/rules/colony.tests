@@ -1,0 +1,77 @@
+fn Colony.pass(edit self, quarters: Int) {
+  for _ in 0..quarters { @pass_quarter() }
+}
+
+fn Colony.residents(self, site: Site) -> Size { @roll.residents(site) }
+
+test "three full mines earn 360 credits in the first quarter" {
+  var colony = Colony()
+  colony.pass_quarter()
+  expect colony.credits == 6360
+}
+
+test "a colony that does nothing fills its beds, and dies in the first night" {
+  var colony = Colony()
+  colony.pass(10 * 4)
+  expect colony.population() == 120
+  colony.pass(last_quarter)
+  expect colony.outcome() == some(:died_out)
+  expect 34 * 4 < colony.now < 40 * 4
+  expect colony.carry_out(:build(:solar_field, :ursula)) fails Refusal.game_over
+}
+
+test "a move is paid for at once, and holds its beds until it ends" {
+  var colony = Colony()
+  colony.carry_out(:build(:habitat, :ursula))
+  colony.carry_out(:move(:gertrude, :ursula, 30))
+  expect colony.credits == 6000 - 2400 - 30 * fare(:gertrude, :ursula)
+  expect (colony.residents(:gertrude), colony.residents(:ursula)) == (70, 0)
+  expect colony.carry_out(:move(:gertrude, :ursula, 11)) fails Refusal.too_few_beds(10)
+  colony.pass(journey_quarters(:gertrude, :ursula))
+  expect colony.residents(:ursula) == 30
+}
+
+test "the shortest move costs over two years of the best miner's earnings" {
+  (from, to) = (each(Site.all), each(Site.all))
+  expect from == to or fare(from, to) > 2 * 4 * 6
+  expect fare(:gertrude, :calphurnia) == 105 and journey_quarters(:gertrude, :calphurnia) == 6
+}
+
+test "orders that make no sense are refused" {
+  var colony = Colony()
+  colony.carry_out(:lay_cable(:gertrude, :calphurnia))
+  expect colony.carry_out(:lay_cable(:calphurnia, :gertrude)) fails Refusal.already_joined
+  expect colony.carry_out(:lay_cable(:iras, :iras)) fails Refusal.same_site
+  expect colony.carry_out(:move(:gertrude, :gertrude, 1)) fails Refusal.same_site
+  expect colony.carry_out(:move(:iras, :gertrude, 1)) fails Refusal.too_few_people(0)
+  expect colony.carry_out(:refit(:everywhere)) fails Refusal.nothing_worn
+  expect colony.carry_out(:build(:habitat, :iras)) fails Refusal.too_dear(2400 - (6000 - 4626))
+}
+
+test "a site fills up, and nobody sets out who couldn't arrive" {
+  var colony = Colony { ..Colony(), credits: 99_000, now: last_quarter - 5 }
+  for _ in 0..5 { colony.carry_out(:build(:habitat, :calphurnia)) }
+  expect colony.carry_out(:build(:habitat, :calphurnia)) fails Refusal.site_full
+  expect colony.carry_out(:move(:gertrude, :calphurnia, 1)) fails Refusal.too_late
+  colony.now -= 1
+  colony.carry_out(:move(:gertrude, :calphurnia, 1))
+  colony.pass(6)
+  expect colony.is_over() and colony.residents(:calphurnia) == 1
+}
+
+test "it takes more people than landed to win" {
+  var colony = Colony { ..Colony(), now: last_quarter }
+  expect colony.outcome() == some(:dwindled)
+  colony.roll.add_child(:gertrude, last_quarter)
+  expect colony.outcome() == some(:grew)
+}
+
+test "after any orders, the colony can be saved and read back" (orders: List<Order>) {
+  var colony = Colony { ..Colony(), credits: 99_000 }
+  for order in orders {
+    _ = colony.carry_out(order) catch _ {}
+  }
+
+  colony.pass(2)
+  expect json.try_decode<Colony>(json.encode(colony)) == colony
+}

@@ -1,0 +1,43 @@
+// What the player can ask for, and why the answer may be no.
+import ./equipment { Kind }
+import ./sites { Site, distance }
+import ./works { Area }
+
+pub type Party = Int where 1 <= it <= 999_999, "Enter a whole number of colonists."
+
+pub type Order =
+  | build(kind: Kind, site: Site)
+  | lay_cable(from: Site, to: Site)
+  | refit(Area)
+  | move(from: Site, to: Site, party: Party)
+
+pub type Refusal =
+  | game_over
+  | site_full
+  | same_site
+  | already_joined
+  | nothing_worn
+  | too_few_people(residents: Size)
+  | too_few_beds(free: Int)
+  | too_late
+  | too_dear(short_by: Int)
+
+pub fn Refusal.reason(self) -> Text {
+  match self {
+    :game_over => "The game is over."
+    :site_full => "There's no room for another here."
+    :same_site => "Choose another site."
+    :already_joined => "A cable already joins these sites."
+    :nothing_worn => "Nothing is worn yet."
+    :too_few_people(residents) => "This site has {residents.with_noun("resident", "residents")}."
+    :too_few_beds(free) =>
+      "That site has {free.with_noun("free bed", "free beds")}. Build a habitat there."
+    :too_late => "They wouldn't arrive before the second orbit ends."
+    :too_dear(short_by) => "You're ¢{short_by.with_commas()} short."
+  }
+}
+
+// What it costs to move one person.
+pub fn fare(from: Site, to: Site) -> Size { 48 + distance(from, to) / 40 }
+
+pub fn journey_quarters(from: Site, to: Site) -> Size { 1 + distance(from, to) / 400 }
