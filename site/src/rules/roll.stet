@@ -150,3 +150,15 @@ pub fn Roll.add_child(edit self, home: Site, now: Quarter) {
   @people.push(Colonist { id: @ever_lived, born: now, place: :settled(home) })
   @ever_lived += 1
 }
+
+// Those who set out on the same journey travel together.
+pub data Convoy { journey: Journey, people: Size }
+
+pub fn Roll.convoys(self) -> List<Convoy> {
+  var counts = Map<Journey, Size>()
+  for person in @people {
+    if person.place is :moving(journey) { counts.get_or_insert(journey, 0) += 1 }
+  }
+
+  counts.map((journey, people) => Convoy { journey, people })
+}

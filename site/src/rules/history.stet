@@ -1,0 +1,101 @@
+// A colony together with its past: the yearly record of prosperity, and a chronicle in words.
+import json { Json }
+import ./calendar { Quarter, in_years, quarters_a_year }
+import ./colony { Colony }
+import ./names { name_of }
+import ./orders { Order }
+import ./prosperity { BandRecord, band_records }
+import ./roll { founders }
+import ./sites { Band, Site }
+import ./sky { daylight }
+
+pub data Entry { when: Quarter, text: Text }
+
+pub type History {
+  pub readonly colony: Colony,
+  pub readonly years: List<List<BandRecord>> = [],
+  pub readonly chronicle: List<Entry>,
+  // Deaths from the cold are written up once a year, and this many have been so far.
+  frozen_mourned: Size = 0,
+}
+
+pub History is Json
+
+pub fn History.new() -> History {
+  landing = Entry { when: 0, text: "{founders} founders land near the north pole." }
+  History { colony: Colony(), chronicle: [landing] }
+}
+
+pub fn colonists(count: Int) -> Text { count.with_noun("colonist", "colonists") }
+
+pub fn History.carry_out(edit self, order: Order) {
+  @colony.carry_out(order)
+  if order is :move(from, to, party) {
+    @write("A convoy leaves {from.title} for {to.title} with {colonists(party)}.")
+  }
+}
+
+pub fn History.pass_quarter(edit self) {
+  if @colony.is_over() { return }
+  before = copy @colony
+  @colony.pass_quarter()
+  for text in arrivals(before, @colony) + sky_news(before, @colony) + family_news(before, @colony) {
+    @write(text)
+  }
+
+  is_new_year = @colony.now % quarters_a_year == 0
+  if is_new_year or @colony.is_over() { @mourn() }
+  if is_new_year {
+    survey = @colony.survey()
+    @years.push(band_records(survey, survey.day()))
+  }
+}
+
+fn History.write(edit self, text: Str) { @chronicle.push(Entry { when: @colony.now, text }) }
+
+fn History.mourn(edit self) {
+  dead = @colony.roll.froze - @frozen_mourned
+  if dead > 0 { @write("The cold has taken {colonists(dead)}.") }
+  @frozen_mourned = @colony.roll.froze
+}
+
+fn arrivals(before: Colony, after: Colony) -> List<Text> {
+  arrived = before.roll.convoys().filter(convoy => convoy.journey.arrives <= after.now)
+  arrived.map(
+    convoy => "A convoy reaches {convoy.journey.to.title} with {colonists(convoy.people)}."
+  )
+}
+
+fn sky_news(before: Colony, after: Colony) -> List<Text> {
+  var news = List<Text>()
+  for band in Band.all {
+    if not after.works.buildings.any(building => building.site.band == band) { continue }
+    was_dark = daylight(in_years(before.now), band.latitude) == :polar_night
+    is_dark = daylight(in_years(after.now), band.latitude) == :polar_night
+    if is_dark and not was_dark {
+      news.push("The long night falls on the {band.title.lower_ascii()}.")
+    }
+
+    if was_dark and not is_dark {
+      news.push("The sun comes back to the {band.title.lower_ascii()}.")
+    }
+  }
+
+  news
+}
+
+fn family_news(before: Colony, after: Colony) -> List<Text> {
+  var news = List<Text>()
+  if before.roll.ever_lived == founders and after.roll.ever_lived > founders {
+    news.push("{name_of(founders)} is the first child born on Titania.")
+  }
+
+  // The roll is in order of id, so any founders are at its head.
+  if before.roll.people.first() is some(elder)
+      and elder.id < founders
+      and after.roll.people.all(person => person.id >= founders) {
+    news.push("{name_of(elder.id)} dies, the last who remembered Earth.")
+  }
+
+  news
+}

@@ -1,0 +1,41 @@
+import ./prosperity { Prosperity, prosperity }
+
+expect prosperity(69, 99) == :freezing and prosperity(70, 99) == :chilly
+
+expect prosperity(90, 3) == :poor
+  and prosperity(90, 4) == :steady
+  and prosperity(100, 10) == :thriving
+
+test "a year's record has a band for each latitude that people live at" {
+  var history = History()
+  history.carry_out(:build(:habitat, :ursula))
+  history.carry_out(:move(:gertrude, :ursula, 1))
+  for _ in 0..4 { history.pass_quarter() }
+
+  // Four children are born at the pole, and nothing powers Ursula.
+  expect history.years == [
+    [
+      BandRecord { band: :north_pole, people: 103, prosperity: :thriving },
+      BandRecord { band: :far_north, people: 1, prosperity: :freezing },
+    ],
+  ]
+  expect history.chronicle.has(Entry {
+    when: 0,
+    text: "A convoy leaves Gertrude for Ursula with 1 colonist.",
+  })
+
+  expect history.chronicle.has(Entry { when: 1, text: "A convoy reaches Ursula with 1 colonist." })
+}
+
+test "the chronicle of a colony that stays at the pole accounts for all who froze" {
+  var history = History()
+  for _ in 0..200 { history.pass_quarter() }
+  expect history.years.size == history.colony.now / 4
+  expect history.chronicle.has(Entry { when: 142, text: "The long night falls on the north pole." })
+  expect history.chronicle.count(entry => entry.text.contains("the first child")) == 1
+  expect history.chronicle.count(entry => entry.text.contains("remembered Earth")) == 1
+  tolls = history.chronicle.filter_map(
+    entry => (try entry.text.strip_prefix("The cold has taken ")).cut(' ').0.to_int()
+  )
+  expect tolls.sum() == history.colony.roll.froze
+}
