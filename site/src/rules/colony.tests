@@ -4,10 +4,10 @@ fn Colony.pass(edit self, quarters: Int) {
 
 fn Colony.residents(self, site: Site) -> Size { @roll.residents(site) }
 
-test "three full mines earn 360 credits in the first quarter" {
+test "three full mines earn 480 credits in the first quarter" {
   var colony = Colony()
   colony.pass_quarter()
-  expect colony.credits == 6360
+  expect colony.credits == 6480
 }
 
 test "a colony that does nothing fills its beds, and dies in the first night" {
@@ -33,8 +33,8 @@ test "a move is paid for at once, and holds its beds until it ends" {
 
 test "the shortest move costs over two years of the best miner's earnings" {
   (from, to) = (each(Site.all), each(Site.all))
-  expect from == to or fare(from, to) > 2 * 4 * 6
-  expect fare(:gertrude, :calphurnia) == 105 and journey_quarters(:gertrude, :calphurnia) == 6
+  expect from == to or fare(from, to) > 2 * 4 * 8
+  expect fare(:gertrude, :calphurnia) == 167 and journey_quarters(:gertrude, :calphurnia) == 6
 }
 
 test "orders that make no sense are refused" {

@@ -18,7 +18,7 @@ pub const kilowatts_a_miner = 3
 pub const kilowatts_a_resident = 2
 
 // This is for a quarter's work in a new mine, with full power and the richest ice.
-pub const credits_a_miner = 6
+pub const credits_a_miner = 8
 
 const cable_credits_a_km = 2
 const worst_condition = 30

@@ -38,6 +38,6 @@ pub fn Refusal.reason(self) -> Text {
 }
 
 // What it costs to move one person.
-pub fn fare(from: Site, to: Site) -> Size { 48 + distance(from, to) / 40 }
+pub fn fare(from: Site, to: Site) -> Size { 75 + distance(from, to) / 25 }
 
 pub fn journey_quarters(from: Site, to: Site) -> Size { 1 + distance(from, to) / 400 }

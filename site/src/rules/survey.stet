@@ -53,6 +53,8 @@ pub fn Settlement.is_built(self) -> Bool { @fields.count + @mines.count + @habit
 // Only adults work, and only in the mines where they live.
 pub fn Settlement.miners(self) -> Size { min(@heads.adults, @mines.count * mine_crew) }
 
+pub fn Settlement.idle_adults(self) -> Size { @heads.adults - @miners() }
+
 pub type Survey {
   pub readonly now: Quarter,
   settlements: List<Settlement>,

@@ -20,7 +20,7 @@ test "a worn settlement under the midnight sun" {
   day = Survey(works, living_at(:gertrude, 50, 30), 40).day()
 
   // At 90%, the field makes 135 kW and the homes draw 110. That leaves 25 of the mine's 60.
-  expect day.at(:gertrude) == Reading { made: 135, warmth: 100, mining: 41, income: 44 }
+  expect day.at(:gertrude) == Reading { made: 135, warmth: 100, mining: 41, income: 59 }
   expect day.budget == Budget { homes: 110, mines: 25, lost: 0, unused: 0 }
 }
 

@@ -1,0 +1,103 @@
+// Notices what most needs the player's attention.
+import ./calendar { in_years, whole_years }
+import ./colonist { warm_enough_for_children, warm_enough_to_live }
+import ./colony { Colony }
+import ./equipment { Kind, condition, mine_crew }
+import ./forecast { Outlook }
+import ./sites { Site }
+import ./sky { sun_latitude }
+import ./survey { Day, Survey }
+
+pub type Urgency = danger | warning | hint
+
+pub data Advice { urgency: Urgency, key headline: Text, remedy: Text, site: Site? = none }
+
+// The most urgent comes first.
+pub fn advise(colony: Colony, survey: Survey, day: Day, outlooks: [Outlook]) -> List<Advice> {
+  if colony.is_over() { return [] }
+  cold = if day.least_warmth() < warm_enough_for_children {
+    some(cold_now(colony, day))
+  } else {
+    cold_ahead(colony, outlooks)
+  }
+
+  [cold, dim_mines(day), idle_hands(survey), full_beds(colony), wear(colony)].filter_map(it => it)
+}
+
+fn where_the_light_is(year: F64, verb: Str) -> Text {
+  latitude = sun_latitude(year)
+  if latitude.abs() < 30.0 {
+    return "The sun {verb} near the equator. Cable in fields from three sites spread round it, so one always has daylight."
+  }
+
+  "The sun {verb} over the {if latitude > 0.0 { "north" } else { "south" }}. Cable in fields from there."
+}
+
+fn cold_now(colony: Colony, day: Day) -> Advice {
+  Advice {
+    urgency: if day.least_warmth() < warm_enough_to_live { :danger } else { :warning },
+    headline: "Homes at {day.coldest().title} get {day.least_warmth()}% of their power.",
+    remedy: where_the_light_is(in_years(colony.now), "is"),
+    site: day.coldest(),
+  }
+}
+
+fn cold_ahead(colony: Colony, outlooks: [Outlook]) -> Advice? {
+  first = try outlooks.first_where(outlook => outlook.warmth < warm_enough_for_children)
+  Advice {
+    urgency: if first.year - whole_years(colony.now) <= 10 { :warning } else { :hint },
+    headline: "Homes at {first.coldest.title} go cold by year {first.year}.",
+    remedy: where_the_light_is(F64(first.year), "will be"),
+    site: first.coldest,
+  }
+}
+
+fn dim_mines(day: Day) -> Advice? {
+  site = try Site.all.min_by(site => day.at(site).mining)
+  if day.at(site).mining >= 75 { return none }
+  Advice {
+    urgency: :hint,
+    headline: "Mines at {site.title} get {day.at(site).mining}% of their power.",
+    remedy: "Homes are served first. Add fields where it's light.",
+    site,
+  }
+}
+
+fn idle_hands(survey: Survey) -> Advice? {
+  with_room = Site.all.filter(site => survey.at(site).mines.count < Kind.ice_mine.most)
+  site = try with_room.max_by(site => survey.at(site).idle_adults())
+  idle = survey.at(site).idle_adults()
+  if idle < mine_crew * 3 / 4 { return none }
+  Advice {
+    urgency: :hint,
+    headline: "{idle} adults at {site.title} have no work.",
+    remedy: "An ice mine there would employ up to {mine_crew}.",
+    site,
+  }
+}
+
+fn full_beds(colony: Colony) -> Advice? {
+  homes = Site.all.filter(site => colony.works.beds(site) > 0 and colony.roll.beds_taken(site) > 0)
+  full = homes.filter(site => colony.free_beds(site) == 0)
+  site = try full.min_by(site => colony.works.beds(site))
+  has_room = colony.works.count(:habitat, site) < Kind.habitat.most
+  if not has_room and full.size < homes.size { return none }
+  Advice {
+    urgency: :hint,
+    headline: "{site.title} has no beds for children.",
+    remedy: if has_room { "Build a habitat there." } else { "Move some people to a new site." },
+    site,
+  }
+}
+
+fn wear(colony: Colony) -> Advice? {
+  oldest = try colony.works.buildings.min_by(building => building.new_since)
+  state = condition(oldest.new_since, colony.now)
+  if state > 75 { return none }
+  Advice {
+    urgency: :hint,
+    headline: "Some equipment at {oldest.site.title} is worn to {state}%.",
+    remedy: "A refit makes it as good as new.",
+    site: oldest.site,
+  }
+}

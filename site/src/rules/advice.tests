@@ -1,0 +1,29 @@
+import ./forecast { forecast }
+
+fn headlines(colony: Colony) -> List<Text> {
+  advise(colony, colony.survey(), colony.survey().day(), forecast(colony)).map(it => it.headline)
+}
+
+fn left_alone(years: Int) -> Colony {
+  var colony = Colony()
+  for _ in 0..years * 4 { colony.pass_quarter() }
+  colony
+}
+
+test "advice goes away once it's followed" {
+  var colony = Colony()
+  expect headlines(colony)
+    == ["Homes at Gertrude go cold by year 29.", "40 adults at Gertrude have no work."]
+  for _ in 0..2 { colony.carry_out(:build(:ice_mine, :gertrude)) }
+  expect headlines(colony) == ["Homes at Gertrude go cold by year 29."]
+}
+
+test "a neglected colony hears about its beds, its wear and at last the cold" {
+  expect headlines(left_alone(10)).has("Gertrude has no beds for children.")
+  expect headlines(left_alone(25)).has("Some equipment at Gertrude is worn to 75%.")
+  expect headlines(left_alone(36))[0] == "Homes at Gertrude get 0% of their power."
+}
+
+expect where_the_light_is(13.0, "is").starts_with("The sun is over the north.")
+expect where_the_light_is(55.0, "is").starts_with("The sun is over the south.")
+expect where_the_light_is(34.0, "will be").starts_with("The sun will be near the equator.")

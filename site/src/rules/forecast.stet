@@ -1,0 +1,40 @@
+// What the coming years would be like, with today's people and nothing new built or refitted.
+import ./calendar { game_years, quarters_a_year, whole_years }
+import ./colony { Colony }
+import ./sites { Site }
+import ./sky { Percent }
+import ./survey { Census, Headcount, Survey }
+
+// This is half an orbit, so the next equinox is always in view.
+pub const forecast_years = 42
+
+pub data Outlook { year: Int, coldest: Site, warmth: Percent, yearly_income: Size }
+
+pub fn forecast(colony: Colony) -> List<Outlook> {
+  census = census_after_arrivals(colony)
+  this_year = whole_years(colony.now)
+  var outlooks = List<Outlook>()
+  for year in this_year + 1..=min(this_year + forecast_years, game_years) {
+    day = Survey(colony.works, census, year * quarters_a_year).day()
+    outlooks.push(Outlook {
+      year,
+      coldest: day.coldest(),
+      warmth: day.least_warmth(),
+      yearly_income: day.income() * quarters_a_year,
+    })
+  }
+
+  outlooks
+}
+
+// Counts travelers as if they'd arrived, so that a cold destination shows up before they reach it.
+pub fn census_after_arrivals(colony: Colony) -> Census {
+  var census = Site.all.map(_ => Headcount {})
+  for person in colony.roll.people {
+    edit heads = census[Int(person.bed())]
+    heads.residents += 1
+    if person.is_adult(colony.now) { heads.adults += 1 }
+  }
+
+  census
+}
