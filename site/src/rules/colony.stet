@@ -2,7 +2,7 @@
 import json { Json }
 import ./calendar { Quarter, last_quarter }
 import ./colonist { Journey }
-import ./equipment { Building, Cable, Kind, cable_price }
+import ./equipment { Building, Cable, Kind, cable_price, habitat_beds }
 import ./orders { Order, Party, Refusal, fare, journey_quarters }
 import ./roll { Roll, founders, loses_no_traveler }
 import ./sites { Site }
@@ -53,9 +53,11 @@ pub fn Colony.outcome(self) -> Outcome? {
 
 pub fn Colony.is_over(self) -> Bool { @outcome() is not none }
 
-pub fn Colony.price(self, order: Order) -> Size {
+// This is negative for an order that brings money in.
+pub fn Colony.price(self, order: Order) -> Int {
   match order {
     :build(kind, _) => kind.price
+    :salvage(kind, site) => -@works.salvage_value(kind, site, @now)
     :lay_cable(from, to) => cable_price(from, to)
     :refit(area) => @works.refit_price(area, @now)
     :move(from, to, party) => party * fare(from, to)
@@ -66,6 +68,8 @@ pub fn Colony.refusal(self, order: Order) -> Refusal? {
   if @is_over() { return :game_over }
   match order {
     :build(kind, site) if @works.count(kind, site) >= kind.most => :site_full
+    :salvage(kind, site) if @works.count(kind, site) == 0 => :nothing_to_sell
+    :salvage(:habitat, site) if @free_beds(site) < habitat_beds => :beds_in_use
     :lay_cable(from, to) | :move(from, to, _) if from == to => :same_site
     :lay_cable(from, to) if @works.cables.any(cable => cable.joins(from, to)) => :already_joined
     :refit(_) if @price(order) == 0 => :nothing_worn
@@ -96,6 +100,7 @@ pub fn Colony.carry_out(edit self, order: Order) {
   @credits -= @price(order)
   match order {
     :build(kind, site) => @works.buildings.push(Building { kind, site, new_since: @now })
+    :salvage(kind, site) => @works.salvage(kind, site)
     :lay_cable(from, to) => @works.cables.push(Cable { from, to, new_since: @now })
     :refit(area) => @works.refit(area, @now)
     :move(from, to, party) => @roll.send(party, Journey {

@@ -59,6 +59,16 @@ test "a site fills up, and nobody sets out who couldn't arrive" {
   expect colony.is_over() and colony.residents(:calphurnia) == 1
 }
 
+test "salvage sells the most worn building, and never a bed that's needed" {
+  var colony = Colony { ..Colony(), now: 40 }
+  colony.carry_out(:build(:solar_field, :gertrude))
+  colony.carry_out(:salvage(:solar_field, :gertrude))
+  expect colony.credits == 6000 - 1200 + 540
+  expect colony.survey().at(:gertrude).fields.state == (90 + 90 + 100) / 3
+  expect colony.carry_out(:salvage(:habitat, :gertrude)) fails Refusal.beds_in_use
+  expect colony.carry_out(:salvage(:ice_mine, :iras)) fails Refusal.nothing_to_sell
+}
+
 test "it takes more people than landed to win" {
   var colony = Colony { ..Colony(), now: last_quarter }
   expect colony.outcome() == some(:dwindled)

@@ -7,6 +7,7 @@ pub type Party = Int where 1 <= it <= 999_999, "Enter a whole number of colonist
 
 pub type Order =
   | build(kind: Kind, site: Site)
+  | salvage(kind: Kind, site: Site)
   | lay_cable(from: Site, to: Site)
   | refit(Area)
   | move(from: Site, to: Site, party: Party)
@@ -14,6 +15,8 @@ pub type Order =
 pub type Refusal =
   | game_over
   | site_full
+  | nothing_to_sell
+  | beds_in_use
   | same_site
   | already_joined
   | nothing_worn
@@ -26,6 +29,8 @@ pub fn Refusal.reason(self) -> Text {
   match self {
     :game_over => "The game is over."
     :site_full => "There's no room for another here."
+    :nothing_to_sell => "There's none here to sell."
+    :beds_in_use => "Its beds are needed."
     :same_site => "Choose another site."
     :already_joined => "A cable already joins these sites."
     :nothing_worn => "Nothing is worn yet."

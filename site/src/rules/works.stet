@@ -14,6 +14,22 @@ pub fn Works.count(self, kind: Kind, site: Site) -> Size {
 
 pub fn Works.beds(self, site: Site) -> Int { @count(:habitat, site) * habitat_beds }
 
+// Where the most worn of a site's buildings of one kind is in the list.
+fn Works.most_worn(self, kind: Kind, site: Site) -> Size? {
+  matching = @buildings.filter(building => building.kind == kind and building.site == site)
+  @buildings.find(try matching.min_by(building => building.new_since))
+}
+
+// Salvage recovers half of the value that's left in a building.
+pub fn Works.salvage_value(self, kind: Kind, site: Site, now: Quarter) -> Size {
+  at = @most_worn(kind, site) else return 0
+  kind.price * condition(@buildings[at].new_since, now) / 200
+}
+
+pub fn Works.salvage(edit self, kind: Kind, site: Site) {
+  _ = @buildings.remove(@most_worn(kind, site) else return)
+}
+
 // A site's refit includes the cables that end there.
 pub type Area = everywhere | only(Site)
 
