@@ -11,3 +11,13 @@ pub fn Vector.dot(self, other: Vector) -> F64 { @x * other.x + @y * other.y + @z
 
 // The angle between two unit vectors, in radians.
 pub fn Vector.angle_to(self, other: Vector) -> F64 { @dot(other).clamp(-1.0, 1.0).acos() }
+
+pub fn Vector.plus(self, other: Vector) -> Vector {
+  Vector { x: @x + other.x, y: @y + other.y, z: @z + other.z }
+}
+
+pub fn Vector.times(self, scale: F64) -> Vector {
+  Vector { x: @x * scale, y: @y * scale, z: @z * scale }
+}
+
+pub fn Vector.unit(self) -> Vector { @times(1.0 / @dot(self).sqrt()) }
