@@ -20,7 +20,7 @@ pub fn forecast(colony: Colony) -> List<Outlook> {
       year,
       coldest: day.coldest(),
       warmth: day.least_warmth(),
-      yearly_income: day.income() * quarters_a_year,
+      yearly_income: day.yearly_income(),
     })
   }
 

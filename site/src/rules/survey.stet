@@ -1,5 +1,5 @@
 // Works out what each site makes, needs and earns, from its people and its equipment.
-import ./calendar { Quarter, in_years }
+import ./calendar { Quarter, in_years, quarters_a_year }
 import ./equipment {
   Condition, Kind, condition, credits_a_miner, field_output, home_draw, kilowatts_a_miner,
   mine_crew,
@@ -110,6 +110,8 @@ pub data Day { readings: List<Reading>, budget: Budget }
 pub fn Day.at(self, site: Site) -> Reading { @readings[Int(site)] }
 
 pub fn Day.income(self) -> Size { @readings.sum(reading => reading.income) }
+
+pub fn Day.yearly_income(self) -> Size { @income() * quarters_a_year }
 
 pub fn Day.warmths(self) -> Warmths { @readings.map(reading => reading.warmth) }
 

@@ -1,0 +1,53 @@
+// The colony's main figures, and the controls for time.
+import icons { Icon }
+import ../rules/calendar { game_years, in_years }
+import ../rules/colonist { warm_enough_for_children }
+import ../rules/sky { sun_latitude }
+import ../state/game { Speed }
+import ./words { latitude_text, money }
+
+pub view TopBar() {
+  live overhead = sun_latitude(in_years(game.colony.now)).round().to_int_clamped(-90, 90)
+  live warmth = game.day.least_warmth()
+
+  <header>
+    <h1>"Forty Years " <span>"of Daylight"</span></h1>
+    <dl>
+      <div><dt>"Year"</dt><dd id="year">"{game.year}" <small>" of {game_years}"</small></dd></div>
+      <div><dt>"Sun over"</dt><dd id="sun">{latitude_text(@overhead)}</dd></div>
+      <div>
+        <dt>"Colonists"</dt><dd id="population">{game.colony.population().with_commas()}</dd>
+      </div>
+      <div><dt>"Credits"</dt><dd id="credits">{money(game.colony.credits)}</dd></div>
+      <div>
+        <dt>"Income"</dt><dd id="income">{money(game.day.yearly_income())} <small>"/yr"</small></dd>
+      </div>
+      <div data-tip="The share of their power that the coldest homes get">
+        <dt>"Warmth"</dt>
+        <dd id="warmth" class.danger={@warmth < warm_enough_for_children}>"{@warmth}%"</dd>
+      </div>
+    </dl>
+    <div class="controls"><TimeControls/></div>
+  </header>
+}
+
+view TimeControls() {
+  <div class="segmented" role="group" aria-label="Speed">
+    for speed in Speed.all {
+      <button
+        aria-label={speed.title}
+        data-tip={speed.title}
+        aria-pressed={game.speed == speed}
+        disabled={game.colony.is_over()}
+        on.click={game.set_speed(speed)}
+      >
+        match speed {
+          :paused => <Icon name={icons.pause}/>
+          :normal => <Icon name={icons.play}/>
+          :fast => <Icon name={icons.fast_forward}/>
+        }
+      </button>
+    }
+  </div>
+  <button disabled={game.colony.is_over()} on.click={game.skip_a_year()}>"+1 year"</button>
+}
