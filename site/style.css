@@ -30,6 +30,16 @@
   font-variant-numeric: tabular-nums;
 }
 
+.guide {
+  grid-area: guide;
+  display: flex;
+  flex-direction: column;
+  justify-content: space-between;
+  gap: 0.75rem;
+  min-height: 0;
+  padding: 1rem 0 0.75rem 1rem;
+}
+
 @media (width < 1000px) {
   .game {
     grid-template: "top" "globe" min(92vw, 55dvh) "guide" "panel" "record" / minmax(0, 1fr);

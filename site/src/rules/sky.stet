@@ -47,6 +47,10 @@ pub fn daily_light(year: F64, zenith: Vector) -> Int {
   suns_of_day(year).sum(sun => light(sun_height(sun, zenith))) / watches
 }
 
+pub fn band_light(year: F64, latitude: Int) -> Int {
+  daily_light(year, Vector.at(F64(latitude), 15.0))
+}
+
 pub table Daylight | title: Str {
   midnight_sun     | "Midnight sun"
   day_and_night    | "Day and night"

@@ -21,3 +21,14 @@ pub fn Vector.times(self, scale: F64) -> Vector {
 }
 
 pub fn Vector.unit(self) -> Vector { @times(1.0 / @dot(self).sqrt()) }
+
+// The point that's `part` of the way along the shortest path over the sphere.
+pub fn Vector.along(self, end: Vector, part: F64) -> Vector {
+  // Every way to the opposite point is as short, so a nudge chooses the one over the north pole.
+  sideways = end.plus(@times(-@dot(end))).plus(Vector { x: 0.0, y: 0.0, z: 0.000001 }).unit()
+  angle = part * @angle_to(end)
+  @times(angle.cos()).plus(sideways.times(angle.sin()))
+}
+
+expect Vector.at(0.0, 10.0).along(Vector.at(0.0, 90.0), 0.25).angle_to(Vector.at(0.0, 30.0)) < 0.001
+expect Vector.at(0.0, 15.0).along(Vector.at(0.0, -165.0), 0.5).z > 0.999

@@ -17,6 +17,7 @@ var progress = 0.0
 pub live colony = @history.colony
 pub live survey = @colony.survey()
 pub live day = @survey.day()
+pub live convoys = @colony.roll.convoys()
 pub live year = whole_years(@colony.now)
 pub live exact_year = in_years(@colony.now) + @progress / F64(quarters_a_year)
 

@@ -1,3 +1,5 @@
 .stage { grid-area: globe; position: relative; min-height: 0 }
 
-canvas { position: absolute; inset: 0; width: 100%; height: 100% }
+canvas { position: absolute; inset: 0; width: 100%; height: 100%; cursor: grab; touch-action: none }
+canvas:active { cursor: grabbing }
+canvas.pointing { cursor: pointer }

@@ -1,12 +1,21 @@
-// The canvas that shows the moon.
+// The canvas that shows the moon. It can be dragged round, and its sites can be picked.
 import browser
+import extra/gestures
 import ../picture/lens { Lens }
 import ../picture/moon { Moon }
-import ../picture/pen { start_frame }
+import ../picture/pen { Pen, start_frame }
+import ../picture/routes { draw_cables, draw_convoys, draw_parallels }
+import ../picture/scene { Scene, site_under }
+import ../picture/settlements { draw_sites }
 import ../picture/space { draw_space }
+import ../rules/sites { Site }
 import ../rules/sky { sun_at }
 import ../state/camera
 import ../state/game
+import ../state/selection
+
+var pointers = gestures.Pointers.new()
+var hovered: Site? = none
 
 fn animate(canvas: HTMLCanvasElement) {
   pen = canvas.get_context("2d") else return
@@ -15,18 +24,69 @@ fn animate(canvas: HTMLCanvasElement) {
     now = await Window.next_frame()
     seconds = min(now - last_frame, 250.0) / 1000.0
     last_frame = now
-    if game.speed != :paused { camera.spin(seconds) }
+    is_calm = Window.matches_media("(prefers-reduced-motion: reduce)")
+    if game.speed != :paused {
+      camera.spin(seconds, holds_ground: is_calm or @pointers.count() > 0)
+    }
 
-    (width, height) = start_frame(pen)
-    lens = Lens(camera.viewpoint, width, height)
-    sun = sun_at(game.exact_year, camera.turn)
-    draw_space(pen, lens, sun)
-    moon.draw(pen, lens, sun)
+    camera.glide(if is_calm { 1.0 } else { seconds })
+    draw(pen, edit moon, if is_calm { 0.0 } else { now / 40.0 })
+  }
+}
+
+fn draw(pen: Pen, edit moon: Moon, pulse: F64) {
+  (width, height) = start_frame(pen)
+  scene = Scene {
+    lens: Lens(camera.viewpoint, width, height),
+    sun: sun_at(game.exact_year, camera.turn),
+    year: game.exact_year,
+    survey: game.survey,
+    day: game.day,
+    cables: game.colony.works.cables,
+    convoys: game.convoys,
+    selected: selection.site,
+    hovered: @hovered,
+    pulse,
+  }
+
+  draw_space(pen, scene.lens, scene.sun)
+  moon.draw(pen, scene.lens, scene.sun)
+  draw_parallels(pen, scene.lens)
+  draw_cables(pen, scene)
+  draw_sites(pen, scene)
+  draw_convoys(pen, scene)
+}
+
+fn lens_for(event: PointerEvent) -> Lens { Lens(camera.viewpoint, event.width, event.height) }
+
+fn move_pointer(event: PointerEvent) {
+  if @pointers.move(event) is some(motion) {
+    radius = lens_for(event).radius
+    camera.drag(motion.dx / radius, motion.dy / radius)
+  }
+
+  @hovered = site_under(lens_for(event), event.x, event.y)
+}
+
+fn lift_pointer(event: PointerEvent) {
+  if @pointers.lift(event) and site_under(lens_for(event), event.x, event.y) is some(site) {
+    selection.pick(site)
   }
 }
 
 pub view Globe() {
   <div class="stage">
-    <canvas id="globe" role="img" aria-label="Titania" on.mount={await animate(element)}></canvas>
+    <canvas
+      id="globe"
+      role="img"
+      aria-label="Titania, with its sites and cables"
+      class.pointing={@hovered is not none}
+      on.mount={await animate(element)}
+      on.pointerdown={@pointers.press(event)}
+      on.pointermove={move_pointer(event)}
+      on.pointerup={lift_pointer(event)}
+      on.pointercancel={@pointers.cancel(event)}
+      on.pointerleave={@hovered = none}
+    ></canvas>
   </div>
 }

@@ -1,0 +1,114 @@
+// Draws each site. A settlement is a dome with a petal for each solar field, and a row of diamonds
+// for its mines.
+import browser
+import math { pi, tau }
+import ../rules/colonist { warm_enough_for_children }
+import ../rules/equipment { Kind }
+import ../rules/sites { Site }
+import ../rules/sky { Percent, light, sun_height }
+import ./pen { Pen, circle, glow, label }
+import ./scene { Scene }
+
+pub fn draw_sites(pen: Pen, scene: Scene) {
+  for site in Site.all.sorted_by(it => scene.lens.project(it.zenith()).depth) {
+    point = scene.lens.project(site.zenith())
+    if point.depth <= 0.0 { continue }
+    scale = (0.72 + 0.28 * point.depth) * (scene.lens.radius / 220.0).clamp(0.85, 1.35)
+    pen.save()
+    pen.translate(point.x, point.y)
+    pen.scale(scale, scale)
+    pen.global_alpha = min(point.depth * 6.0, 1.0)
+    draw_site(pen, scene, site)
+    pen.restore()
+  }
+}
+
+fn draw_site(pen: Pen, scene: Scene, site: Site) {
+  here = scene.survey.at(site)
+  is_marked = site == scene.selected or scene.hovered == some(site)
+  reach = if here.fields.count > 0 { 28.0 } else if here.is_built() { 18.0 } else { 11.0 }
+  if is_marked {
+    disc(pen, reach, "rgb(8 14 26 / 0.3)", if site == scene.selected { "#fff" } else { "#fff7" })
+  }
+
+  draw_fields(pen, here.fields.count, light(sun_height(scene.sun, site.zenith())))
+  disc(pen, if here.habitats.count > 0 { 12.0 } else { 4.5 }, "#0d1626", "#b9c8e0")
+  if here.habitats.count > 0 {
+    draw_dome(pen, here.heads.residents, scene.day.at(site).warmth)
+  }
+
+  draw_mines(pen, here.mines.count, reach + 26.0)
+
+  name = if here.heads.residents > 0 {
+    "{site.title} · {here.heads.residents}"
+  } else {
+    "{site.title}"
+  }
+
+  if not here.is_built() and not is_marked { pen.global_alpha = 0.62 * pen.global_alpha }
+  label(pen, name, 0.0, reach + 10.0, "#f2f6ff")
+}
+
+fn disc(pen: Pen, radius: F64, inside: Str, edge: Str) {
+  circle(pen, 0.0, 0.0, radius)
+  fill_and_edge(pen, inside, edge)
+}
+
+fn fill_and_edge(pen: Pen, inside: Str, edge: Str) {
+  pen.fill_style = inside
+  pen.stroke_style = edge
+  pen.line_width = 1.3
+  pen.fill()
+  pen.stroke()
+}
+
+fn draw_fields(pen: Pen, count: Int, caught: Percent) {
+  pen.save()
+  step = tau / F64(Kind.solar_field.most)
+  pen.rotate(-step * F64(count - 1) / 2.0)
+  for _ in 0..count {
+    pen.begin_path()
+    pen.rect(-3.8, -25, 7.6, 12)
+    if caught > 0 {
+      fill_and_edge(pen, "hsl({26 + caught / 5} 100% {38 + caught / 4}%)", "#2b1c05")
+    } else {
+      fill_and_edge(pen, "#14233f", "#5d7399")
+    }
+
+    pen.rotate(step)
+  }
+
+  pen.restore()
+}
+
+fn draw_dome(pen: Pen, residents: Int, warmth: Percent) {
+  rgb = if residents == 0 {
+    "93 115 153"
+  } else if warmth < warm_enough_for_children {
+    "240 80 110"
+  } else {
+    "255 176 112"
+  }
+
+  if residents > 0 {
+    glow(pen, 0.0, 0.0, 16.0 + 1.6 * F64(residents).sqrt(), rgb, 0.5)
+  }
+
+  pen.fill_style = "rgb({rgb})"
+  pen.begin_path()
+  pen.arc(0, 3.5, 8, pi, tau)
+  pen.fill()
+}
+
+fn draw_mines(pen: Pen, count: Int, y: F64) {
+  for mine in 0..count {
+    x = 9.0 * (F64(mine) - F64(count - 1) / 2.0)
+    pen.begin_path()
+    for (dx, dy) in [(0.0, -5.5), (4.0, 0.0), (0.0, 5.5), (-4.0, 0.0)] {
+      pen.line_to(x + dx, y + dy)
+    }
+
+    pen.close_path()
+    fill_and_edge(pen, "#8fdcf5", "#0d1626")
+  }
+}

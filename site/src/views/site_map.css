@@ -1,0 +1,22 @@
+.map { flex: none; border: 1px solid var(--line); border-radius: 8px; background: #0c1628; overflow: hidden }
+.band { position: relative; height: 24px }
+
+button {
+  position: absolute;
+  display: grid;
+  place-content: center;
+  width: 24px;
+  height: 24px;
+  min-height: 0;
+  padding: 0;
+  translate: -50%;
+  border-radius: 50%;
+  background: none;
+}
+
+button::before { content: ""; width: 8px; height: 8px; border: 1.5px solid #c3cfe4; border-radius: 50%; box-sizing: border-box }
+.built::before { width: 10px; height: 10px; border-color: var(--space); border-radius: 2px; background: var(--sunlight) }
+.settled::before { width: 14px; height: 14px; border-radius: 50%; background: var(--hearth) }
+.cold::before { background: var(--alarm) }
+button:hover { box-shadow: inset 0 0 0 1.5px #fff7 }
+button[aria-pressed="true"] { box-shadow: inset 0 0 0 1.5px #fff }
