@@ -40,6 +40,16 @@
   padding: 1rem 0 0.75rem 1rem;
 }
 
+.panel {
+  grid-area: panel;
+  padding: 0.5rem 1rem 1rem;
+  border-left: 1px solid var(--line);
+  background: var(--panel);
+  overflow-y: auto;
+}
+
+.pair { display: grid; grid-template-columns: 1fr 1fr; gap: 0.5rem }
+
 @media (width < 1000px) {
   .game {
     grid-template: "top" "globe" min(92vw, 55dvh) "guide" "panel" "record" / minmax(0, 1fr);

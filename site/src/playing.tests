@@ -13,3 +13,7 @@ pub fn open_game() -> BrowserTab {
 pub fn text_of(tab: BrowserTab, selector: Str) -> Text { tab.texts(css(selector)).join(" | ") }
 
 pub fn selected_site(tab: BrowserTab) -> Text { tab.name_of(css(".map [aria-pressed=true]")) }
+
+pub fn skip_years(tab: BrowserTab, years: Int) {
+  for _ in 0..years { tab.click("+1 year") }
+}

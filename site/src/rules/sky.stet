@@ -1,6 +1,6 @@
 // Where the sun is, and how much of its light a panel catches.
 import math { tau }
-import ./calendar { orbit_years }
+import ./calendar { Quarter, in_years, last_quarter, orbit_years }
 import ./vector { Vector }
 
 // Uranus and its moons lie on their sides, so at midsummer the sun is overhead at this latitude.
@@ -61,4 +61,14 @@ pub fn daylight(year: F64, latitude: Int) -> Daylight {
   overhead = sun_latitude(year)
   if (F64(latitude) + overhead).abs() > 90.0 { return :midnight_sun }
   if (F64(latitude) - overhead).abs() >= 90.0 { :polar_night } else { :day_and_night }
+}
+
+// When the polar night next begins or ends at this latitude, if it does before the game is over.
+pub fn next_turn_of_night(now: Quarter, latitude: Int) -> Quarter? {
+  is_night = daylight(in_years(now), latitude) == :polar_night
+  for then in now..=last_quarter {
+    if (daylight(in_years(then), latitude) == :polar_night) != is_night { return then }
+  }
+
+  none
 }

@@ -1,4 +1,3 @@
-import ./calendar { Quarter, in_years }
 import ./sites { Site }
 
 test "the sun crosses the equator every 42 years, and turns back at 82°" {

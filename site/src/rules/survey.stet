@@ -37,7 +37,7 @@ pub fn take_census(roll: Roll, now: Quarter) -> Census {
 // The buildings of one kind at one site, with their average condition.
 pub data Stock { count: Size, state: Condition }
 
-pub fn stock(works: Works, kind: Kind, site: Site, now: Quarter) -> Stock {
+fn stock(works: Works, kind: Kind, site: Site, now: Quarter) -> Stock {
   found = works.buildings.filter(building => building.site == site and building.kind == kind)
   if found.is_empty() { return Stock { count: 0, state: 100 } }
   Stock {
@@ -47,6 +47,14 @@ pub fn stock(works: Works, kind: Kind, site: Site, now: Quarter) -> Stock {
 }
 
 pub data Settlement { heads: Headcount, fields: Stock, mines: Stock, habitats: Stock }
+
+pub fn Settlement.stock(self, kind: Kind) -> Stock {
+  match kind {
+    :solar_field => @fields
+    :ice_mine => @mines
+    :habitat => @habitats
+  }
+}
 
 pub fn Settlement.is_built(self) -> Bool { @fields.count + @mines.count + @habitats.count > 0 }
 

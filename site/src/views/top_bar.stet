@@ -27,7 +27,18 @@ pub view TopBar() {
         <dd id="warmth" class.danger={@warmth < warm_enough_for_children}>"{@warmth}%"</dd>
       </div>
     </dl>
-    <div class="controls"><TimeControls/></div>
+    <div class="controls">
+      <TimeControls/>
+      <button
+        class="ghost icon"
+        aria-label="Undo"
+        data-tip="Undo an order"
+        disabled={not game.can_undo}
+        on.click={game.take_back()}
+      >
+        <Icon name={icons.undo_2}/>
+      </button>
+    </div>
   </header>
 }
 

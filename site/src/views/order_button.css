@@ -1,0 +1,1 @@
+.refused { opacity: 0.45; cursor: not-allowed }

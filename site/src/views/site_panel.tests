@@ -1,0 +1,64 @@
+import test_tabs { css }
+import ../playing { open_game, skip_years, text_of }
+
+with test_tabs
+
+test "each site tells of its own sky" {
+  tab = open_game()
+  expect text_of(tab, "#sky > *") == "Midnight sun, 98% light | Long night in year 35"
+  tab.click("Calphurnia")
+  expect text_of(tab, ".site hgroup > *") == "Calphurnia | South pole, 84°S · 100% ice"
+  expect text_of(tab, "#sky > *") == "Polar night, 0% light | Sunrise in year 32"
+}
+
+test "a field in the polar night makes nothing" {
+  tab = open_game()
+  tab.click("Calphurnia")
+  tab.click("Build solar field")
+  expect text_of(tab, ".solar_field div > *") == "1 solar field | 100% | Making 0 kW on average"
+  expect text_of(tab, "#credits") == "¢4,800"
+}
+
+test "in a shortage the mines stop before the homes feel it" {
+  tab = open_game()
+  skip_years(tab, 10)
+
+  // Two fields at 90% make 270 kW. The homes of 120 people draw 264, and the mines want 180.
+  tab.click("Salvage solar field")
+  expect text_of(tab, ".site li small")
+    == "Making 270 kW on average | 60/60 miners · 3% power | 120/120 beds · 100% power"
+  tab.click("Salvage solar field")
+  expect text_of(tab, ".site li small")
+    == "Making 135 kW on average | 60/60 miners · 0% power | 120/120 beds · 51% power"
+  expect text_of(tab, "#income, #warmth") == "¢0/yr | 51%"
+}
+
+test "an order that's too dear says so, and changes nothing" {
+  tab = open_game()
+  for _ in 0..4 { tab.click("Build ice mine") }
+  expect tab.has_text(css(".toast"), "You're ¢1,200 short.")
+  expect text_of(tab, "#credits, .ice_mine b") == "¢600 | 6 ice mines"
+}
+
+test "a refit costs what its button says, and can't be paid for twice" {
+  tab = open_game()
+  tab.click("Ursula")
+  tab.click("Build habitat")
+  skip_years(tab, 1)
+  expect text_of(tab, "#credits, #refit-site, #refit-all")
+    == "¢5,520 | Refit site ¢24 | Refit all ¢186"
+  tab.double_click(css("#refit-all"))
+  expect text_of(tab, "#credits, .condition") == "¢5,334 | 100%"
+}
+
+test "orders can be undone until time moves on" {
+  tab = open_game()
+  expect tab.is_disabled("Undo")
+  tab.click("Build habitat")
+  tab.click("Build ice mine")
+  tab.click("Undo")
+  expect text_of(tab, "#credits, .site li b")
+    == "¢3,600 | 3 solar fields | 3 ice mines | 4 habitats"
+  skip_years(tab, 1)
+  expect tab.is_disabled("Undo")
+}
