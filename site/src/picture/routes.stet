@@ -72,6 +72,12 @@ pub fn draw_cables(pen: Pen, scene: Scene) {
   }
 }
 
+pub fn draw_plan(pen: Pen, scene: Scene) {
+  trace_route(pen, scene.lens, scene.selected, scene.aimed_at else return)
+  stroke(pen, "rgb(8 14 26 / 0.5)", 5.0)
+  stroke(pen, "#fff", 2.0, dashes: [6.0, 7.0], offset: -scene.pulse)
+}
+
 pub fn draw_convoys(pen: Pen, scene: Scene) {
   for convoy in scene.convoys {
     journey = convoy.journey

@@ -25,7 +25,7 @@ pub fn draw_sites(pen: Pen, scene: Scene) {
 
 fn draw_site(pen: Pen, scene: Scene, site: Site) {
   here = scene.survey.at(site)
-  is_marked = site == scene.selected or scene.hovered == some(site)
+  is_marked = site == scene.selected or scene.hovered == some(site) or scene.aimed_at == some(site)
   reach = if here.fields.count > 0 { 28.0 } else if here.is_built() { 18.0 } else { 11.0 }
   if is_marked {
     disc(pen, reach, "rgb(8 14 26 / 0.3)", if site == scene.selected { "#fff" } else { "#fff7" })
@@ -45,7 +45,7 @@ fn draw_site(pen: Pen, scene: Scene, site: Site) {
     "{site.title}"
   }
 
-  if not here.is_built() and not is_marked { pen.global_alpha = 0.62 * pen.global_alpha }
+  if not here.is_built() and not is_marked { pen.global_alpha = 0.8 * pen.global_alpha }
   label(pen, name, 0.0, reach + 10.0, "#f2f6ff")
 }
 

@@ -29,12 +29,7 @@ pub fn draw_space(pen: Pen, lens: Lens, sun: Vector) {
   }
 
   pen.global_alpha = 1
-  draw_uranus(
-    pen,
-    lens.width / 2.0 + 1.2 * lens.radius,
-    lens.height / 2.0 - 0.66 * lens.radius,
-    0.21 * lens.radius,
-  )
+  draw_uranus(pen, lens.width - 0.26 * lens.radius, 0.32 * lens.radius, 0.14 * lens.radius)
   sunward = lens.project(sun.times(0.55))
   glow(pen, sunward.x, sunward.y, 1.25 * lens.radius, "255 226 170", 0.3)
 }

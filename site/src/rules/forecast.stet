@@ -1,6 +1,7 @@
 // What the coming years would be like, with today's people and nothing new built or refitted.
 import ./calendar { game_years, quarters_a_year, whole_years }
 import ./colony { Colony }
+import ./orders { Party, journey_quarters }
 import ./sites { Site }
 import ./sky { Percent }
 import ./survey { Census, Headcount, Survey }
@@ -37,4 +38,15 @@ pub fn census_after_arrivals(colony: Colony) -> Census {
   }
 
   census
+}
+
+// How warm the homes at `to` would be when a party from `from` got there.
+pub fn warmth_on_arrival(colony: Colony, from: Site, to: Site, party: Party) -> Percent {
+  require colony.refusal(:move(from, to, party)) is none
+
+  // Homes come before mines, so it doesn't matter how many of the party are adults.
+  var census = census_after_arrivals(colony)
+  census[Int(from)].residents -= party
+  census[Int(to)].residents += party
+  Survey(colony.works, census, colony.now + journey_quarters(from, to)).day().at(to).warmth
 }

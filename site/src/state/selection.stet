@@ -1,7 +1,35 @@
-// Which site the player is looking at.
+// Which site the player is looking at, and any cable or move that they're planning from it.
 import ../rules/colony { landing_site }
 import ../rules/sites { Site }
+import ./camera
+import ./game
+
+pub type Purpose = cable | move
+
+pub data Plan { purpose: Purpose, to: Site? = none }
 
 pub var site = landing_site
+pub var plan: Plan? = none
 
-pub fn pick(picked: Site) { @site = picked }
+// While there's a plan, a pick chooses its far end.
+pub fn pick(picked: Site) {
+  if edit @plan is some(plan) {
+    if picked != @site { plan.to = picked }
+  } else {
+    @site = picked
+  }
+}
+
+pub fn go_to(chosen: Site) {
+  drop_plan()
+  pick(chosen)
+  camera.look_at(chosen)
+}
+
+// The clock stops, so that the globe and the figures hold still while the player decides.
+pub fn begin_plan(purpose: Purpose) {
+  game.set_speed(:paused)
+  @plan = Plan { purpose }
+}
+
+pub fn drop_plan() { @plan = none }

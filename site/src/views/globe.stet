@@ -4,7 +4,7 @@ import extra/gestures
 import ../picture/lens { Lens }
 import ../picture/moon { Moon }
 import ../picture/pen { Pen, start_frame }
-import ../picture/routes { draw_cables, draw_convoys, draw_parallels }
+import ../picture/routes { draw_cables, draw_convoys, draw_parallels, draw_plan }
 import ../picture/scene { Scene, site_under }
 import ../picture/settlements { draw_sites }
 import ../picture/space { draw_space }
@@ -16,6 +16,12 @@ import ../state/selection
 
 var pointers = gestures.Pointers.new()
 var hovered: Site? = none
+
+live aimed_at: Site? = match selection.plan {
+  none => none
+  some(plan) if plan.to is none => @hovered
+  some(plan) => plan.to
+}
 
 fn animate(canvas: HTMLCanvasElement) {
   pen = canvas.get_context("2d") else return
@@ -46,6 +52,7 @@ fn draw(pen: Pen, edit moon: Moon, pulse: F64) {
     convoys: game.convoys,
     selected: selection.site,
     hovered: @hovered,
+    aimed_at: @aimed_at,
     pulse,
   }
 
@@ -53,6 +60,7 @@ fn draw(pen: Pen, edit moon: Moon, pulse: F64) {
   moon.draw(pen, scene.lens, scene.sun)
   draw_parallels(pen, scene.lens)
   draw_cables(pen, scene)
+  draw_plan(pen, scene)
   draw_sites(pen, scene)
   draw_convoys(pen, scene)
 }

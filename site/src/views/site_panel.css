@@ -1,7 +1,7 @@
-.site { display: grid; gap: 0.8rem }
+.site { display: grid; gap: 0.7rem; outline: none }
 
 hgroup { display: flex; align-items: baseline; justify-content: space-between }
-h2 { margin: 0; font-size: 1.6rem; font-weight: 400 }
+h2 { margin: 0; font: 400 1.7rem var(--font-heading) }
 hgroup p { margin: 0; color: var(--muted-foreground); font-size: 0.8rem }
 
 figure { margin: 0 }

@@ -6,10 +6,12 @@ import ../rules/sites { Site }
 import ../rules/sky { band_light, daylight, next_turn_of_night }
 import ../state/game
 import ./order_button { OrderButton }
+import ./planner { Planner }
+import ./site_details { Cables, Residents }
 import ./words { kilowatts, latitude_text, money }
 
 pub view SitePanel(site: Site) {
-  <div class="site">
+  <div class="site" tabindex="-1">
     <hgroup>
       <h2>{site.title}</h2>
       <p>"{site.band.title}, {latitude_text(site.band.latitude)} · {site.band.ice}% ice"</p>
@@ -30,6 +32,9 @@ pub view SitePanel(site: Site) {
         "Refit all {money(game.colony.price(:refit(:everywhere)))}"
       </OrderButton>
     </div>
+    <Planner from={site}/>
+    <Cables site={site}/>
+    <Residents site={site}/>
   </div>
 }
 

@@ -1,0 +1,93 @@
+// The forms for the two orders that need a second site: a cable, and a move.
+import icons { Icon }
+import ../rules/colonist { warm_enough_for_children }
+import ../rules/forecast { warmth_on_arrival }
+import ../rules/network { share_after }
+import ../rules/orders { Order, Party, fare, journey_quarters }
+import ../rules/sites { Site, distance }
+import ../state/game
+import ../state/selection { Plan }
+import ./words { money }
+
+pub view Planner(from: Site) {
+  if selection.plan is some(plan) {
+    <PlanForm from={from} plan={plan}/>
+  } else {
+    <div class="pair">
+      <button disabled={game.colony.is_over()} on.click={selection.begin_plan(:cable)}>
+        <Icon name={icons.cable}/>"Lay cable…"
+      </button>
+      <button
+        disabled={game.colony.is_over() or game.survey.at(from).heads.residents == 0}
+        on.click={selection.begin_plan(:move)}
+      >
+        <Icon name={icons.truck}/>"Move people…"
+      </button>
+    </div>
+  }
+}
+
+view PlanForm(from: Site, plan: Plan) {
+  live title = if plan.purpose == :cable { "Cable" } else { "Move" }
+
+  <section id="plan" aria-label="Plan" tabindex="-1" autofocus>
+    if plan.to is some(to) {
+      <h3>"{@title} from {from.title} to {to.title}"</h3>
+      match plan.purpose {
+        :cable => <CableQuote from={from} to={to}/>
+        :move => <MoveQuote key={to} from={from} to={to}/>
+      }
+    } else {
+      <h3>"{@title} from {from.title} to…"</h3>
+      <p>"Pick a site on the globe or the map."</p>
+      <button on.click={selection.drop_plan()}>"Cancel"</button>
+    }
+  </section>
+}
+
+view CableQuote(from: Site, to: Site) {
+  live km = distance(from, to)
+
+  <Confirmation order={some(Order.lay_cable(from, to))} verb="Lay">
+    <p>"It's {@km.with_commas()} km, so {share_after(@km) / 10}% of the power will get through."</p>
+  </Confirmation>
+}
+
+view MoveQuote(from: Site, to: Site) {
+  var party: Party? =
+    Party.of(min(game.survey.at(from).heads.residents, game.colony.free_beds(to)).clamp(1, 20))
+
+  <Confirmation order={@party.map(people => Order.move(from, to, people))} verb="Send">
+    <label>"How many" <input inputmode="numeric" value={edit @party}/></label>
+    <p>
+      "It costs {money(fare(from, to))} each, and takes {3 * journey_quarters(from, to)} months."
+    </p>
+    if @party is some(people) and game.colony.refusal(:move(from, to, people)) is none {
+      warmth = warmth_on_arrival(game.colony, from, to, people)
+      <p class.danger={warmth < warm_enough_for_children}>
+        "Homes there would get {warmth}% of their power."
+      </p>
+    }
+  </Confirmation>
+}
+
+view Confirmation(order: Order?, verb: Str, children: view()) {
+  live refusal = if order is some(given) { game.colony.refusal(given) } else { none }
+
+  fn confirm() {
+    // The button is disabled whenever the order would be refused.
+    game.give(order else return) catch _ { return }
+    selection.drop_plan()
+  }
+
+  <form on.submit={confirm()}>
+    children()
+    if @refusal is some(refusal) { <p class="warning" role="status">{refusal.reason()}</p> }
+    <div class="pair">
+      <button type="button" on.click={selection.drop_plan()}>"Cancel"</button>
+      <button class="primary" disabled={order is none or @refusal is not none}>
+        if order is some(given) { "{verb} for {money(game.colony.price(given))}" } else { {verb} }
+      </button>
+    </div>
+  </form>
+}

@@ -1,0 +1,74 @@
+import test_tabs { BrowserTab, css }
+import ../playing { open_game, selected_site, skip_years, text_of }
+
+with test_tabs
+
+// Katherine is 140° due south of Gertrude, which is 1,928 km.
+test "a cable costs and carries what its quote says" {
+  tab = open_game()
+  tab.click("Lay cable…")
+  tab.click("Katherine")
+  expect text_of(tab, "#plan p") == "It's 1,928 km, so 42% of the power will get through."
+  tab.click("Lay for ¢3,856")
+  expect text_of(tab, "#credits, #cables button") == "¢2,144 | Katherine 42%"
+  tab.click("Katherine 42%")
+  tab.click("Lay cable…")
+  tab.click("Gertrude")
+  expect tab.is_visible("A cable already joins these sites.") and tab.is_disabled("Lay for ¢3,856")
+}
+
+test "a plan that's dropped costs nothing, and picks select again" {
+  tab = open_game()
+  tab.click("Lay cable…")
+  tab.click("Gertrude")
+  expect tab.is_visible("Pick a site on the globe or the map.")
+  tab.click("Ursula")
+  tab.click("Cancel")
+  tab.click("Viola")
+  expect selected_site(tab) == "Viola" and text_of(tab, "#credits") == "¢6,000"
+}
+
+fn plan_move_south() -> BrowserTab {
+  tab = open_game()
+  for target in ["Katherine", "Build habitat", "Gertrude", "Move people…", "Katherine"] {
+    tab.click(target)
+  }
+
+  tab
+}
+
+test "those who move leave at once, and arrive when the quote says" {
+  tab = plan_move_south()
+  tab.type("How many", "12")
+  expect text_of(tab, "#plan p")
+    == "It costs ¢152 each, and takes 15 months. | Homes there would get 0% of their power."
+  tab.click("Send for ¢1,824")
+  expect text_of(tab, "#population, #residents h3")
+    == "100 | 88 adults (28 without work), 0 children"
+  tab.click("Katherine")
+  skip_years(tab, 1)
+  expect text_of(tab, "#residents h3") == "0 adults (0 without work), 0 children, 12 on the way"
+  expect tab.count(css(".crowd .traveling")) == 12
+  skip_years(tab, 1)
+
+  expect text_of(tab, "#residents h3") == "12 adults (12 without work), 0 children"
+  expect tab.count(css(".crowd .chilled")) == 12
+}
+
+test "a move needs a sensible number, the people, the beds and the money" {
+  tab = plan_move_south()
+  for (typed, reason) in [
+    ("101", "This site has 100 residents."),
+    ("41", "That site has 40 free beds. Build a habitat there."),
+    ("24", "You're ¢48 short."),
+    ("", ""),
+    ("0", ""),
+    ("-3", ""),
+    ("2.5", ""),
+  ] {
+    tab.type("How many", typed)
+    tab.press("enter")
+    expect text_of(tab, "#plan p[role=status]") == reason
+    expect tab.is_disabled(css("#plan .primary")) and text_of(tab, "#credits") == "¢3,600"
+  }
+}
