@@ -30,16 +30,6 @@
   font-variant-numeric: tabular-nums;
 }
 
-.guide {
-  grid-area: guide;
-  display: flex;
-  flex-direction: column;
-  justify-content: space-between;
-  gap: 0.75rem;
-  min-height: 0;
-  padding: 1rem 0 0.75rem 1rem;
-}
-
 .panel {
   grid-area: panel;
   padding: 0.5rem 1rem 1rem;

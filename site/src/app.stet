@@ -1,9 +1,10 @@
 import site
+import widgets/dialog
 import widgets/toasts
 import widgets/tooltips
 import ./state/selection
 import ./views/globe { Globe }
-import ./views/site_map { SiteMap }
+import ./views/guide { Guide }
 import ./views/site_panel { SitePanel }
 import ./views/top_bar { TopBar }
 
@@ -13,8 +14,9 @@ view Page() {
   <main class="game dark">
     <TopBar/>
     <Globe/>
-    <aside class="guide"><SiteMap/></aside>
+    <Guide/>
     <aside class="panel"><SitePanel site={selection.site}/></aside>
+    <dialog.ConfirmDialog/>
     <toasts.ToastList/>
     <tooltips.Tooltips/>
   </main>

@@ -1,11 +1,25 @@
 // Helpers for the page tests.
+import json
 import test_tabs { BrowserTab, css, open_blank_tab }
+import ./rules/history { History }
+import ./rules/orders { Order }
+
+pub const save_key = "forty-years-of-daylight"
+
+// A game in which these orders were given at the landing, and none since.
+pub fn left_alone(years: Int, orders: [Order] = []) -> History {
+  var history = History()
+  for order in orders { history.carry_out(order) }
+  for _ in 0..4 * years { history.pass_quarter() }
+  history
+}
 
 // Shading the moon is slow, so the tests run at few frames a second.
-pub fn open_game() -> BrowserTab {
+pub fn open_game(from: History? = none) -> BrowserTab {
   tab = open_blank_tab()
   tab.resize(1280, 800)
   tab.set_frame_rate(4)
+  if from is some(history) { tab.store(:local, save_key, json.encode(history)) }
   tab.visit("/")
   tab
 }

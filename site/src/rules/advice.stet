@@ -8,9 +8,9 @@ import ./sites { Site }
 import ./sky { sun_latitude }
 import ./survey { Day, Survey }
 
-pub type Urgency = danger | warning | hint
+pub type Urgency = hint | warning | danger
 
-pub data Advice { urgency: Urgency, key headline: Text, remedy: Text, site: Site? = none }
+pub data Advice { urgency: Urgency, key headline: Text, remedy: Text, site: Site }
 
 // The most urgent comes first.
 pub fn advise(colony: Colony, survey: Survey, day: Day, outlooks: [Outlook]) -> List<Advice> {

@@ -1,6 +1,10 @@
 // The game that's being played, and the clock that moves it on.
+import storage
 import extra/undo
+import widgets/toasts
+import ../rules/advice { advise }
 import ../rules/calendar { in_years, quarters_a_year, whole_years }
+import ../rules/forecast { forecast }
 import ../rules/history { History }
 import ../rules/orders { Order }
 
@@ -10,8 +14,14 @@ pub table Speed | title: Str | quarters_a_second: F64 {
   fast          | "Fast"     | 8.0
 }
 
-pub var history = History()
+live saved =
+  storage.slot("forty-years-of-daylight", History(), on.outside_change: follow_other_tab())
+
+pub var history = @saved.value
 pub var speed = Speed.paused
+
+// The forecast is too costly to redo every quarter, so it's renewed at each checkpoint.
+pub var outlooks = forecast(@history.colony)
 
 // How far the clock has gone toward the next quarter, from 0 to 1.
 var progress = 0.0
@@ -23,6 +33,7 @@ pub live can_undo = @undo_steps.can_undo()
 pub live colony = @history.colony
 pub live survey = @colony.survey()
 pub live day = @survey.day()
+pub live advice = advise(@colony, @survey, @day, @outlooks)
 pub live convoys = @colony.roll.convoys()
 pub live year = whole_years(@colony.now)
 pub live exact_year = in_years(@colony.now) + @progress / F64(quarters_a_year)
@@ -31,28 +42,64 @@ pub fn give(order: Order) {
   before = copy @history
   @history.carry_out(order)
   @undo_steps.record(before)
+  checkpoint()
 }
 
-pub fn take_back() { @undo_steps.undo(edit @history) }
+pub fn take_back() {
+  if @undo_steps.undo(edit @history) { checkpoint() }
+}
+
+pub fn start_over() {
+  load(History())
+  checkpoint()
+}
+
+// Two tabs share one colony, so a tab stops its own clock when the other one moves on.
+fn follow_other_tab() { load(@saved.value) }
+
+fn load(take loaded: History) {
+  @history = loaded
+  @outlooks = forecast(@colony)
+  @speed = :paused
+  @progress = 0.0
+  @undo_steps.clear()
+}
+
+// This is done at each order, each pause and each new year.
+fn checkpoint() {
+  @outlooks = forecast(@colony)
+  @saved.set(@history)
+}
 
 pub fn set_speed(chosen: Speed) {
-  @speed = if @colony.is_over() { :paused } else { chosen }
+  if @colony.is_over() or chosen == @speed { return }
+  @speed = chosen
+  checkpoint()
 }
 
 pub fn skip_a_year() {
-  set_speed(:paused)
+  @speed = :paused
   for _ in 0..quarters_a_year { pass_quarter() }
+  if @colony.now % quarters_a_year != 0 { checkpoint() }
 }
 
 fn pass_quarter() {
   @history.pass_quarter()
   @undo_steps.clear()
-  if @colony.is_over() { stop_the_clock() }
+  if @colony.is_over() { (@speed, @progress) = (:paused, 0.0) }
+  if @colony.is_over() or @colony.now % quarters_a_year == 0 { checkpoint() }
 }
 
-fn stop_the_clock() {
-  set_speed(:paused)
-  @progress = 0.0
+// Stops the clock whenever the most urgent advice becomes more urgent.
+fn pass_quarter_watchfully() {
+  before = @advice.first()?.urgency else :hint
+  pass_quarter()
+  worst = @advice.first() else return
+  if Int(worst.urgency) > Int(before) {
+    toasts.show("Paused. {worst.headline}", kind: :warning)
+    @progress = 0.0
+    set_speed(:paused)
+  }
 }
 
 task run_clock {
@@ -67,7 +114,7 @@ task run_clock {
     last_frame = now
     while @progress >= 1.0 {
       @progress -= 1.0
-      pass_quarter()
+      pass_quarter_watchfully()
     }
   }
 }

@@ -1,5 +1,5 @@
 import test_tabs { css }
-import ../playing { open_game, skip_years, text_of }
+import ../playing { left_alone, open_game, skip_years, text_of }
 
 with test_tabs
 
@@ -20,8 +20,7 @@ test "a field in the polar night makes nothing" {
 }
 
 test "in a shortage the mines stop before the homes feel it" {
-  tab = open_game()
-  skip_years(tab, 10)
+  tab = open_game(from: left_alone(10))
 
   // Two fields at 90% make 270 kW. The homes of 120 people draw 264, and the mines want 180.
   tab.click("Salvage solar field")

@@ -1,0 +1,50 @@
+import test_tabs { wait }
+import ../playing { left_alone, open_game, save_key, text_of }
+
+with test_tabs
+
+test "a reload keeps the colony, and stops the clock" {
+  tab = open_game()
+  tab.click("Build habitat")
+  tab.reload()
+  expect text_of(tab, "#credits") == "¢3,600"
+  tab.click("Play")
+  wait(3s)
+  tab.reload()
+  wait(3s)
+  expect text_of(tab, "#year, #credits") == "1 of 168 | ¢5,520"
+}
+
+test "two tabs spend from one purse, and neither can undo the other's order" {
+  (first, second) = (open_game(), open_game())
+  first.click("Build habitat")
+  second.click("Build ice mine")
+  expect text_of(first, "#credits") == "¢1,800" and text_of(second, "#credits") == "¢1,800"
+  expect first.is_disabled("Undo")
+  first.click("Play")
+  second.click("Fast")
+  wait(1750ms)
+  second.click("Pause")
+  expect first.attribute("Pause", "aria-pressed") == some("true")
+  expect text_of(first, "header dd") == text_of(second, "header dd")
+  expect text_of(first, "#year") == "3 of 168"
+}
+
+test "a save with people unaccounted for isn't believed" {
+  tab = open_game(from: left_alone(1))
+  text = tab.stored(:local, save_key) else panic("nothing was saved")
+  tab.store(:local, save_key, text.replace(`"ever_lived":104`, `"ever_lived":105`))
+  tab.reload()
+  expect text_of(tab, "#year, #population") == "0 of 168 | 100"
+}
+
+test "a colony is abandoned only if the player agrees" {
+  tab = open_game(from: left_alone(3))
+  tab.click("New colony")
+  tab.press("escape")
+  expect text_of(tab, "#year") == "3 of 168"
+  tab.click("New colony")
+  tab.click("Abandon it")
+  tab.reload()
+  expect text_of(tab, "#year") == "0 of 168"
+}

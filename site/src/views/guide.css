@@ -1,0 +1,39 @@
+aside {
+  grid-area: guide;
+  display: flex;
+  flex-direction: column;
+  justify-content: space-between;
+  gap: 0.6rem;
+  min-height: 0;
+  padding: 0.9rem 0 0.6rem 1rem;
+}
+
+.notes { display: grid; gap: 0.4rem; outline: none; overflow-y: auto; scrollbar-width: thin }
+
+.welcome { display: grid; gap: 0.5rem; margin-bottom: 0.3rem }
+.welcome h2 { margin: 0; color: var(--sunlight); font: 400 1.45rem/1.15 var(--font-heading) }
+.welcome p { margin: 0; font-size: 0.85rem }
+
+.advice {
+  display: grid;
+  gap: 0.1rem;
+  height: max-content;
+  padding: 0.4rem 0.55rem;
+  border: 1px solid var(--line);
+  border-radius: 6px;
+  background: var(--panel);
+  font-size: 0.8rem;
+  line-height: 1.3;
+  text-align: left;
+  white-space: normal;
+}
+
+.advice:hover { background: var(--raised) }
+.advice b { font-weight: 500 }
+.advice small { color: var(--muted-foreground); font-size: 0.75rem }
+.is-warning { border-color: var(--hearth); color: var(--hearth) }
+.is-danger { border-color: var(--alarm); color: #ff8fa3 }
+
+@media (width < 1000px) {
+  aside { flex-direction: column-reverse; padding: 0.5rem 1rem }
+}

@@ -1,0 +1,36 @@
+// The column beside the globe: what needs attention, and the map of sites.
+import icons { Icon }
+import ../rules/roll { founders }
+import ../state/game
+import ../state/selection
+import ./site_map { SiteMap }
+
+pub view Guide() {
+  <aside>
+    <div class="notes" tabindex="-1">
+      if game.colony.now == 0 { <Welcome/> }
+      for advice in game.advice {
+        <button
+          class="plain advice is-{advice.urgency.name}"
+          on.click={selection.go_to(advice.site)}
+        >
+          <b>{advice.headline}</b>
+          if game.colony.now > 0 { <small>{advice.remedy}</small> }
+        </button>
+      }
+    </div>
+    <SiteMap/>
+  </aside>
+}
+
+view Welcome() {
+  <section class="welcome">
+    <h2>"The sun won't set for a generation."</h2>
+    <p>
+      "Then it won't rise for forty years. Bring Titania's {founders} settlers through two orbits, and end with more than you began."
+    </p>
+    <button class="primary" on.click={game.set_speed(:normal)}>
+      <Icon name={icons.play}/>"Let the years pass"
+    </button>
+  </section>
+}

@@ -1,0 +1,30 @@
+import test_tabs { css, wait }
+import ../playing { left_alone, open_game, selected_site, text_of }
+
+with test_tabs
+
+test "the first screen says what to do, and its advice follows each order" {
+  tab = open_game()
+  expect text_of(tab, ".advice b")
+    == "Homes at Gertrude go cold by year 29. | 40 adults at Gertrude have no work."
+  tab.click("Build solar field")
+  tab.click("Build ice mine")
+  expect text_of(tab, ".advice b")
+    == "Homes at Gertrude go cold by year 30. | 20 adults at Gertrude have no work."
+  tab.click("Viola")
+  tab.click(css(".advice:last-child"))
+  expect selected_site(tab) == "Gertrude"
+  tab.click("Let the years pass")
+  wait(3s)
+  expect text_of(tab, "#year") == "1 of 168"
+}
+
+test "the clock stops once when the cold is ten years off" {
+  tab = open_game(from: left_alone(16))
+  tab.click("Fast")
+  wait(3s)
+  expect text_of(tab, "#year, .is-warning b") == "18 of 168 | Homes at Gertrude go cold by year 28."
+  tab.click("Fast")
+  wait(1750ms)
+  expect text_of(tab, "#year") == "21 of 168"
+}
