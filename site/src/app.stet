@@ -5,6 +5,7 @@ import widgets/tooltips
 import ./state/selection
 import ./views/globe { Globe }
 import ./views/guide { Guide }
+import ./views/record { Record }
 import ./views/site_panel { SitePanel }
 import ./views/top_bar { TopBar }
 
@@ -16,6 +17,7 @@ view Page() {
     <Globe/>
     <Guide/>
     <aside class="panel"><SitePanel site={selection.site}/></aside>
+    <Record/>
     <dialog.ConfirmDialog/>
     <toasts.ToastList/>
     <tooltips.Tooltips/>

@@ -12,6 +12,7 @@ pub const forecast_years = 42
 pub data Outlook { year: Int, coldest: Site, warmth: Percent, yearly_income: Size }
 
 pub fn forecast(colony: Colony) -> List<Outlook> {
+  if colony.is_over() { return [] }
   census = census_after_arrivals(colony)
   this_year = whole_years(colony.now)
   var outlooks = List<Outlook>()

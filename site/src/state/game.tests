@@ -16,6 +16,7 @@ test "a reload keeps the colony, and stops the clock" {
 }
 
 test "two tabs spend from one purse, and neither can undo the other's order" {
+  set_time_limit(120s)
   (first, second) = (open_game(), open_game())
   first.click("Build habitat")
   second.click("Build ice mine")

@@ -12,6 +12,7 @@ import ../rules/sites { Site }
 import ../rules/sky { sun_at }
 import ../state/camera
 import ../state/game
+import ../state/preview
 import ../state/selection
 
 var pointers = gestures.Pointers.new()
@@ -44,10 +45,10 @@ fn draw(pen: Pen, edit moon: Moon, pulse: F64) {
   (width, height) = start_frame(pen)
   scene = Scene {
     lens: Lens(camera.viewpoint, width, height),
-    sun: sun_at(game.exact_year, camera.turn),
+    sun: sun_at(preview.exact_year, camera.turn),
     year: game.exact_year,
-    survey: game.survey,
-    day: game.day,
+    survey: preview.survey,
+    day: preview.day,
     cables: game.colony.works.cables,
     convoys: game.convoys,
     selected: selection.site,
@@ -96,5 +97,6 @@ pub view Globe() {
       on.pointercancel={@pointers.cancel(event)}
       on.pointerleave={@hovered = none}
     ></canvas>
+    if preview.year is some(year) { <p>"Today's colony in the light of year {year}"</p> }
   </div>
 }

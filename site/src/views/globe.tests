@@ -74,3 +74,21 @@ test "a touch that's interrupted picks nothing, and lets the globe turn with tim
   click(tab, 0.0, 0.0)
   expect selected_site(tab) == "Nerissa"
 }
+
+test "pointing at a year shows its light, and the fields that it dims" {
+  tab = face_adriana()
+  tab.click("Build solar field")
+  petal = 19.0 / 220.0
+  wait(250ms)
+  expect color(tab, 0.2, 0.65).r > 100 and color(tab, -0.35, -0.85).r < 30
+  expect color(tab, 0.0, petal).r == 255
+
+  // A third of the way along is midwinter in the north.
+  tab.point_at(css("#record"), 330.0, 30.0)
+  wait(250ms)
+  expect color(tab, 0.2, 0.65).r < 30 and color(tab, -0.35, -0.85).r > 100
+  expect color(tab, 0.0, petal).g < 140
+  tab.hover("Play")
+  wait(250ms)
+  expect color(tab, 0.0, petal).g > 200
+}

@@ -1,0 +1,56 @@
+import test_tabs { BrowserTab, css, wait }
+import ../playing { left_alone, open_game, text_of }
+
+with test_tabs
+
+fn x_of(tab: BrowserTab, year: Int) -> F64 {
+  58.0 + (tab.bounding_box(css("#record")).width - 58.0) * (F64(year) - 0.6) / 168.0
+}
+
+// The level of prosperity whose color is at this point, if any is.
+fn level_at(tab: BrowserTab, year: Int, y: F64) -> Prosperity? {
+  color = tab.color_at(css("#record"), x_of(tab, year), y)
+  Prosperity.all.first_where(
+    level => level.color == "#{color.r.hex(2)}{color.g.hex(2)}{color.b.hex(2)}"
+  )
+}
+
+test "each band has the color of its fortune and the thickness of its people" {
+  tab = open_game(from: left_alone(2, orders: [
+    :build(:habitat, :adriana), :move(:gertrude, :adriana, 2),
+  ]))
+  wait(250ms)
+  (pole, equator, south) = (8.5, 59.5, 110.5)
+  expect level_at(tab, 1, pole) == some(:thriving)
+    and level_at(tab, 1, pole + 5.0) == some(:thriving)
+  expect level_at(tab, 1, equator) == some(:freezing) and level_at(tab, 1, equator + 5.0) is none
+  expect level_at(tab, 1, south) is none and level_at(tab, 3, pole) is none
+  tab.point_at(css("#record"), x_of(tab, 1), 30.0)
+  expect text_of(tab, "#reading") == "Year 1: 102 thriving at 84°N, 2 freezing at 0°"
+}
+
+test "the forecast shows the cold to come, and changes with what's built" {
+  tab = open_game()
+  wait(250ms)
+  expect level_at(tab, 5, 125.0) == some(:thriving)
+  expect level_at(tab, 40, 143.5) == some(:freezing) and level_at(tab, 40, 140.0) is none
+  for target in ["Lay cable…", "Katherine", "Lay for ¢3,856", "Katherine", "Build solar field"] {
+    tab.click(target)
+  }
+
+  tab.point_at(css("#record"), x_of(tab, 40), 30.0)
+
+  // The field averages 53% of 90 kW, of which the worn cable passes 19%. The homes need 280 kW.
+  expect text_of(tab, "#reading") == "Year 40: forecast warmth 3%, income ¢0"
+}
+
+test "the light is behind the bands, and the keys read the years too" {
+  tab = open_game()
+  wait(250ms)
+  expect tab.color_at(css("#record"), x_of(tab, 55), 110.0).r == 82
+  expect tab.color_at(css("#record"), x_of(tab, 55), 8.0).r == 12
+  tab.press_in(css("#record"), "right")
+  expect text_of(tab, "#reading") == "Year 1: forecast warmth 100%, income ¢1,900"
+  tab.press("tab")
+  expect text_of(tab, "#reading") == ""
+}
