@@ -30,14 +30,6 @@
   font-variant-numeric: tabular-nums;
 }
 
-.panel {
-  grid-area: panel;
-  padding: 0.5rem 1rem 1rem;
-  border-left: 1px solid var(--line);
-  background: var(--panel);
-  overflow-y: auto;
-}
-
 .pair { display: grid; grid-template-columns: 1fr 1fr; gap: 0.5rem }
 
 @media (width < 1000px) {

@@ -6,7 +6,7 @@ import ./state/selection
 import ./views/globe { Globe }
 import ./views/guide { Guide }
 import ./views/record { Record }
-import ./views/site_panel { SitePanel }
+import ./views/panel { Panel }
 import ./views/top_bar { TopBar }
 
 const config = site.Config { base: "./", wasm: ["site/src/picture/shading"] }
@@ -16,7 +16,7 @@ view Page() {
     <TopBar/>
     <Globe/>
     <Guide/>
-    <aside class="panel"><SitePanel site={selection.site}/></aside>
+    <Panel/>
     <Record/>
     <dialog.ConfirmDialog/>
     <toasts.ToastList/>

@@ -17,7 +17,9 @@ const forecast_height = 22.0
 const axis_top = forecast_top + forecast_height
 
 // The light on each band in each year, in percent.
-const sunshine: List<List<Int>> = Band.all.map(band => List.filled_by(game_years, year => band_light(F64(year) + 0.5, band.latitude)))
+const sunshine: List<List<Int>> = Band.all.map(
+  band => List.filled_by(game_years, year => band_light(F64(year) + 0.5, band.latitude))
+)
 
 pub data Chart { pen: Pen, width: F64 }
 
@@ -26,7 +28,9 @@ pub fn year_under(x: F64, width: F64) -> Int {
 }
 
 // Whole pixels leave no seams between the years.
-fn Chart.x(self, year: F64) -> F64 { (gutter + (@width - gutter) * year / F64(game_years)).round() }
+fn Chart.x(self, year: F64) -> F64 {
+  (gutter + (@width - gutter) * year / F64(game_years)).round()
+}
 
 // Fills part of the column for the twelve months that lead up to `year`.
 fn Chart.fill_year(self, year: Int, top: F64, height: F64, color: Str) {
@@ -38,7 +42,12 @@ fn Chart.fill_year(self, year: Int, top: F64, height: F64, color: Str) {
 pub fn Chart.draw_light(self) {
   for row, lights in sunshine {
     for index, light in lights {
-      @fill_year(index + 1, F64(row) * row_height, row_height, "rgb({12 + light * 7 / 10} {20 + light / 2} {38 + light / 10})")
+      @fill_year(
+        index + 1,
+        F64(row) * row_height,
+        row_height,
+        "rgb({12 + light * 7 / 10} {20 + light / 2} {38 + light / 10})",
+      )
     }
   }
 }
@@ -71,7 +80,10 @@ pub fn Chart.draw_axes(self) {
   @pen.fill_style = "#97a5bd"
   @pen.text_baseline = :middle
   @pen.text_align = :right
-  for row, band in Band.all { @pen.fill_text(latitude_text(band.latitude), gutter - 7.0, (F64(row) + 0.5) * row_height) }
+  for row, band in Band.all {
+    @pen.fill_text(latitude_text(band.latitude), gutter - 7.0, (F64(row) + 0.5) * row_height)
+  }
+
   @pen.fill_text("Forecast", gutter - 7.0, forecast_top + forecast_height / 2.0)
   for year in 0..=game_years by 21 {
     @pen.text_align = if year == game_years { :right } else { :center }

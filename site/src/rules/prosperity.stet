@@ -1,6 +1,5 @@
 // How well each band of latitude is doing, which the game records once a year.
 import json { Json }
-import ./calendar { quarters_a_year }
 import ./colonist { warm_enough_for_children, warm_enough_to_live }
 import ./sites { Band, Site }
 import ./survey { Day, Survey }
@@ -36,7 +35,7 @@ pub fn band_records(survey: Survey, day: Day) -> List<BandRecord> {
     people = sites.sum(site => survey.at(site).heads.residents)
     if people == 0 { return none }
     warmth = sites.sum(site => survey.at(site).heads.residents * day.at(site).warmth) / people
-    income = sites.sum(site => day.at(site).income) * quarters_a_year / people
+    income = sites.sum(site => day.at(site).yearly_income()) / people
     some(BandRecord { band, people, prosperity: prosperity(warmth, income) })
   })
 }

@@ -110,6 +110,8 @@ pub fn Survey.flow(self, sun: Vector) -> Flow {
 // its homes and its mines get, and `income` is for a quarter of such days.
 pub data Reading { made: Size, warmth: Percent, mining: Percent, income: Size }
 
+pub fn Reading.yearly_income(self) -> Size { @income * quarters_a_year }
+
 // Where the colony's power goes, in average kilowatts.
 pub data Budget { homes: Size, mines: Size, lost: Size, unused: Size }
 

@@ -8,6 +8,14 @@ pub type Purpose = cable | move
 
 pub data Plan { purpose: Purpose, to: Site? = none }
 
+pub table Tab | title: Str {
+  site        | "Site"
+  colony      | "Colony"
+  people      | "People"
+  chronicle   | "Chronicle"
+}
+
+pub var tab = Tab.site
 pub var site = landing_site
 pub var plan: Plan? = none
 
@@ -16,8 +24,13 @@ pub fn pick(picked: Site) {
   if edit @plan is some(plan) {
     if picked != @site { plan.to = picked }
   } else {
-    @site = picked
+    (@site, @tab) = (picked, :site)
   }
+}
+
+pub fn open(chosen: Tab) {
+  drop_plan()
+  @tab = chosen
 }
 
 pub fn go_to(chosen: Site) {
