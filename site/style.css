@@ -30,6 +30,10 @@
   font-variant-numeric: tabular-nums;
 }
 
+.story { display: grid; gap: 0.5rem; margin-bottom: 0.3rem }
+.story h2 { margin: 0; color: var(--sunlight); font: 400 1.45rem/1.15 var(--font-heading) }
+.story p { margin: 0; font-size: 0.85rem }
+
 .pair { display: grid; grid-template-columns: 1fr 1fr; gap: 0.5rem }
 
 @media (width < 1000px) {

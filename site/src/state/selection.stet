@@ -46,3 +46,8 @@ pub fn begin_plan(purpose: Purpose) {
 }
 
 pub fn drop_plan() { @plan = none }
+
+pub fn start_over() {
+  game.start_over()
+  go_to(landing_site)
+}

@@ -10,12 +10,9 @@ aside {
 
 .notes { display: grid; gap: 0.4rem; outline: none; overflow-y: auto; scrollbar-width: thin }
 
-.welcome { display: grid; gap: 0.5rem; margin-bottom: 0.3rem }
-.welcome h2 { margin: 0; color: var(--sunlight); font: 400 1.45rem/1.15 var(--font-heading) }
-.welcome p { margin: 0; font-size: 0.85rem }
-
 .advice {
   display: grid;
+  justify-content: start;
   gap: 0.1rem;
   height: max-content;
   padding: 0.4rem 0.55rem;

@@ -3,19 +3,21 @@ import icons { Icon }
 import ../rules/roll { founders }
 import ../state/game
 import ../state/selection
+import ./ending { Ending }
 import ./site_map { SiteMap }
 
 pub view Guide() {
   <aside>
     <div class="notes" tabindex="-1">
       if game.colony.now == 0 { <Welcome/> }
+      if game.colony.outcome() is some(outcome) { <Ending outcome={outcome}/> }
       for advice in game.advice {
         <button
           class="plain advice is-{advice.urgency.name}"
           on.click={selection.go_to(advice.site)}
         >
           <b>{advice.headline}</b>
-          if game.colony.now > 0 { <small>{advice.remedy}</small> }
+          <small>{advice.remedy}</small>
         </button>
       }
     </div>
@@ -24,7 +26,7 @@ pub view Guide() {
 }
 
 view Welcome() {
-  <section class="welcome">
+  <section class="story">
     <h2>"The sun won't set for a generation."</h2>
     <p>
       "Then it won't rise for forty years. Bring Titania's {founders} settlers through two orbits, and end with more than you began."

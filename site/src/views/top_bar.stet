@@ -19,8 +19,7 @@ action ask_to_start_over() {
     accept: "Abandon it",
     is_destructive: true,
   ) {
-    game.start_over()
-    selection.go_to(landing_site)
+    selection.start_over()
   }
 }
 
