@@ -3,6 +3,8 @@ import widgets/dialog
 import widgets/toasts
 import widgets/tooltips
 import ./state/selection
+import ./state/commands
+import ./views/help { Help }
 import ./views/globe { Globe }
 import ./views/guide { Guide }
 import ./views/record { Record }
@@ -12,12 +14,13 @@ import ./views/top_bar { TopBar }
 const config = site.Config { base: "./", wasm: ["site/src/picture/shading"] }
 
 view Page() {
-  <main class="game dark">
+  <main class="game dark" on.keydown={commands.press(event)}>
     <TopBar/>
     <Globe/>
     <Guide/>
     <Panel/>
     <Record/>
+    if commands.shows_help { <Help/> }
     <dialog.ConfirmDialog/>
     <toasts.ToastList/>
     <tooltips.Tooltips/>

@@ -5,6 +5,7 @@ import ../rules/calendar { game_years, in_years }
 import ../rules/colonist { warm_enough_for_children }
 import ../rules/colony { landing_site }
 import ../rules/sky { sun_latitude }
+import ../state/commands
 import ../state/game { Speed }
 import ../state/selection
 import ./words { latitude_text, money }
@@ -62,6 +63,14 @@ pub view TopBar() {
         on.click={ask_to_start_over()}
       >
         <Icon name={icons.rocket}/>
+      </button>
+      <button
+        class="ghost icon"
+        aria-label="Help"
+        data-tip="How to play"
+        on.click={commands.open_help()}
+      >
+        <Icon name={icons.circle_question_mark}/>
       </button>
     </div>
   </header>

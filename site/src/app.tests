@@ -1,0 +1,47 @@
+import test_tabs { css, wait }
+import ./playing { open_game, text_of }
+
+with test_tabs
+
+test "the keys do what the help says" {
+  tab = open_game()
+  tab.click("Build habitat")
+  tab.press("control+z")
+  tab.press("y")
+  expect text_of(tab, "#year, #credits") == "1 of 168 | ¢7,920"
+  tab.click("Lay cable…")
+  expect tab.count(css("#plan")) == 1
+  tab.press("escape")
+  expect tab.count(css("#plan")) == 0
+  for (key, speed) in [("p", "Play"), ("p", "Pause"), ("f", "Fast")] {
+    tab.press(key)
+    expect tab.attribute(speed, "aria-pressed") == some("true")
+  }
+}
+
+test "no time passes while the help is open" {
+  tab = open_game()
+  tab.click("Fast")
+  tab.press("?")
+  wait(2s)
+  tab.click("Back to the colony")
+  expect text_of(tab, "#year") == "0 of 168"
+}
+
+test "every tab fits a phone" {
+  tab = open_game()
+  tab.resize(360, 740)
+  for name in ["Colony", "People", "Chronicle"] {
+    expect not tab.overflows_horizontally(css("html"))
+    tab.click(css("[role=tab]", text: name))
+  }
+
+  expect not tab.overflows_horizontally(css("html"))
+}
+
+test "random clicking breaks nothing" {
+  set_time_limit(120s)
+  tab = open_game()
+  tab.run_random_steps(60)
+  expect tab.count(css("#population")) == 1
+}
