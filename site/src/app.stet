@@ -1,3 +1,4 @@
+// Forty Years of Daylight: a colony on Titania follows the sun from pole to pole.
 import site
 import widgets/dialog
 import widgets/toasts
@@ -14,7 +15,7 @@ import ./views/top_bar { TopBar }
 const config = site.Config { base: "./", wasm: ["site/src/picture/shading"] }
 
 view Page() {
-  <main class="game dark" on.keydown={commands.press(event)}>
+  <main class="game" on.keydown={commands.press(event)}>
     <TopBar/>
     <Globe/>
     <Guide/>

@@ -6,7 +6,7 @@ import ../rules/forecast { Outlook }
 import ../rules/prosperity { BandRecord, prosperity }
 import ../rules/sites { Band }
 import ../rules/sky { band_light }
-import ../views/words { latitude_text }
+import ../words { latitude_text }
 import ./pen { Pen, small_font }
 
 const gutter = 58.0
@@ -86,6 +86,7 @@ pub fn Chart.draw_axes(self) {
 
   @pen.fill_text("Forecast", gutter - 7.0, forecast_top + forecast_height / 2.0)
   for year in 0..=game_years by 21 {
+    if @width < 500.0 and year % 42 != 0 { continue }
     @pen.text_align = if year == game_years { :right } else { :center }
     @pen.fill_text("{year}", @x(F64(year)), axis_top + 11.0)
   }

@@ -58,9 +58,11 @@ pub fn draw_cables(pen: Pen, scene: Scene) {
     forward =
       (carried.get((cable.from, cable.to)) else 0) - (carried.get((cable.to, cable.from)) else 0)
     trace_route(pen, scene.lens, cable.from, cable.to)
-    stroke(pen, "rgb(8 14 26 / 0.8)", 4.0)
-    stroke(pen, if forward == 0 { "#5d7399" } else { "#b98a2e" }, 1.3)
-    if forward != 0 {
+    if forward == 0 {
+      stroke(pen, "#465a7d", 1.6)
+    } else {
+      stroke(pen, "rgb(8 14 26 / 0.8)", 4.0)
+      stroke(pen, "#b98a2e", 1.3)
       stroke(
         pen,
         "#fff0b8",

@@ -27,10 +27,10 @@ pub fn advise(colony: Colony, survey: Survey, day: Day, outlooks: [Outlook]) -> 
 fn where_the_light_is(year: F64, verb: Str) -> Text {
   latitude = sun_latitude(year)
   if latitude.abs() < 30.0 {
-    return "The sun {verb} near the equator. Cable in fields from three sites spread round it, so one always has daylight."
+    return "The sun {verb} near the equator. Build fields at three sites spread round it, and lay cable to them."
   }
 
-  "The sun {verb} over the {if latitude > 0.0 { "north" } else { "south" }}. Cable in fields from there."
+  "The sun {verb} over the {if latitude > 0.0 { "north" } else { "south" }}. Build fields there, and lay cable or move people."
 }
 
 fn cold_now(colony: Colony, day: Day) -> Advice {

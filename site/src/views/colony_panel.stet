@@ -5,7 +5,7 @@ import ../rules/colonist { warm_enough_for_children }
 import ../rules/sites { Site }
 import ../state/game
 import ../state/selection
-import ./words { kilowatts, money }
+import ../words { kilowatts, money }
 
 data SiteRow { site: Site, people: Int, made: Int, warmth: Int, income: Int }
 
@@ -31,7 +31,7 @@ pub view ColonyPanel() {
     column("warmth", "Warm", numeric: true),
     column("income", "¢/yr", numeric: true),
   ]
-  live table = data_table.table(@rows, row => row.site.name, @columns, is_paged: false)
+  live table = data_table.table(@rows, row => row.site.name, @columns, default_sort: "-people")
 
   <div class="stack">
     <PowerBudget/>

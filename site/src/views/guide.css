@@ -32,5 +32,5 @@ aside {
 .is-danger { border-color: var(--alarm); color: #ff8fa3 }
 
 @media (width < 1000px) {
-  aside { flex-direction: column-reverse; padding: 0.5rem 1rem }
+  aside { padding: 0.5rem 1rem }
 }

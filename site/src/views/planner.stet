@@ -7,7 +7,7 @@ import ../rules/orders { Order, Party, fare, journey_quarters }
 import ../rules/sites { Site, distance }
 import ../state/game
 import ../state/selection { Plan }
-import ./words { money }
+import ../words { money }
 
 pub view Planner(from: Site) {
   if selection.plan is some(plan) {

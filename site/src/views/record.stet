@@ -6,7 +6,7 @@ import ../rules/calendar { in_years }
 import ../rules/prosperity { Prosperity }
 import ../state/game
 import ../state/preview
-import ./words { latitude_text, money }
+import ../words { latitude_text, money }
 
 fn paint(canvas: HTMLCanvasElement) {
   pen = canvas.get_context("2d") else return

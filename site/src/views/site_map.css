@@ -15,7 +15,8 @@ button {
 }
 
 button::before { content: ""; width: 8px; height: 8px; border: 1.5px solid #c3cfe4; border-radius: 50%; box-sizing: border-box }
-.built::before { width: 10px; height: 10px; border-color: var(--space); border-radius: 2px; background: var(--sunlight) }
+.built::before { width: 10px; height: 10px; border-color: var(--space); border-radius: 2px; background: #7f93b8 }
+.making::before { background: var(--sunlight) }
 .settled::before { width: 14px; height: 14px; border-radius: 50%; background: var(--hearth) }
 .cold::before { background: var(--alarm) }
 button:hover { box-shadow: inset 0 0 0 1.5px #fff7 }

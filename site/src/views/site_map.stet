@@ -26,6 +26,7 @@ view SiteButton(site: Site) {
   <button
     class="plain"
     class.built={@here.is_built()}
+    class.making={game.day.at(site).made > 0}
     class.settled={@here.heads.residents > 0}
     class.cold={game.day.at(site).warmth < warm_enough_for_children}
     style.left="{(site.longitude + 185) * 100 / 385}%"

@@ -8,7 +8,7 @@ import ../state/game
 import ./order_button { OrderButton }
 import ./planner { Planner }
 import ./site_details { Cables, Residents }
-import ./words { kilowatts, latitude_text, money }
+import ../words { kilowatts, latitude_text, money }
 
 pub view SitePanel(site: Site) {
   <div class="site" tabindex="-1">

@@ -8,7 +8,7 @@ import ../rules/sky { sun_latitude }
 import ../state/commands
 import ../state/game { Speed }
 import ../state/selection
-import ./words { latitude_text, money }
+import ../words { latitude_text, money }
 
 action ask_to_start_over() {
   skip if running
