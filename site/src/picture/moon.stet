@@ -10,16 +10,26 @@ import ./terrain { Terrain }
 const coarse_pixels = 480
 const fine_pixels = 1000
 
-pub type Moon { ground: Terrain, image: OffscreenCanvas, shaded_for: (Lens, Vector)? = none }
+// A drag has frames in which the pointer doesn't move, and fine shading there would make it
+// stutter.
+const frames_to_settle = 12
+
+pub type Moon {
+  ground: Terrain,
+  image: OffscreenCanvas,
+  shaded_for: (Lens, Vector)? = none,
+  still_frames: Int = 0,
+}
 
 pub fn Moon.new() -> Moon { Moon { ground: new_terrain(), image: OffscreenCanvas(1, 1) } }
 
 pub fn Moon.draw(edit self, pen: Pen, lens: Lens, sun: Vector) {
   has_moved = @shaded_for != some((lens, sun))
+  @still_frames = if has_moved { 0 } else { @still_frames + 1 }
   on_screen = 2.0 * lens.radius
   size = (on_screen * window.device_pixel_ratio).to_int_clamped(
     2,
-    if has_moved { coarse_pixels } else { fine_pixels },
+    if @still_frames < frames_to_settle { coarse_pixels } else { fine_pixels },
   )
   if has_moved or @image.width != size { @reshade(size, lens, sun) }
   pen.draw_image(

@@ -1,5 +1,6 @@
 aside {
   --background: var(--panel);
+  --card: var(--panel);
   grid-area: panel;
   padding: 0.25rem 1rem 1rem;
   border-left: 1px solid var(--line);
