@@ -34,10 +34,16 @@ fn where_the_light_is(year: F64, verb: Str) -> Text {
 }
 
 fn cold_now(colony: Colony, day: Day) -> Advice {
+  way_to_pay = if colony.credits < Kind.habitat.price {
+    " To pay, salvage dark fields and idle mines."
+  } else {
+    ""
+  }
+
   Advice {
     urgency: if day.least_warmth() < warm_enough_to_live { :danger } else { :warning },
     headline: "Homes at {day.coldest().title} get {day.least_warmth()}% of their power.",
-    remedy: where_the_light_is(in_years(colony.now), "is"),
+    remedy: where_the_light_is(in_years(colony.now), "is") + way_to_pay,
     site: day.coldest(),
   }
 }

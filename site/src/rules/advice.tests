@@ -27,3 +27,13 @@ test "a neglected colony hears about its beds, its wear and at last the cold" {
 expect where_the_light_is(13.0, "is").starts_with("The sun is over the north.")
 expect where_the_light_is(55.0, "is").starts_with("The sun is over the south.")
 expect where_the_light_is(34.0, "will be").starts_with("The sun will be near the equator.")
+
+test "a colony that's cold and poor is told how to raise money" {
+  var colony = left_alone(34)
+  expect not cold_now(colony, colony.survey().day()).remedy.contains("salvage")
+  for site in Site.all {
+    _ = colony.carry_out(:build(:habitat, site)) catch _ {}
+  }
+
+  expect cold_now(colony, colony.survey().day()).remedy.contains("salvage")
+}

@@ -2,9 +2,10 @@ import ./prosperity { Prosperity, prosperity }
 
 expect prosperity(69, 99) == :freezing and prosperity(70, 99) == :chilly
 
-expect prosperity(90, 3) == :poor
-  and prosperity(90, 4) == :steady
-  and prosperity(100, 10) == :thriving
+expect prosperity(90, 5) == :poor
+  and prosperity(90, 6) == :steady
+  and prosperity(100, 13) == :steady
+  and prosperity(100, 14) == :thriving
 
 test "a year's record has a band for each latitude that people live at" {
   var history = History()

@@ -7,17 +7,17 @@ import ./survey { Day, Survey }
 pub table Prosperity | title: Str | color: Literal | meaning: Str {
   freezing           | "Freezing" | "#f0506e"      | "Homes get under 70% of their power, and people die."
   chilly             | "Chilly"   | "#a583e8"      | "Homes get under 90% of their power, and nobody is born."
-  poor               | "Poor"     | "#4f8fd6"      | "Homes are warm, but mines earn under ¢4 a head each year."
-  steady             | "Steady"   | "#52d1b8"      | "Homes are warm, and mines earn at least ¢4 a head each year."
-  thriving           | "Thriving" | "#ffe07a"      | "Homes are warm, and mines earn at least ¢10 a head each year."
+  poor               | "Poor"     | "#4f8fd6"      | "Homes are warm, but mines earn under ¢6 a head each year."
+  steady             | "Steady"   | "#52d1b8"      | "Homes are warm, and mines earn at least ¢6 a head each year."
+  thriving           | "Thriving" | "#ffe07a"      | "Homes are warm, and mines earn at least ¢14 a head each year."
 }
 
 pub fn prosperity(warmth: Int, yearly_income_a_head: Int) -> Prosperity {
   if warmth < warm_enough_to_live { return :freezing }
   if warmth < warm_enough_for_children { return :chilly }
-  if yearly_income_a_head >= 10 {
+  if yearly_income_a_head >= 14 {
     :thriving
-  } else if yearly_income_a_head >= 4 {
+  } else if yearly_income_a_head >= 6 {
     :steady
   } else {
     :poor
