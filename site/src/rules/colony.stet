@@ -96,6 +96,18 @@ pub fn Colony.carry_out(edit self, order: Order) {
     identical(@roll, old @roll)
   }
 
+  // Whoever a move changes has left the one site, and is bound for the other.
+  claim if order is :move(from, to, _) {
+    every i, person in old @roll.people {
+      @roll.people[i] == person
+        or (from != to
+          and person.lives_at(from)
+          and @roll.people[i].id == person.id
+          and @roll.people[i].place is :moving(_)
+          and @roll.people[i].bed() == to)
+    }
+  }
+
   if @refusal(order) is some(refusal) { fail refusal }
   @credits -= @price(order)
   match order {

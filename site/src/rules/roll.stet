@@ -105,6 +105,12 @@ pub spec fn loses_no_traveler(before: [Colonist], after: [Colonist], now: Quarte
 // Takes everyone through the quarter that ends `now`.
 pub fn Roll.pass_quarter(edit self, now: Quarter, warmths: Warmths) {
   claim loses_no_traveler(old @people, @people, now)
+
+  // Nobody appears from nowhere, or changes their home without a journey.
+  claim every person in @people {
+    any earlier in old @people { earlier.id == person.id and earlier.bed() == person.bed() }
+  }
+
   claim if warmths.all(warmth => warmth >= 70) { @froze == old @froze }
   claim every site: Site { @beds_taken(site) <= old @beds_taken(site) }
 
