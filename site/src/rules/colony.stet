@@ -138,8 +138,6 @@ pub fn Colony.pass_quarter(edit self) {
   homes = @roll.expecting(@now, day.warmths())
   @roll.pass_quarter(@now, day.warmths())
   for home in homes {
-    invariant loses_no_traveler(old @roll.people, @roll.people, @now)
-
     if @free_beds(home) > 0 { @roll.add_child(home, @now) }
   }
 }

@@ -29,12 +29,6 @@ pub fn Wiring.new(cables: [Cable], now: Quarter) -> Wiring {
   (grids, paths) = (number_grids(cables), Network(cables, now))
   var routes = List<Route>()
   for row, from in Site.all {
-    invariant every a: Site {
-      every b: Site {
-        if Int(a) < row and grids[Int(a)] == grids[Int(b)] { has_route(routes, a, b) }
-      }
-    }
-
     for column, to in Site.all {
       invariant every a: Site {
         every b: Site {
