@@ -1,5 +1,6 @@
 import test_tabs { BrowserTab, TestColor, css, wait }
-import ../playing { open_game, selected_site }
+import ../playing { left_alone, open_game, selected_site }
+import ../rules/history { History }
 
 with test_tabs
 
@@ -34,8 +35,8 @@ fn click(tab: BrowserTab, x: F64, y: F64) {
 }
 
 // Adriana is on the equator, with Helena 60° to its east and Nerissa 60° to its west.
-fn face_adriana() -> BrowserTab {
-  tab = open_game()
+fn face_adriana(from: History? = none) -> BrowserTab {
+  tab = open_game(from: from)
   tab.click("Adriana")
   wait(2s)
   tab
@@ -91,4 +92,29 @@ test "pointing at a year shows its light, and the fields that it dims" {
   tab.hover("Play")
   wait(250ms)
   expect color(tab, 0.0, petal).g > 200
+}
+
+test "a cable is blue while it's idle, and gold once it carries power" {
+  tab = face_adriana(from: left_alone(0, orders: [:lay_cable(:adriana, :helena)]))
+  idle = color(tab, 0.5, 0.0)
+  expect idle.b > idle.r
+  tab.close()
+
+  // It's noon at Adriana, so that's where Helena's homes get their power.
+  var history = left_alone(3, orders: [:lay_cable(:adriana, :helena), :build(:habitat, :helena)])
+  history.carry_out(:build(:solar_field, :adriana))
+  history.carry_out(:move(:gertrude, :helena, 10))
+  for _ in 0..4 { history.pass_quarter() }
+  later = face_adriana(from: history)
+  expect color(later, 0.5, 0.0).r > color(later, 0.5, 0.0).b + 50
+}
+
+test "a convoy is drawn as far along as its journey is" {
+  var history =
+    left_alone(0, orders: [:build(:habitat, :calphurnia), :move(:gertrude, :calphurnia, 9)])
+  for _ in 0..3 { history.pass_quarter() }
+
+  // Halfway from pole to pole is on the equator, 15° west of Adriana.
+  tab = face_adriana(from: history)
+  expect color(tab, -0.259, 0.0) == TestColor { r: 255, g: 255, b: 255, a: 255 }
 }

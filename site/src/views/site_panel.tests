@@ -9,6 +9,10 @@ test "each site tells of its own sky" {
   tab.click("Calphurnia")
   expect text_of(tab, ".site hgroup > *") == "Calphurnia | South pole, 84°S · 100% ice"
   expect text_of(tab, "#sky > *") == "Polar night, 0% light | Sunrise in year 32"
+
+  // The curve's points are years across, and darkness downward.
+  curve = tab.attribute(css("figure polygon"), "points") else ""
+  expect curve.contains(" 13,100 ") and curve.contains(" 55,0 ")
 }
 
 test "a field in the polar night makes nothing" {
