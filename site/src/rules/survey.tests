@@ -49,3 +49,11 @@ test "a mine with nobody to work it draws nothing and earns nothing" {
   expect day.income() == 0 and day.budget.mines == 0
   expect day.coldest() == :gertrude
 }
+
+test "a mine away from the poles has poorer ice" {
+  works = Works {
+    buildings: built(:solar_field, :ursula, 1, 52) + built(:ice_mine, :ursula, 1, 52),
+  }
+
+  expect Survey(works, living_at(:ursula, 10, 10), 52).day().income() == 10 * 8 * 85 / 100
+}

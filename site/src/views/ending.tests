@@ -5,7 +5,10 @@ import ../rules/steward { played_for }
 with test_tabs
 
 test "a colony that dies is told so, takes no more orders, and can land again" {
-  tab = open_game(from: left_alone(60))
+  history = left_alone(60)
+  roll = history.colony.roll
+  tab = open_game(from: history)
+  expect text_of(tab, ".tally").ends_with(" {roll.died_old} died old, {roll.froze} froze.")
   expect text_of(tab, "#ending h2") == "The last light has gone out."
   expect tab.is_disabled("Play") and tab.is_disabled("+1 year")
   tab.click("Build habitat")

@@ -118,3 +118,16 @@ test "a convoy is drawn as far along as its journey is" {
   tab = face_adriana(from: history)
   expect color(tab, -0.259, 0.0) == TestColor { r: 255, g: 255, b: 255, a: 255 }
 }
+
+test "a field in the night is blue, and a cold dome is red" {
+  tab = open_game(from: left_alone(1, orders: [
+    :build(:solar_field, :octavia), :build(:habitat, :octavia), :move(:gertrude, :octavia, 5),
+  ]))
+
+  // It's midnight at Octavia.
+  tab.click("Octavia")
+  wait(2s)
+  petal = color(tab, 0.0, 19.0 / 220.0)
+  expect petal.b > petal.r
+  expect color(tab, 0.0, 0.0) == TestColor { r: 240, g: 80, b: 110, a: 255 }
+}
