@@ -37,7 +37,7 @@ The forecast, the advice, the record, saving, and all that the page shows are on
 - Nothing stores power. It's shared out at twelve times of day, nearest first, and a home's *warmth* is the part of its need that it gets over the day. The globe turns far more slowly than the moon would, so that it can be watched.
 - Cable loses 3% of what's sent every 100 km, and more when worn, but always delivers a tenth. Condition stops falling at 30%.
 - A site has room for 10 fields, 8 mines and 5 habitats. Ice is richest at the poles. Salvage returns half of a building's remaining value.
-- A fare is three to five years of the best miner's earnings. Convoys carry their own heat, and nobody dies on the road. A party is drawn evenly from young and old.
+- A fare is about three to five years of the best miner's earnings. Convoys carry their own heat, and nobody dies on the road. A party is drawn evenly from young and old.
 - There are no dice, so the same orders always give the same history.
 
 ## The code

@@ -1,6 +1,13 @@
 h2 { margin: 0 0 0.5rem; font-size: 0.875rem }
 
-.bar { display: flex; height: 0.7rem; border-radius: 4px; background: var(--raised); overflow: hidden }
+.bar {
+  display: flex;
+  height: 0.7rem;
+  border-radius: 4px;
+  background: var(--raised);
+  overflow: hidden;
+}
+
 .bar span { background: currentcolor }
 
 dl { display: flex; justify-content: space-between; margin: 0.4rem 0 0 }

@@ -4,7 +4,15 @@ canvas { position: absolute; inset: 0; width: 100%; height: 100%; cursor: grab; 
 canvas:active { cursor: grabbing }
 canvas.pointing { cursor: pointer }
 
-p { position: absolute; inset: auto 0 0.3rem; margin: 0; max-width: none; color: var(--ice); font-size: 0.8rem; text-align: center }
+p {
+  position: absolute;
+  inset: auto 0 0.3rem;
+  margin: 0;
+  max-width: none;
+  color: var(--ice);
+  font-size: 0.8rem;
+  text-align: center;
+}
 
 /* The sun's glow fades out where the canvas meets the guide. */
 @media (width >= 1000px) {

@@ -5,7 +5,16 @@ p { margin: 0; font-size: 0.82rem }
 
 /* Each row of the crowd is twenty people. */
 .crowd { display: grid; grid-template-columns: repeat(20, minmax(0, 13px)); gap: 4px }
-.crowd span { aspect-ratio: 1; border: 1.5px solid; border-radius: 50%; background: currentcolor; color: var(--hearth); scale: 0.85 }
+
+.crowd span {
+  aspect-ratio: 1;
+  border: 1.5px solid;
+  border-radius: 50%;
+  background: currentcolor;
+  color: var(--hearth);
+  scale: 0.85;
+}
+
 .crowd .child { color: #ffe9d2; scale: 0.55 }
 .crowd .chilled { color: var(--alarm) }
 .crowd .traveling { background: none }

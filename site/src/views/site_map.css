@@ -1,4 +1,11 @@
-.map { flex: none; border: 1px solid var(--line); border-radius: 8px; background: #0c1628; overflow: hidden }
+.map {
+  flex: none;
+  border: 1px solid var(--line);
+  border-radius: 8px;
+  background: #0c1628;
+  overflow: hidden;
+}
+
 .band { position: relative; height: 24px }
 
 button {
@@ -14,8 +21,23 @@ button {
   background: none;
 }
 
-button::before { content: ""; width: 8px; height: 8px; border: 1.5px solid #c3cfe4; border-radius: 50%; box-sizing: border-box }
-.built::before { width: 10px; height: 10px; border-color: var(--space); border-radius: 2px; background: #7f93b8 }
+button::before {
+  content: "";
+  width: 8px;
+  height: 8px;
+  border: 1.5px solid #c3cfe4;
+  border-radius: 50%;
+  box-sizing: border-box;
+}
+
+.built::before {
+  width: 10px;
+  height: 10px;
+  border-color: var(--space);
+  border-radius: 2px;
+  background: #7f93b8;
+}
+
 .making::before { background: var(--sunlight) }
 .settled::before { width: 14px; height: 14px; border-radius: 50%; background: var(--hearth) }
 .cold::before { background: var(--alarm) }
