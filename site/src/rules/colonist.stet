@@ -53,7 +53,12 @@ pub type Fate = lives | dies_old | freezes
 pub fn Colonist.fate(self, now: Quarter, warmth: Percent) -> Fate {
   claim if @place is :moving(_) { result == :lives }
   claim if result == :freezes { warmth < 70 }
-  claim if result == :dies_old { @age(now) >= 76 }
+  claim if result == :dies_old { now - @born >= 76 * 4 }
+
+  // Nobody at home outlives 98, or bears the cold for ever.
+  claim if @place is :settled(_) and result == :lives {
+    now - @born < 98 * 4 and (warmth >= 70 or @chill < 1150)
+  }
 
   if @place is :moving(_) { return :lives }
   if @age(now) >= @lifespan() { return :dies_old }

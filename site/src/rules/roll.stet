@@ -1,7 +1,7 @@
 // The roll of everyone who is alive. Only this file can add, remove or move a person.
 import json { Json }
 import ./calendar { Quarter, quarters_a_year }
-import ./colonist { Colonist, Journey, warm_enough_for_children }
+import ./colonist { Colonist, Fate, Journey, Place, warm_enough_for_children }
 import ./sites { Site, site_count }
 import ./sky { Percent }
 
@@ -102,15 +102,74 @@ pub spec fn loses_no_traveler(before: [Colonist], after: [Colonist], now: Quarte
   }
 }
 
+// Whoever is settled, under 76 and warm enough is still alive, and in the same home.
+pub spec fn spares_the_young_and_warm(
+  before: [Colonist],
+  after: [Colonist],
+  now: Quarter,
+  warmths: Warmths,
+) -> Bool {
+  every person in before {
+    if person.place is :settled(_) and not is_old(person, now) and not is_cold(person, warmths) {
+      any later in after {
+        is_same_person(person, later) and later.place == person.place
+      }
+    }
+  }
+}
+
+// Each death is counted under its own cause. So no more are counted as frozen than had a cold home,
+// or as dying old than were old.
+pub spec fn counts_deaths_fairly(
+  before: Roll,
+  after: Roll,
+  now: Quarter,
+  warmths: Warmths,
+) -> Bool {
+  (froze, died_old) = (after.froze - before.froze, after.died_old - before.died_old)
+  froze == fated(before.people, :freezes, now, warmths)
+    and died_old == fated(before.people, :dies_old, now, warmths)
+    and froze <= before.people.count(person => is_cold(person, warmths))
+    and died_old <= before.people.count(person => is_old(person, now))
+}
+
+// This person is where they were, unless a journey of theirs has just ended.
+pub spec fn stayed_or_arrived(person: Colonist, before: [Colonist], now: Quarter) -> Bool {
+  any earlier in before {
+    is_same_person(earlier, person) and person.place == due_at(earlier, now)
+  }
+}
+
+spec fn due_at(person: Colonist, now: Quarter) -> Place {
+  match person.place {
+    :moving(journey) if journey.arrives <= now => :settled(journey.to)
+    else => person.place
+  }
+}
+
+spec fn is_same_person(a: Colonist, b: Colonist) -> Bool { a.id == b.id and a.born == b.born }
+
+spec fn is_old(person: Colonist, now: Quarter) -> Bool { now - person.born >= 76 * 4 }
+
+spec fn is_cold(person: Colonist, warmths: Warmths) -> Bool {
+  person.place is :settled(home) and warmths[Int(home)] < 70
+}
+
+spec fn fated(people: [Colonist], fate: Fate, now: Quarter, warmths: Warmths) -> Int {
+  people.count(person => person.fate(now, warmths[Int(person.bed())]) == fate)
+}
+
 // Takes everyone through the quarter that ends `now`.
 pub fn Roll.pass_quarter(edit self, now: Quarter, warmths: Warmths) {
   claim loses_no_traveler(old @people, @people, now)
 
   // Nobody appears from nowhere, or changes their home without a journey.
-  claim every person in @people {
-    any earlier in old @people { earlier.id == person.id and earlier.bed() == person.bed() }
-  }
+  claim every person in @people { stayed_or_arrived(person, old @people, now) }
+  claim @ever_lived == old @ever_lived
 
+  // Each person's fate goes by their own age and their own home.
+  claim spares_the_young_and_warm(old @people, @people, now, warmths)
+  claim counts_deaths_fairly(old self, self, now, warmths)
   claim if warmths.all(warmth => warmth >= 70) { @froze == old @froze }
   claim every site: Site { @beds_taken(site) <= old @beds_taken(site) }
 

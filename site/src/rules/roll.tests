@@ -45,3 +45,20 @@ test "each adult is due one child in thirty years, if their home is warm" {
   for now in 1..=120 { children += roll.expecting(now, everywhere(warmth)).size }
   expect children == expected
 }
+
+test "a cold home takes its own people, and nobody from the warm one next door" {
+  var roll = Roll(:gertrude)
+  roll.send(25, trek)
+  warmths: Warmths = Site.all.map(site => if site == :ursula { 0 } else { 70 })
+  for now in 1..=20 { roll.pass_quarter(now, warmths) }
+  expect (roll.residents(:gertrude), roll.residents(:ursula)) == (75, 0)
+  expect (roll.froze, roll.died_old) == (25, 0)
+}
+
+test "a home at 69% kills its frailest in the end" {
+  var roll = Roll(:gertrude)
+  for now in 1..=150 { roll.pass_quarter(now, everywhere(69)) }
+  expect roll.froze == 0
+  roll.pass_quarter(151, everywhere(69))
+  expect roll.froze == 1 and roll.people[0].id != 0
+}
