@@ -1,13 +1,13 @@
 // The whole game: the player's orders, and the passing of time.
 import json { Json }
 import ./calendar { Quarter, last_quarter }
-import ./colonist { Journey }
+import ./colonist { Colonist, Journey }
 import ./equipment { Building, Cable, Kind, cable_price, habitat_beds }
 import ./orders { Order, Party, Refusal, fare, journey_quarters }
 import ./roll { Roll, founders, loses_no_traveler }
 import ./sites { Site }
 import ./survey { Survey, take_census }
-import ./works { Works }
+import ./works { Works, is_refit, is_salvage }
 
 pub const landing_site = Site.gertrude
 const starting_credits = 6000
@@ -81,32 +81,46 @@ pub fn Colony.refusal(self, order: Order) -> Refusal? {
   }
 }
 
+// The order has been paid for at its quoted price and delivered, and nothing else has changed.
+pub spec fn is_order_done(before: Colony, after: Colony, order: Order) -> Bool {
+  after.now == before.now
+    and after.credits == before.credits - before.price(order)
+    and builds_as_ordered(before.works, after.works, order, before.now)
+    and moves_as_ordered(before.roll, after.roll, order, before.now)
+}
+
+spec fn builds_as_ordered(before: Works, after: Works, order: Order, now: Quarter) -> Bool {
+  match order {
+    :build(kind, site) => after.cables == before.cables
+      and after.buildings == before.buildings + [Building { kind, site, new_since: now }]
+    :salvage(kind, site) => is_salvage(before, after, kind, site)
+    :lay_cable(from, to) => after.buildings == before.buildings
+      and after.cables == before.cables + [Cable { from, to, new_since: now }]
+    :refit(area) => is_refit(before, after, area, now)
+    :move(_, _, _) => after == before
+  }
+}
+
+// Whoever a move changes has left the one site, and is bound for the other.
+spec fn moves_as_ordered(before: Roll, after: Roll, order: Order, now: Quarter) -> Bool {
+  :move(from, to, party) = order else return identical(after, before)
+  after.residents(from) == before.residents(from) - party
+    and (after.died_old, after.froze) == (before.died_old, before.froze)
+    and after.people.size == before.people.size
+    and every i, person in before.people {
+      after.people[i] == person
+        or (person.lives_at(from)
+          and after.people[i].place is :moving(journey)
+          and after.people[i] == Colonist { ..person, place: :moving(journey) }
+          and (journey.from, journey.to, journey.left) == (from, to, now)
+          and journey.arrives == now + journey_quarters(from, to))
+    }
+}
+
 pub fn Colony.carry_out(edit self, order: Order) {
   claim fails == ((old self).refusal(order) is not none)
-  claim if fails {
-    identical(self, old self)
-  } else {
-    @credits == old @credits - (old self).price(order)
-  }
-
-  claim @population() == old @population() and @now == old @now
-  claim if order is :move(from, _, party) {
-    fails or @roll.residents(from) == old @roll.residents(from) - party
-  } else {
-    identical(@roll, old @roll)
-  }
-
-  // Whoever a move changes has left the one site, and is bound for the other.
-  claim if order is :move(from, to, _) {
-    every i, person in old @roll.people {
-      @roll.people[i] == person
-        or (from != to
-          and person.lives_at(from)
-          and @roll.people[i].id == person.id
-          and @roll.people[i].place is :moving(_)
-          and @roll.people[i].bed() == to)
-    }
-  }
+  claim if fails { identical(self, old self) } else { is_order_done(old self, self, order) }
+  claim @population() == old @population()
 
   if @refusal(order) is some(refusal) { fail refusal }
   @credits -= @price(order)

@@ -1,7 +1,7 @@
 // A colony together with its past: the yearly record of prosperity, and a chronicle in words.
 import json { Json }
 import ./calendar { Quarter, in_years, quarters_a_year }
-import ./colony { Colony }
+import ./colony { Colony, is_order_done }
 import ./names { name_of }
 import ./orders { Order }
 import ./prosperity { BandRecord, band_records }
@@ -29,6 +29,10 @@ pub fn History.new() -> History {
 pub fn colonists(count: Int) -> Text { count.with_noun("colonist", "colonists") }
 
 pub fn History.carry_out(edit self, order: Order) {
+  claim fails == ((old @colony).refusal(order) is not none)
+  claim if fails { identical(self, old self) } else { is_order_done(old @colony, @colony, order) }
+  claim @years == old @years
+
   @colony.carry_out(order)
   if order is :move(from, to, party) {
     @write("A convoy leaves {from.title} for {to.title} with {colonists(party)}.")

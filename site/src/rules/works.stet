@@ -22,11 +22,29 @@ fn Works.most_worn(self, kind: Kind, site: Site) -> Size? {
 
 // Salvage recovers half of the value that's left in a building.
 pub fn Works.salvage_value(self, kind: Kind, site: Site, now: Quarter) -> Size {
+  // Buying and selling never makes money, and nothing is sold for nothing.
+  claim 2 * result <= kind.price
+  claim (result > 0) == (@count(kind, site) > 0)
+
   at = @most_worn(kind, site) else return 0
   kind.price * condition(@buildings[at].new_since, now) / 200
 }
 
+// Just one building has gone, which was the most worn of its kind at the site.
+pub spec fn is_salvage(before: Works, after: Works, kind: Kind, site: Site) -> Bool {
+  after.cables == before.cables and any at, sold in before.buildings {
+    sold.kind == kind
+      and sold.site == site
+      and after.buildings == before.buildings.without(at)
+      and every other in before.buildings {
+        if other.kind == kind and other.site == site { sold.new_since <= other.new_since }
+      }
+  }
+}
+
 pub fn Works.salvage(edit self, kind: Kind, site: Site) {
+  claim if old @count(kind, site) > 0 { is_salvage(old self, self, kind, site) }
+
   _ = @buildings.remove(@most_worn(kind, site) else return)
 }
 
@@ -44,8 +62,32 @@ pub fn Works.refit_price(self, area: Area, now: Quarter) -> Size {
     + cables.sum(it => refit_cost(cable_price(it.from, it.to), condition(it.new_since, now)))
 }
 
+// All that was a year old or more in the area is new, and nothing else has changed.
+pub spec fn is_refit(before: Works, after: Works, area: Area, now: Quarter) -> Bool {
+  after.buildings.size == before.buildings.size
+    and after.cables.size == before.cables.size
+    and (every i, building in before.buildings {
+      is_renewed = covers(area, building.site) and now - building.new_since >= 4
+      after.buildings[i]
+        == if is_renewed { Building { ..building, new_since: now } } else { building }
+    })
+    and every i, cable in before.cables {
+      is_renewed =
+        (covers(area, cable.from) or covers(area, cable.to)) and now - cable.new_since >= 4
+      after.cables[i] == if is_renewed { Cable { ..cable, new_since: now } } else { cable }
+    }
+}
+
+spec fn covers(area: Area, site: Site) -> Bool {
+  match area {
+    :everywhere => true
+    :only(chosen) => chosen == site
+  }
+}
+
 // Whatever shows no wear yet costs nothing to refit, so it keeps its age.
 pub fn Works.refit(edit self, area: Area, now: Quarter) {
+  claim is_refit(old self, self, area, now)
   claim every site: Site { @count(:habitat, site) == old @count(:habitat, site) }
 
   for edit building in @buildings {
