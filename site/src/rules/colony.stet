@@ -64,7 +64,27 @@ pub fn Colony.price(self, order: Order) -> Int {
   }
 }
 
+// What an order needs, apart from money.
+spec fn Colony.has_means_for(self, order: Order) -> Bool {
+  match order {
+    :build(kind, site) => @works.count(kind, site) < kind.most
+    :salvage(kind, site) => @works.count(kind, site) > 0
+      and (kind != :habitat or @roll.beds_taken(site) <= 40 * (@works.count(kind, site) - 1))
+    :lay_cable(from, to) => from != to and every cable in @works.cables {
+      (cable.from, cable.to) != (from, to) and (cable.from, cable.to) != (to, from)
+    }
+    :refit(area) => @works.refit_price(area, @now) > 0
+    :move(from, to, party) => from != to
+      and party <= @roll.residents(from)
+      and @roll.beds_taken(to) + party <= 40 * @works.count(:habitat, to)
+      and @now + journey_quarters(from, to) <= 2 * 84 * 4
+  }
+}
+
 pub fn Colony.refusal(self, order: Order) -> Refusal? {
+  // No order is refused that the colony could carry out and pay for.
+  claim (result is none) == (not @is_over() and @has_means_for(order) and @price(order) <= @credits)
+
   if @is_over() { return :game_over }
   match order {
     :build(kind, site) if @works.count(kind, site) >= kind.most => :site_full

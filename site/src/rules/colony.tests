@@ -85,3 +85,23 @@ test "after any orders, the colony can be saved and read back" (orders: List<Ord
   colony.pass(2)
   expect json.try_decode<Colony>(json.encode(colony)) == colony
 }
+
+test "an order that takes the last credit, or the last bed, is carried out" {
+  // It's 399 km to Ursula, so a fare is 75 + 15.
+  var colony = Colony { ..Colony(), credits: 2400 + 40 * 90 }
+  colony.carry_out(:build(:habitat, :ursula))
+  poorer = Colony { ..colony, credits: colony.credits - 1 }
+  expect poorer.refusal(:move(:gertrude, :ursula, 40)) == some(:too_dear(1))
+  colony.carry_out(:move(:gertrude, :ursula, 40))
+  expect colony.credits == 0 and colony.free_beds(:ursula) == 0
+}
+
+test "travelers keep the habitat ahead of them from being sold, but not the one behind" {
+  var colony = Colony()
+  colony.carry_out(:build(:habitat, :ursula))
+  colony.carry_out(:move(:gertrude, :ursula, 19))
+  expect colony.carry_out(:salvage(:habitat, each(:gertrude, :ursula))) fails Refusal.beds_in_use
+  colony.carry_out(:move(:gertrude, :ursula, 1))
+  colony.carry_out(:salvage(:habitat, :gertrude))
+  expect colony.works.beds(:gertrude) == 80
+}
