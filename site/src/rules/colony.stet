@@ -4,9 +4,12 @@ import ./calendar { Quarter, last_quarter }
 import ./colonist { Colonist, Journey }
 import ./equipment { Building, Cable, Kind, cable_price, habitat_beds }
 import ./orders { Order, Party, Refusal, fare, journey_quarters }
-import ./roll { Roll, founders, loses_no_traveler }
+import ./roll {
+  Roll, counts_deaths_fairly, founders, is_newborn, loses_no_traveler, spares_the_young_and_warm,
+  stayed_or_arrived,
+}
 import ./sites { Site }
-import ./survey { Survey, take_census }
+import ./survey { Day, Survey, take_census }
 import ./works { Works, is_refit, is_salvage }
 
 pub const landing_site = Site.gertrude
@@ -20,6 +23,10 @@ pub type Colony {
 }
   // Everyone has a bed, and one is waiting for each traveler.
   claim every site in Site.all { @roll.beds_taken(site) <= @works.beds(site) }
+  // No journey is overdue, so nobody is left on the road when the second orbit ends.
+  claim every person in @roll.people {
+    if person.place is :moving(journey) { @now < journey.arrives }
+  }
 
 pub Colony is Json
 
@@ -158,11 +165,29 @@ pub fn Colony.carry_out(edit self, order: Order) {
   }
 }
 
+// A quarter has passed, with the warmth and the income of the day on which it began.
+pub spec fn is_quarter_passed(before: Colony, after: Colony, day: Day) -> Bool {
+  (now, warmths) = (after.now, day.warmths())
+  now == before.now + 1
+    and after.credits == before.credits + day.income()
+    and after.works == before.works
+    and loses_no_traveler(before.roll.people, after.roll.people, now)
+    and spares_the_young_and_warm(before.roll.people, after.roll.people, now, warmths)
+    and counts_deaths_fairly(before.roll, after.roll, now, warmths)
+    and every person in after.roll.people {
+      if person.id < before.roll.ever_lived {
+        stayed_or_arrived(person, before.roll.people, now)
+      } else {
+        is_newborn(person, before.roll.people, now, warmths)
+      }
+    }
+}
+
 pub fn Colony.pass_quarter(edit self) {
   claim if (old self).is_over() {
     identical(self, old self)
   } else {
-    @now == old @now + 1 and loses_no_traveler(old @roll.people, @roll.people, @now)
+    is_quarter_passed(old self, self, (old self).survey().day())
   }
 
   if @is_over() { return }

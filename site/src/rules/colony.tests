@@ -105,3 +105,11 @@ test "travelers keep the habitat ahead of them from being sold, but not the one 
   colony.carry_out(:salvage(:habitat, :gertrude))
   expect colony.works.beds(:gertrude) == 80
 }
+
+test "a save in which a convoy is overdue isn't believed" {
+  var colony = Colony()
+  colony.carry_out(:build(:habitat, :ursula))
+  colony.carry_out(:move(:gertrude, :ursula, 1))
+  expect json.try_decode<Colony>(json.encode(colony)) == colony
+  expect json.try_decode<Colony>(json.encode(colony).replace(`"now":0`, `"now":1`)) is none
+}

@@ -1,7 +1,7 @@
 // A colony together with its past: the yearly record of prosperity, and a chronicle in words.
 import json { Json }
 import ./calendar { Quarter, in_years, quarters_a_year }
-import ./colony { Colony, is_order_done }
+import ./colony { Colony, is_order_done, is_quarter_passed }
 import ./names { name_of }
 import ./orders { Order }
 import ./prosperity { BandRecord, band_records }
@@ -40,6 +40,12 @@ pub fn History.carry_out(edit self, order: Order) {
 }
 
 pub fn History.pass_quarter(edit self) {
+  claim if (old @colony).is_over() {
+    identical(self, old self)
+  } else {
+    is_quarter_passed(old @colony, @colony, (old @colony).survey().day())
+  }
+
   if @colony.is_over() { return }
   before = copy @colony
   @colony.pass_quarter()

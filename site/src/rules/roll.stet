@@ -140,6 +140,23 @@ pub spec fn stayed_or_arrived(person: Colonist, before: [Colonist], now: Quarter
   }
 }
 
+// This person has just been born, in a warm home where an adult lived.
+pub spec fn is_newborn(
+  person: Colonist,
+  before: [Colonist],
+  now: Quarter,
+  warmths: Warmths,
+) -> Bool {
+  person.born == now
+    and person.place is :settled(home)
+    and suits_a_child(home, before, now, warmths)
+}
+
+spec fn suits_a_child(home: Site, people: [Colonist], now: Quarter, warmths: Warmths) -> Bool {
+  warmths[Int(home)] >= 90
+    and any parent in people { parent.lives_at(home) and now - parent.born >= 18 * 4 }
+}
+
 spec fn due_at(person: Colonist, now: Quarter) -> Place {
   match person.place {
     :moving(journey) if journey.arrives <= now => :settled(journey.to)
@@ -195,6 +212,8 @@ pub fn Roll.pass_quarter(edit self, now: Quarter, warmths: Warmths) {
 
 // The homes of those who would have a child now, if there's a bed for it.
 pub fn Roll.expecting(self, now: Quarter, warmths: Warmths) -> List<Site> {
+  claim every home in result { suits_a_child(home, @people, now, warmths) }
+
   @people.filter_map(person => {
     :settled(site) = person.place else return none
     if person.is_due_a_child(now) and warmths[Int(site)] >= warm_enough_for_children {
@@ -210,7 +229,9 @@ pub fn Roll.add_child(edit self, home: Site, now: Quarter) {
     @beds_taken(site) == old @beds_taken(site) + (if site == home { 1 } else { 0 })
   }
 
-  claim every person in old @people { @people.has(person) }
+  claim @people
+    == old @people + [Colonist { id: old @ever_lived, born: now, place: :settled(home) }]
+  claim @died_old == old @died_old and @froze == old @froze
 
   @people.push(Colonist { id: @ever_lived, born: now, place: :settled(home) })
   @ever_lived += 1
