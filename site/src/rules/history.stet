@@ -4,7 +4,7 @@ import ./calendar { Quarter, in_years, quarters_a_year }
 import ./colony { Colony, is_order_done, is_quarter_passed }
 import ./names { name_of }
 import ./orders { Order }
-import ./prosperity { BandRecord, band_records }
+import ./prosperity { BandRecord, counts_each_once, year_record }
 import ./roll { founders }
 import ./sites { Band, Site }
 import ./sky { daylight }
@@ -18,6 +18,12 @@ pub type History {
   // Deaths from the cold are written up once a year, and this many have been so far.
   frozen_mourned: Size = 0,
 }
+  // There's one record for each year that has ended.
+  claim @years.size == @colony.now / 4
+  // The record of a past year never changes.
+  claim every pub method {
+    @years.size >= old @years.size and @years[..old @years.size] == old @years
+  }
 
 pub History is Json
 
@@ -46,19 +52,20 @@ pub fn History.pass_quarter(edit self) {
     is_quarter_passed(old @colony, @colony, (old @colony).survey().day())
   }
 
+  claim every year in old @years.size..@years.size {
+    counts_each_once(@years[year], @colony.roll.people)
+  }
+
   if @colony.is_over() { return }
   before = copy @colony
   @colony.pass_quarter()
+  is_new_year = @colony.now % quarters_a_year == 0
+  if is_new_year { @years.push(year_record(@colony)) }
   for text in arrivals(before, @colony) + sky_news(before, @colony) + family_news(before, @colony) {
     @write(text)
   }
 
-  is_new_year = @colony.now % quarters_a_year == 0
   if is_new_year or @colony.is_over() { @mourn() }
-  if is_new_year {
-    survey = @colony.survey()
-    @years.push(band_records(survey, survey.day()))
-  }
 }
 
 fn History.write(edit self, text: Str) { @chronicle.push(Entry { when: @colony.now, text }) }

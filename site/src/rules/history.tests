@@ -40,3 +40,18 @@ test "the chronicle of a colony that stays at the pole accounts for all who froz
   )
   expect tolls.sum() == history.colony.roll.froze
 }
+
+test "those who are on the road at the new year are in no band" {
+  var history = History()
+  history.carry_out(:build(:habitat, :calphurnia))
+  history.carry_out(:move(:gertrude, :calphurnia, 10))
+  for _ in 0..4 { history.pass_quarter() }
+  expect history.years[0].map(record => (record.band, record.people))
+    == [(Band.north_pole, history.colony.population() - 10)]
+}
+
+test "a save that has a record for a year that hasn't ended isn't believed" {
+  text = json.encode(History())
+  expect json.try_decode<History>(text) == History()
+  expect json.try_decode<History>(text.replace(`"years":[]`, `"years":[[]]`)) is none
+}

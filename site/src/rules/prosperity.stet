@@ -1,6 +1,7 @@
 // How well each band of latitude is doing, which the game records once a year.
 import json { Json }
-import ./colonist { warm_enough_for_children, warm_enough_to_live }
+import ./colonist { Colonist, warm_enough_for_children, warm_enough_to_live }
+import ./colony { Colony }
 import ./sites { Band, Site }
 import ./survey { Day, Survey }
 
@@ -28,14 +29,83 @@ pub data BandRecord { band: Band, people: Size, prosperity: Prosperity }
 
 pub BandRecord is Json
 
-// This has only the bands that someone lives in, from north to south.
-pub fn band_records(survey: Survey, day: Day) -> List<BandRecord> {
-  Band.all.filter_map(band => {
-    sites = Site.all.filter(site => site.band == band)
-    people = sites.sum(site => survey.at(site).heads.residents)
-    if people == 0 { return none }
-    warmth = sites.sum(site => survey.at(site).heads.residents * day.at(site).warmth) / people
-    income = sites.sum(site => day.at(site).yearly_income()) / people
-    some(BandRecord { band, people, prosperity: prosperity(warmth, income) })
+spec fn residents_in(survey: Survey, band: Band) -> Int {
+  Site.all.sum(site => if site.band == band { survey.at(site).heads.residents } else { 0 })
+}
+
+spec fn settled_in(people: [Colonist], band: Band) -> Int {
+  people.count(person => person.place is :settled(home) and home.band == band)
+}
+
+// Each settled colonist is counted once, in the band that their home is in. The bands run from
+// north to south, and none is empty or repeated.
+pub spec fn counts_each_once(records: [BandRecord], people: [Colonist]) -> Bool {
+  are_exact = every record in records {
+    0 < record.people and record.people == settled_in(people, record.band)
+  }
+
+  are_complete = every band: Band {
+    settled_in(people, band) == 0 or any record in records { record.band == band }
+  }
+
+  run_south = every i in 1..records.size { records[i - 1].band.latitude > records[i].band.latitude }
+  add_up = records.sum(record => record.people) == people.count(it => it.place is :settled(_))
+  are_exact and are_complete and run_south and add_up
+}
+
+pub fn year_record(colony: Colony) -> List<BandRecord> {
+  claim counts_each_once(result, colony.roll.people)
+
+  spec people = colony.roll.people
+  survey = colony.survey()
+  day = survey.day()
+  var records = List<BandRecord>()
+  for at, band in Band.all {
+    invariant every record in records { Int(record.band) < at }
+    invariant every done: Band {
+      if Int(done) < at and settled_in(people, done) > 0 {
+        any record in records { record.band == done }
+      }
+    }
+
+    invariant records.sum(record => record.people)
+      == Band.all[..at].sum(done => settled_in(people, done))
+
+    proof sites_add_up(people, band)
+    prove residents_in(survey, band) == settled_in(people, band)
+    if band_record(survey, day, band) is some(record) { records.push(record) }
+  }
+
+  proof bands_add_up(people)
+  records
+}
+
+// This is none if nobody lives in the band.
+fn band_record(survey: Survey, day: Day, band: Band) -> BandRecord? {
+  claim (result is none) == (residents_in(survey, band) == 0)
+  claim if result is some(record) {
+    record.band == band and record.people == residents_in(survey, band)
+  }
+
+  sites = Site.all.filter(site => site.band == band)
+  people = sites.sum(site => survey.at(site).heads.residents)
+  if people == 0 { return none }
+  warmth = sites.sum(site => survey.at(site).heads.residents * day.at(site).warmth) / people
+  income = sites.sum(site => day.at(site).yearly_income()) / people
+  BandRecord { band, people, prosperity: prosperity(warmth, income) }
+}
+
+// A band's people are those of its sites.
+proof fn sites_add_up(people: [Colonist], band: Band) {
+  claim settled_in(people, band) == Site.all.sum(site => if site.band == band {
+    people.count(it => it.lives_at(site))
+  } else {
+    0
   })
+}
+
+// Everyone who's settled is in just one band.
+proof fn bands_add_up(people: [Colonist]) {
+  claim Band.all.sum(band => settled_in(people, band))
+    == people.count(person => person.place is :settled(_))
 }

@@ -71,6 +71,7 @@ pub type Survey {
   claim @settlements.size == site_count
 
 pub fn Survey.new(works: Works, census: Census, now: Quarter) -> Survey {
+  claim every site: Site { result.at(site).heads == census[Int(site)] }
   claim every cable in works.cables { result.wiring.connects(cable.from, cable.to) }
 
   settlements = Site.all.map(site => Settlement {

@@ -1,0 +1,40 @@
+import ./equipment { Building }
+import ./survey { Census, Headcount }
+import ./works { Works }
+
+const midsummer = 13 * 4
+
+// Ursula's 20 miners have all the power that they need, and earn ¢544 a year. Imogen has none.
+fn far_north(at_ursula: Size, at_imogen: Size) -> BandRecord? {
+  works = Works {
+    buildings: [
+      Building { kind: :solar_field, site: :ursula, new_since: midsummer },
+      Building { kind: :solar_field, site: :ursula, new_since: midsummer },
+      Building { kind: :ice_mine, site: :ursula, new_since: midsummer },
+    ],
+  }
+
+  census: Census = Site.all.map(site => match site {
+    :ursula => Headcount { residents: at_ursula, adults: min(at_ursula, 20) }
+    :imogen => Headcount { residents: at_imogen }
+    else => Headcount { on_the_way: 7 }
+  })
+
+  survey = Survey(works, census, midsummer)
+  band_record(survey, survey.day(), :far_north)
+}
+
+test "a band's warmth is the average over its people, and not over its sites" {
+  expect far_north(69, 31)?.prosperity == some(:freezing)
+  expect far_north(70, 30)?.prosperity == some(:chilly)
+  expect far_north(89, 11)?.prosperity == some(:chilly)
+  expect far_north(90, 10) == some(BandRecord { band: :far_north, people: 100, prosperity: :poor })
+}
+
+test "a band's income is shared among all who live in it" {
+  expect far_north(37, 1)?.prosperity == some(:thriving)
+  expect far_north(37, 2)?.prosperity == some(:steady)
+  expect far_north(89, 1)?.prosperity == some(:steady)
+  expect far_north(89, 2)?.prosperity == some(:poor)
+  expect far_north(0, 0) is none
+}
