@@ -1,5 +1,6 @@
 // Which sites the cables connect, and how much power survives the way between them.
 import ./calendar { Quarter }
+import ./chains { is_joined, joined_across, joined_sites_agree, joined_to_itself }
 import ./equipment { Cable }
 import ./sites { Site, site_count }
 
@@ -18,12 +19,29 @@ pub proof fn farther_loses_more(near: Size, far: Size) {
 pub fn number_grids(cables: [Cable]) -> List<Int> {
   claim result.size == site_count
   claim every cable in cables { result[Int(cable.from)] == result[Int(cable.to)] }
+  claim every a: Site {
+    every b: Site {
+      (result[Int(a)] == result[Int(b)]) == is_joined(cables, a, b)
+    }
+  }
 
   var grids = List.filled_by(site_count, site => site)
-  for cable in cables {
+  prove every site: Site { is_joined(cables, site, site) } by { joined_to_itself(cables, site) }
+  for at, cable in cables {
+    invariant grids.size == site_count
+    invariant every done in cables[..at] { grids[Int(done.from)] == grids[Int(done.to)] }
+    invariant every a: Site {
+      every b: Site {
+        if grids[Int(a)] == grids[Int(b)] { is_joined(cables, a, b) }
+      }
+    }
+
+    proof joined_across(cables, cable)
     (kept, merged) = (grids[Int(cable.from)], grids[Int(cable.to)])
     grids = grids.map(grid => if grid == merged { kept } else { grid })
   }
+
+  proof joined_sites_agree(cables, grids)
 
   grids
 }

@@ -1,5 +1,6 @@
 // Shares out the power that's being made at one moment: to homes first, and then to mines.
 import ./calendar { Quarter }
+import ./chains { is_joined }
 import ./equipment { Cable }
 import ./network { Network, Share, number_grids }
 import ./sites { Site, site_count }
@@ -25,6 +26,9 @@ pub type Wiring { grids: List<Int>, routes: List<Route>, pub readonly network: N
 
 pub fn Wiring.new(cables: [Cable], now: Quarter) -> Wiring {
   claim every cable in cables { result.connects(cable.from, cable.to) }
+  claim every a: Site {
+    every b: Site { result.connects(a, b) == is_joined(cables, a, b) }
+  }
 
   (grids, paths) = (number_grids(cables), Network(cables, now))
   var routes = List<Route>()

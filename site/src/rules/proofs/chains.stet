@@ -1,0 +1,91 @@
+// Lemmas about chains of cables.
+part of chains
+
+pub proof fn joined_to_itself(cables: [Cable], site: Site) {
+  claim is_joined(cables, site, site)
+
+  prove Chain { links: [] }.joins(cables, site, site)
+}
+
+proof fn joined_by_one(cables: [Cable], cable: Cable) {
+  require cables.has(cable)
+  claim is_joined(cables, cable.from, cable.to) and is_joined(cables, cable.to, cable.from)
+
+  prove Chain { links: [cable] }.joins(cables, cable.from, cable.to)
+  prove Chain { links: [cable] }.joins(cables, cable.to, cable.from)
+}
+
+proof fn joined_through(cables: [Cable], from: Site, via: Site, to: Site) {
+  require is_joined(cables, from, via), is_joined(cables, via, to)
+  claim is_joined(cables, from, to)
+
+  prove every first: Chain {
+    every second: Chain {
+      if first.joins(cables, from, via) and second.joins(cables, via, to) {
+        is_joined(cables, from, to)
+      }
+    }
+  } by {
+    end_to_end(first.links, second.links, from, via, to)
+    prove Chain { links: first.links + second.links }.joins(cables, from, to)
+  }
+}
+
+proof fn end_to_end(first: [Cable], second: [Cable], from: Site, via: Site, to: Site) {
+  claim if lead(first, from, via) and lead(second, via, to) { lead(first + second, from, to) }
+
+  if first.size > 0 {
+    end_to_end(first[1..], second, first[0].to, via, to)
+    end_to_end(first[1..], second, first[0].from, via, to)
+  }
+}
+
+// A cable joins all that's joined to one of its ends with all that's joined to the other.
+pub proof fn joined_across(cables: [Cable], cable: Cable) {
+  require cables.has(cable)
+  claim every a: Site {
+    every b: Site {
+      if (is_joined(cables, a, cable.from) and is_joined(cables, cable.to, b))
+          or (is_joined(cables, a, cable.to) and is_joined(cables, cable.from, b)) {
+        is_joined(cables, a, b)
+      }
+    }
+  } by {
+    joined_by_one(cables, cable)
+    if is_joined(cables, a, cable.from) and is_joined(cables, cable.to, b) {
+      joined_through(cables, a, cable.from, cable.to)
+      joined_through(cables, a, cable.to, b)
+    } else {
+      joined_through(cables, a, cable.to, cable.from)
+      joined_through(cables, a, cable.from, b)
+    }
+  }
+}
+
+// If each cable's ends have the same label, so do any two sites that are joined.
+pub proof fn joined_sites_agree(cables: [Cable], labels: [Int]) {
+  require labels.size == site_count
+  require every cable in cables { labels[Int(cable.from)] == labels[Int(cable.to)] }
+  claim every a: Site {
+    every b: Site {
+      if is_joined(cables, a, b) { labels[Int(a)] == labels[Int(b)] }
+    }
+  } by {
+    prove every chain: Chain {
+      if chain.joins(cables, a, b) { labels[Int(a)] == labels[Int(b)] }
+    } by {
+      ends_agree(chain.links, labels, a, b)
+    }
+  }
+}
+
+proof fn ends_agree(links: [Cable], labels: [Int], from: Site, to: Site) {
+  require labels.size == site_count
+  require every link in links { labels[Int(link.from)] == labels[Int(link.to)] }
+  claim if lead(links, from, to) { labels[Int(from)] == labels[Int(to)] }
+
+  if links.size > 0 {
+    ends_agree(links[1..], labels, links[0].to, to)
+    ends_agree(links[1..], labels, links[0].from, to)
+  }
+}
