@@ -1,5 +1,6 @@
 // What it means for cables to join two sites. Only claims use this file, and it shares no code with
 // the searches in network.stet, which are proved against it.
+import ./calendar { Quarter }
 import ./equipment { Cable }
 import ./sites { Site, site_count }
 
@@ -24,3 +25,14 @@ pub spec fn is_joined(cables: [Cable], from: Site, to: Site) -> Bool {
 
   any chain: Chain { chain.joins(cables, from, to) }
 }
+
+// They're joined by a chain that loses no more than this length of new cable would.
+pub spec fn is_within(cables: [Cable], now: Quarter, from: Site, to: Site, km: Int) -> Bool {
+  opaque
+
+  any chain: Chain {
+    chain.joins(cables, from, to) and length(chain.links, now) <= km
+  }
+}
+
+spec fn length(links: [Cable], now: Quarter) -> Int { links.sum(link => link.effective_km(now)) }

@@ -1,8 +1,13 @@
 // Which sites the cables connect, and how much power survives the way between them.
 import ./calendar { Quarter }
-import ./chains { is_joined, joined_across, joined_sites_agree, joined_to_itself }
+import ./chains {
+  is_joined, joined_across, joined_sites_agree, joined_to_itself, is_within, no_chain_is_shorter,
+  within_both, within_no_distance, within_one_cable,
+}
 import ./equipment { Cable }
 import ./sites { Site, site_count }
+
+part proofs/network
 
 // The part of the power that arrives, in thousandths.
 pub type Share = Int where 100 <= it <= 1000
@@ -52,33 +57,116 @@ data Way { km: Size, first_stop: Site }
 // This is longer than any real way.
 const no_way = 1_000_000
 
-// `ways` has a row for each site that power leaves.
-pub type Network { ways: List<List<Way>> }
+// There's a row for each site that power leaves, and a column for each that it reaches.
+type Row = List<Way> where it.size == site_count
+type Ways = List<Row> where it.size == site_count
 
+pub type Network { ways: Ways }
+
+// This is what the best chain between the sites delivers, and no chain delivers more.
+pub spec fn is_best_share(
+  cables: [Cable],
+  now: Quarter,
+  from: Site,
+  to: Site,
+  share: Share,
+) -> Bool {
+  (share == 100 or any km: Size {
+    is_within(cables, now, from, to, km) and share == share_after(km)
+  })
+    and every km: Size {
+      if is_within(cables, now, from, to, km) { share >= share_after(km) }
+    }
+}
+
+// This is Floyd and Warshall's search for all the shortest paths.
 pub fn Network.new(cables: [Cable], now: Quarter) -> Network {
-  var ways = Site.all.map(from => Site.all.map(to => Way {
+  claim every from: Site {
+    every to: Site { is_best_share(cables, now, from, to, result.share(from, to)) }
+  }
+
+  var ways: Ways = direct_ways(cables, now)
+  for done, via in Site.all {
+    invariant are_real(ways, cables, now)
+    invariant beat_each_cable(ways, cables, now)
+    invariant every stop: Site {
+      if Int(stop) < done { beat_going_by(ways, stop) }
+    }
+
+    spec before = ways
+    shorten(edit ways, via)
+    proof stay_real(before, ways, via, cables, now)
+    prove every stop: Site {
+      if Int(stop) <= done { beat_going_by(ways, stop) }
+    } by {
+      stay_unbeaten(before, ways, via, stop)
+    }
+  }
+
+  proof no_chain_is_shorter(cables, now, (from, to) => km_of(ways, from, to))
+  Network { ways }
+}
+
+// The ways that take one cable at most.
+fn direct_ways(cables: [Cable], now: Quarter) -> Ways {
+  claim are_real(result, cables, now) and beat_each_cable(result, cables, now)
+
+  var ways: Ways = Site.all.map(from => Site.all.map(to => Way {
     km: if from == to { 0 } else { no_way },
     first_stop: to,
   }))
 
-  for cable in cables {
-    ways[Int(cable.from)][Int(cable.to)].km = cable.effective_km(now)
-    ways[Int(cable.to)][Int(cable.from)].km = cable.effective_km(now)
+  prove every site: Site { is_within(cables, now, site, site, 0) } by {
+    within_no_distance(cables, now, site)
   }
 
-  // This is Floyd and Warshall's search for all the shortest paths.
-  for via in 0..site_count {
-    for from in 0..site_count {
-      start = ways[from][via]
-      if start.km == no_way { continue }
-      for to in 0..site_count {
-        km = start.km + ways[via][to].km
-        if km < ways[from][to].km { ways[from][to] = Way { km, first_stop: start.first_stop } }
+  for at, cable in cables {
+    invariant are_real(ways, cables, now)
+    invariant beat_each_cable(ways, cables[..at], now)
+
+    proof within_one_cable(cables, now, cable)
+    (from, to, km) = (Int(cable.from), Int(cable.to), cable.effective_km(now))
+    ways[from][to].km = min(ways[from][to].km, km)
+    ways[to][from].km = min(ways[to][from].km, km)
+  }
+
+  ways
+}
+
+// Sends each way through `via`, if that's shorter.
+fn shorten(edit ways: Ways, via: Site) {
+  proved require every row in ways {
+    every way in row { way.km <= no_way }
+  }
+
+  claim is_shortened(old ways, ways, via)
+
+  spec before = ways
+  for from in 0..site_count {
+    invariant every a in 0..site_count {
+      every b in 0..site_count {
+        ways[a][b].km == if a < from { shorter_of(before, a, Int(via), b) } else { before[a][b].km }
       }
     }
-  }
 
-  Network { ways }
+    start = ways[from][Int(via)]
+    if start.km == no_way { continue }
+    for to in 0..site_count {
+      invariant every a in 0..site_count {
+        every b in 0..site_count {
+          ways[a][b].km
+            == if a < from or (a == from and b < to) {
+              shorter_of(before, a, Int(via), b)
+            } else {
+              before[a][b].km
+            }
+        }
+      }
+
+      km = start.km + ways[Int(via)][to].km
+      if km < ways[from][to].km { ways[from][to] = Way { km, first_stop: start.first_stop } }
+    }
+  }
 }
 
 pub fn Network.share(self, from: Site, to: Site) -> Share {

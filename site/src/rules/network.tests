@@ -41,3 +41,22 @@ test "sites share a grid just when cables lead between them" (cables: List<Cable
     for hop in network.hops(start, site) { expect cables.any(link => link.joins(hop.0, hop.1)) }
   }
 }
+
+// No order lays a second cable, but a save may have been edited to have one.
+test "of two cables between the same sites, power takes the better" {
+  (new, worn) = (cable(:adriana, :helena, new_since: 200), cable(:helena, :adriana))
+  expect Network(each([new, worn], [worn, new]), 200).share(:adriana, :helena) == 753
+}
+
+test "the hops are the way whose losses are charged" (cables: List<Cable>, now: Quarter) {
+  network = Network(cables, now)
+  start = cables.first()?.from else :gertrude
+  for site in reached_from(start, cables) {
+    km = network.hops(start, site).sum(((near, far)) => {
+      between = cables.filter(link => link.joins(near, far))
+      between.map(link => link.effective_km(now)).min() else panic("no cable makes this hop")
+    })
+
+    expect network.share(start, site) == share_after(km)
+  }
+}

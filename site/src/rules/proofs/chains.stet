@@ -89,3 +89,95 @@ proof fn ends_agree(links: [Cable], labels: [Int], from: Site, to: Site) {
     ends_agree(links[1..], labels, links[0].from, to)
   }
 }
+
+pub proof fn within_no_distance(cables: [Cable], now: Quarter, site: Site) {
+  claim is_within(cables, now, site, site, 0)
+
+  prove Chain { links: [] }.joins(cables, site, site)
+}
+
+pub proof fn within_one_cable(cables: [Cable], now: Quarter, cable: Cable) {
+  require cables.has(cable)
+  claim is_within(cables, now, cable.from, cable.to, cable.effective_km(now))
+  claim is_within(cables, now, cable.to, cable.from, cable.effective_km(now))
+
+  prove Chain { links: [cable] }.joins(cables, cable.from, cable.to)
+  prove Chain { links: [cable] }.joins(cables, cable.to, cable.from)
+}
+
+pub proof fn within_both(
+  cables: [Cable],
+  now: Quarter,
+  from: Site,
+  via: Site,
+  to: Site,
+  near: Int,
+  far: Int,
+) {
+  require is_within(cables, now, from, via, near), is_within(cables, now, via, to, far)
+  claim is_within(cables, now, from, to, near + far)
+
+  prove every first: Chain {
+    every second: Chain {
+      if first.joins(cables, from, via)
+          and length(first.links, now) <= near
+          and second.joins(cables, via, to)
+          and length(second.links, now) <= far {
+        is_within(cables, now, from, to, near + far)
+      }
+    }
+  } by {
+    end_to_end(first.links, second.links, from, via, to)
+    prove Chain { links: first.links + second.links }.joins(cables, from, to)
+    prove length(first.links + second.links, now) <= near + far
+  }
+}
+
+// No chain is shorter than a measure that no cable and no detour is shorter than.
+pub proof fn no_chain_is_shorter(cables: [Cable], now: Quarter, measure: fn(Site, Site) -> Int) {
+  require is_tight(cables, now, measure)
+  claim every from: Site {
+    every to: Site {
+      every km: Int {
+        if is_within(cables, now, from, to, km) { measure(from, to) <= km }
+      }
+    }
+  } by {
+    prove every chain: Chain {
+      if chain.joins(cables, from, to) { measure(from, to) <= length(chain.links, now) }
+    } by {
+      links_are_no_shorter(cables, now, measure, chain.links, from, to)
+    }
+  }
+}
+
+spec fn is_tight(cables: [Cable], now: Quarter, measure: fn(Site, Site) -> Int) -> Bool {
+  (every site: Site { measure(site, site) <= 0 })
+    and (every cable in cables {
+      max(measure(cable.from, cable.to), measure(cable.to, cable.from)) <= cable.effective_km(now)
+    })
+    and every from: Site {
+      every via: Site {
+        every to: Site { measure(from, to) <= measure(from, via) + measure(via, to) }
+      }
+    }
+}
+
+proof fn links_are_no_shorter(
+  cables: [Cable],
+  now: Quarter,
+  measure: fn(Site, Site) -> Int,
+  links: [Cable],
+  from: Site,
+  to: Site,
+) {
+  require is_tight(cables, now, measure)
+  require every link in links { cables.has(link) }
+  claim if lead(links, from, to) { measure(from, to) <= length(links, now) }
+
+  if links.size > 0 {
+    links_are_no_shorter(cables, now, measure, links[1..], links[0].to, to)
+    links_are_no_shorter(cables, now, measure, links[1..], links[0].from, to)
+    prove length(links, now) == links[0].effective_km(now) + length(links[1..], now)
+  }
+}
