@@ -73,5 +73,8 @@ pub fn Cable.joins(self, a: Site, b: Site) -> Bool {
 
 // A worn cable loses as much as a longer one that's new.
 pub fn Cable.effective_km(self, now: Quarter) -> Size {
+  claim result >= distance(@from, @to)
+  claim if @from != @to { result > 300 }
+
   distance(@from, @to) * (200 - condition(@new_since, now)) / 100
 }

@@ -2,7 +2,7 @@
 import ./calendar { Quarter }
 import ./chains {
   is_joined, joined_across, joined_sites_agree, joined_to_itself, is_within, no_chain_is_shorter,
-  within_both, within_no_distance, within_one_cable,
+  other_sites_are_far, within_both, within_no_distance, within_one_cable,
 }
 import ./equipment { Cable }
 import ./sites { Site, site_count }
@@ -62,6 +62,11 @@ type Row = List<Way> where it.size == site_count
 type Ways = List<Row> where it.size == site_count
 
 pub type Network { ways: Ways }
+  claim every from: Site {
+    every to: Site {
+      if from == to { km_of(@ways, from, to) == 0 } else { km_of(@ways, from, to) > 300 }
+    }
+  }
 
 // This is what the best chain between the sites delivers, and no chain delivers more.
 pub spec fn is_best_share(
@@ -104,6 +109,12 @@ pub fn Network.new(cables: [Cable], now: Quarter) -> Network {
   }
 
   proof no_chain_is_shorter(cables, now, (from, to) => km_of(ways, from, to))
+  prove every from: Site {
+    every to: Site { from == to or km_of(ways, from, to) > 300 }
+  } by {
+    other_sites_are_far(cables, now, from, to, km_of(ways, from, to))
+  }
+
   Network { ways }
 }
 
@@ -170,6 +181,9 @@ fn shorten(edit ways: Ways, via: Site) {
 }
 
 pub fn Network.share(self, from: Site, to: Site) -> Share {
+  // Nothing is lost within a site, and at least 9% is lost on the way to any other.
+  claim if from == to { result == 1000 } else { result <= 910 }
+
   share_after(@ways[Int(from)][Int(to)].km)
 }
 

@@ -2,7 +2,7 @@
 import ./calendar { Quarter }
 import ./chains { is_joined }
 import ./equipment { Cable }
-import ./network { Network, Share, number_grids }
+import ./network { Network, Share, is_best_share, number_grids }
 import ./sites { Site, site_count }
 
 // Kilowatts at each site, in the order of Site.all.
@@ -18,6 +18,7 @@ spec fn has_route(routes: [Route], from: Site, to: Site) -> Bool {
 pub type Wiring { grids: List<Int>, routes: List<Route>, pub readonly network: Network }
   claim @grids.size == site_count
   claim every route in @routes { @grids[Int(route.from)] == @grids[Int(route.to)] }
+  claim every route in @routes { route.share == @network.share(route.from, route.to) }
   claim every from: Site {
     every to: Site {
       if @grids[Int(from)] == @grids[Int(to)] { has_route(@routes, from, to) }
@@ -28,6 +29,10 @@ pub fn Wiring.new(cables: [Cable], now: Quarter) -> Wiring {
   claim every cable in cables { result.connects(cable.from, cable.to) }
   claim every a: Site {
     every b: Site { result.connects(a, b) == is_joined(cables, a, b) }
+  }
+
+  claim every a: Site {
+    every b: Site { is_best_share(cables, now, a, b, result.network.share(a, b)) }
   }
 
   (grids, paths) = (number_grids(cables), Network(cables, now))
@@ -59,6 +64,18 @@ pub data Transfer { from: Site, to: Site, sent: Size }
 
 pub data Flow { spare: BySite, homes_short: BySite, mines_short: BySite, transfers: List<Transfer> }
 
+spec fn sent_from(site: Site, transfers: [Transfer]) -> Int {
+  transfers.sum(transfer => if transfer.from == site { transfer.sent } else { 0 })
+}
+
+spec fn arriving_at(site: Site, transfers: [Transfer], network: Network) -> Int {
+  transfers.sum(transfer => if transfer.to == site { after_losses(transfer, network) } else { 0 })
+}
+
+spec fn after_losses(transfer: Transfer, network: Network) -> Int {
+  transfer.sent * network.share(transfer.from, transfer.to) / 1000
+}
+
 pub fn Wiring.share_out(self, supply: BySite, homes: BySite, mines: BySite) -> Flow {
   // No mine gets any power while a home that's connected to it is short.
   claim every home: Site {
@@ -78,6 +95,20 @@ pub fn Wiring.share_out(self, supply: BySite, homes: BySite, mines: BySite) -> F
     }
   }
 
+  // Power passes only between connected sites, and some is always lost on the way.
+  claim every transfer in result.transfers {
+    @connects(transfer.from, transfer.to)
+      and (transfer.from == transfer.to or after_losses(transfer, @network) < transfer.sent)
+  }
+
+  // A site gives up just what it sends, and gets just what's left of all that's sent to it.
+  claim every site: Site {
+    i = Int(site)
+    supply[i] - result.spare[i] == sent_from(site, result.transfers)
+      and homes[i] - result.homes_short[i] + mines[i] - result.mines_short[i]
+        == arriving_at(site, result.transfers, @network)
+  }
+
   // No more is delivered than the fields gave up.
   claim homes.sum() - result.homes_short.sum() + mines.sum() - result.mines_short.sum()
     <= supply.sum() - result.spare.sum()
@@ -86,23 +117,37 @@ pub fn Wiring.share_out(self, supply: BySite, homes: BySite, mines: BySite) -> F
   }
 
   var spare: BySite = supply, homes_short: BySite = homes, mines_short: BySite = mines
-  var transfers = serve(@routes, edit spare, edit homes_short)
-  transfers.append(serve(@routes, edit spare, edit mines_short))
+  var transfers = @serve(edit spare, edit homes_short)
+  prove every home: Site {
+    every field: Site {
+      if @connects(field, home) and homes_short[Int(home)] > 0 { spare[Int(field)] == 0 }
+    }
+  }
+
+  transfers.append(@serve(edit spare, edit mines_short))
   Flow { spare, homes_short, mines_short, transfers }
 }
 
-fn serve(routes: [Route], edit spare: BySite, edit short: BySite) -> List<Transfer> {
-  claim every route in routes { spare[Int(route.from)] == 0 or short[Int(route.to)] == 0 }
+fn Wiring.serve(self, edit spare: BySite, edit short: BySite) -> List<Transfer> {
+  claim every route in @routes { spare[Int(route.from)] == 0 or short[Int(route.to)] == 0 }
   claim every i in 0..site_count { spare[i] <= old spare[i] and short[i] <= old short[i] }
   claim every i in 0..site_count {
     short[i] == old short[i]
-      or any route in routes { Int(route.to) == i and old spare[Int(route.from)] > 0 }
+      or any route in @routes { Int(route.to) == i and old spare[Int(route.from)] > 0 }
   }
 
   claim old short.sum() - short.sum() <= old spare.sum() - spare.sum()
+  claim every transfer in result { @connects(transfer.from, transfer.to) and transfer.sent > 0 }
+  claim every site: Site {
+    old spare[Int(site)] - spare[Int(site)] == sent_from(site, result)
+  }
+
+  claim every site: Site {
+    old short[Int(site)] - short[Int(site)] == arriving_at(site, result, @network)
+  }
 
   var transfers = List<Transfer>()
-  for route in routes {
+  for route in @routes {
     (from, to) = (Int(route.from), Int(route.to))
     if spare[from] == 0 or short[to] == 0 { continue }
     (sent, received) = send(spare[from], short[to], route.share)

@@ -51,8 +51,18 @@ pub fn Site.zenith(self) -> Vector { zeniths[Int(self)] }
 
 // The distance over the ground.
 pub fn distance(from: Site, to: Site) -> Kilometers {
-  (from.zenith().angle_to(to.zenith()) * moon_radius_km).round().to_int_clamped(0, 2500)
+  claim if from != to { result > 300 }
+
+  distances[Int(from)][Int(to)]
 }
 
 const zeniths: List<Vector> =
   Site.all.map(site => Vector.at(F64(site.band.latitude), F64(site.longitude)))
+
+// The build works these out, so that proofs can read them without following the trigonometry.
+const distances: List<List<Kilometers>> =
+  Site.all.map(from => Site.all.map(to => measure(from, to)))
+
+fn measure(from: Site, to: Site) -> Kilometers {
+  (from.zenith().angle_to(to.zenith()) * moon_radius_km).round().to_int_clamped(0, 2500)
+}

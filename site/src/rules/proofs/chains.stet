@@ -181,3 +181,23 @@ proof fn links_are_no_shorter(
     prove length(links, now) == links[0].effective_km(now) + length(links[1..], now)
   }
 }
+
+pub proof fn other_sites_are_far(cables: [Cable], now: Quarter, from: Site, to: Site, km: Int) {
+  claim if from != to and is_within(cables, now, from, to, km) { km > 300 }
+
+  prove every chain: Chain {
+    if from != to and chain.joins(cables, from, to) { length(chain.links, now) > 300 }
+  } by {
+    links_are_long(chain.links, now, from, to)
+  }
+}
+
+proof fn links_are_long(links: [Cable], now: Quarter, from: Site, to: Site) {
+  claim length(links, now) >= 0
+  claim if from != to and lead(links, from, to) { length(links, now) > 300 }
+
+  if links.size > 0 {
+    links_are_long(links[1..], now, from, to)
+    prove length(links, now) == links[0].effective_km(now) + length(links[1..], now)
+  }
+}
