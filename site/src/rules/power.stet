@@ -18,6 +18,9 @@ spec fn has_route(routes: [Route], from: Site, to: Site) -> Bool {
 pub type Wiring { grids: List<Int>, routes: List<Route>, pub readonly network: Network }
   claim @grids.size == site_count
   claim every route in @routes { @grids[Int(route.from)] == @grids[Int(route.to)] }
+  claim every later in 0..@routes.size {
+    every earlier in 0..later { @routes[earlier].share >= @routes[later].share }
+  }
   claim every route in @routes { route.share == @network.share(route.from, route.to) }
   claim every from: Site {
     every to: Site {
@@ -58,6 +61,10 @@ pub fn Wiring.new(cables: [Cable], now: Quarter) -> Wiring {
 }
 
 pub fn Wiring.connects(self, a: Site, b: Site) -> Bool { @grids[Int(a)] == @grids[Int(b)] }
+
+pub spec fn Wiring.leaves_alone(self, site: Site) -> Bool {
+  every other: Site { other == site or not @connects(other, site) }
+}
 
 // `sent` is what leaves, before any of it is lost.
 pub data Transfer { from: Site, to: Site, sent: Size }
@@ -109,6 +116,26 @@ pub fn Wiring.share_out(self, supply: BySite, homes: BySite, mines: BySite) -> F
         == arriving_at(site, result.transfers, @network)
   }
 
+  // A site gets nothing if no field that's connected to it makes anything.
+  claim every site: Site {
+    if every field: Site { not @connects(field, site) or supply[Int(field)] == 0 } {
+      result.homes_short[Int(site)] == homes[Int(site)]
+        and result.mines_short[Int(site)] == mines[Int(site)]
+    }
+  }
+
+  // A site's own homes have the first call on its fields, so no cable can leave them worse off.
+  claim every i in 0..site_count { result.homes_short[i] <= max(0, homes[i] - supply[i]) }
+
+  // A site with no cable has just what its own fields make.
+  claim every site: Site {
+    i = Int(site)
+    if @leaves_alone(site) {
+      result.homes_short[i] == max(0, homes[i] - supply[i])
+        and result.mines_short[i] == max(0, mines[i] - max(0, supply[i] - homes[i]))
+    }
+  }
+
   // No more is delivered than the fields gave up.
   claim homes.sum() - result.homes_short.sum() + mines.sum() - result.mines_short.sum()
     <= supply.sum() - result.spare.sum()
@@ -146,8 +173,34 @@ fn Wiring.serve(self, edit spare: BySite, edit short: BySite) -> List<Transfer> 
     old short[Int(site)] - short[Int(site)] == arriving_at(site, result, @network)
   }
 
+  claim every site: Site {
+    short[Int(site)] <= max(0, old short[Int(site)] - old spare[Int(site)])
+  }
+
+  claim every site: Site {
+    i = Int(site)
+    if @leaves_alone(site) { spare[i] - short[i] == old spare[i] - old short[i] }
+  }
+
   var transfers = List<Transfer>()
-  for route in @routes {
+  for at, route in @routes {
+    invariant every site: Site {
+      i = Int(site)
+      spare[i] - short[i] == old spare[i] - old short[i]
+        or (not @leaves_alone(site) and short[i] <= max(0, old short[i] - old spare[i]))
+    }
+
+    invariant every done in 0..at {
+      spare[Int(@routes[done].from)] == 0 or short[Int(@routes[done].to)] == 0
+    }
+
+    // A site's route to itself loses nothing, so it comes before any that uses a cable.
+    prove every site: Site {
+      route.from == route.to or spare[Int(site)] == 0 or short[Int(site)] == 0
+    } by {
+      prove has_route(@routes, site, site)
+    }
+
     (from, to) = (Int(route.from), Int(route.to))
     if spare[from] == 0 or short[to] == 0 { continue }
     (sent, received) = send(spare[from], short[to], route.share)
