@@ -69,7 +69,13 @@ pub spec fn Wiring.leaves_alone(self, site: Site) -> Bool {
 // `sent` is what leaves, before any of it is lost.
 pub data Transfer { from: Site, to: Site, sent: Size }
 
-pub data Flow { spare: BySite, homes_short: BySite, mines_short: BySite, transfers: List<Transfer> }
+pub data Flow {
+  made: BySite,
+  spare: BySite,
+  homes_short: BySite,
+  mines_short: BySite,
+  transfers: List<Transfer>,
+}
 
 spec fn sent_from(site: Site, transfers: [Transfer]) -> Int {
   transfers.sum(transfer => if transfer.from == site { transfer.sent } else { 0 })
@@ -152,7 +158,7 @@ pub fn Wiring.share_out(self, supply: BySite, homes: BySite, mines: BySite) -> F
   }
 
   transfers.append(@serve(edit spare, edit mines_short))
-  Flow { spare, homes_short, mines_short, transfers }
+  Flow { made: supply, spare, homes_short, mines_short, transfers }
 }
 
 fn Wiring.serve(self, edit spare: BySite, edit short: BySite) -> List<Transfer> {

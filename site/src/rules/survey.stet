@@ -11,6 +11,8 @@ import ./sky { Percent, sun_height, suns_of_day, watches }
 import ./vector { Vector }
 import ./works { Works }
 
+part proofs/survey
+
 pub data Headcount { residents: Size = 0, adults: Size = 0, on_the_way: Size = 0 }
 
 pub type Census = List<Headcount> where it.size == site_count
@@ -87,6 +89,7 @@ pub fn Survey.new(works: Works, census: Census, now: Quarter) -> Survey {
 pub fn Survey.at(self, site: Site) -> Settlement { @settlements[Int(site)] }
 
 pub fn Survey.supply(self, sun: Vector) -> BySite {
+  claim every site: Site { result[Int(site)] == @own_power(site, sun) }
   claim every site: Site {
     if sun_height(sun, site.zenith()) <= 0 { result[Int(site)] == 0 }
   }
@@ -98,13 +101,31 @@ pub fn Survey.supply(self, sun: Vector) -> BySite {
 }
 
 fn Survey.homes(self) -> BySite {
+  claim every site: Site { result[Int(site)] == @home_need(site) }
+
   @settlements.map(it => home_draw(it.heads.residents, it.habitats.state))
 }
 
-fn Survey.mines(self) -> BySite { @settlements.map(it => it.miners() * kilowatts_a_miner) }
+fn Survey.mines(self) -> BySite {
+  claim every site: Site { result[Int(site)] == @mine_need(site) }
+
+  @settlements.map(it => it.miners() * kilowatts_a_miner)
+}
 
 pub fn Survey.flow(self, sun: Vector) -> Flow {
+  claim @is_watch(sun, result)
+
   @wiring.share_out(@supply(sun), @homes(), @mines())
+}
+
+// Nothing stores power, so each watch of the day is shared out by itself.
+fn Survey.flows(self) -> List<Flow> {
+  spec suns = suns_of_day(in_years(@now))
+  claim result.size == watches
+  claim every watch, flow in result { flow == @flow(suns[watch]) }
+  claim every watch, flow in result { @is_watch(suns[watch], flow) }
+
+  suns_of_day(in_years(@now)).map(sun => @flow(sun))
 }
 
 // A site's averages over a day. `warmth` and `mining` are the shares of the power they need that
@@ -132,12 +153,106 @@ pub fn Day.coldest(self) -> Site {
 
 pub fn Day.least_warmth(self) -> Percent { @at(@coldest()).warmth }
 
-// Nothing stores power, so each watch of the day is shared out by itself.
+// What a site's homes and mines ask for, and what its own fields make under this sun, in kilowatts.
+spec fn Survey.home_need(self, site: Site) -> Int {
+  @at(site).heads.residents * 2 * (200 - @at(site).habitats.state) / 100
+}
+
+spec fn Survey.mine_need(self, site: Site) -> Int { 3 * @crew(site) }
+
+spec fn Survey.crew(self, site: Site) -> Int {
+  min(@at(site).heads.adults, 20 * @at(site).mines.count)
+}
+
+spec fn Survey.own_power(self, site: Site, sun: Vector) -> Int {
+  @at(site).fields.count * field_output(sun_height(sun, site.zenith()), @at(site).fields.state)
+}
+
+// How much of their need a site's homes and mines would get from its own fields, in percent.
+spec fn Survey.warmth_alone(self, site: Site, suns: [Vector]) -> Int {
+  in_percent(suns.sum(sun => min(@own_power(site, sun), @home_need(site))), @home_need(site))
+}
+
+spec fn Survey.mining_alone(self, site: Site, suns: [Vector]) -> Int {
+  got = suns.sum(sun => min(max(0, @own_power(site, sun) - @home_need(site)), @mine_need(site)))
+  in_percent(got, @mine_need(site))
+}
+
+spec fn in_percent(got_in_a_day: Int, need: Int) -> Int {
+  if need == 0 { 100 } else { 100 * got_in_a_day / (need * 12) }
+}
+
+spec fn Survey.is_unlit(self, site: Site, suns: [Vector]) -> Bool {
+  every field: Site {
+    if @wiring.connects(field, site) and @at(field).fields.count > 0 {
+      every sun in suns { sun_height(sun, field.zenith()) <= 0 }
+    }
+  }
+}
+
+// A miner earns up to 8 credits a quarter, less for poor ice, for wear and for want of power.
+spec fn Survey.wages(self, site: Site, mining: Percent) -> Int {
+  claim if mining == 0 or @mine_need(site) == 0 { result == 0 }
+
+  @crew(site) * 8 * site.band.ice * @at(site).mines.state * mining / 1_000_000
+}
+
+// The day's warmth and mining are the shares of their need that these flows deliver, and its income
+// follows from the mining.
+spec fn Survey.averages(self, flows: [Flow], day: Day) -> Bool {
+  day.readings.size == site_count and every site: Site {
+    (i, homes, mines) = (Int(site), @home_need(site), @mine_need(site))
+    day.readings[i].warmth == in_percent(flows.sum(flow => homes - flow.homes_short[i]), homes)
+      and day.readings[i].mining
+        == in_percent(flows.sum(flow => mines - flow.mines_short[i]), mines)
+      and day.readings[i].income == @wages(site, day.readings[i].mining)
+  }
+}
+
 pub fn Survey.day(self) -> Day {
+  spec suns = suns_of_day(in_years(@now))
+  claim @averages(@flows(), result)
+
+  // There's no warmth and no income if every field that a site can draw on is dark all day.
+  claim every site: Site {
+    if @is_unlit(site, suns) {
+      result.at(site).income == 0
+        and (result.at(site).warmth == 0 or @at(site).heads.residents == 0)
+    }
+  }
+
+  // A site with no cable lives on its own fields alone, and cables never make it colder than that.
+  claim every site: Site {
+    if @wiring.leaves_alone(site) {
+      result.at(site).warmth == @warmth_alone(site, suns)
+        and result.at(site).mining == @mining_alone(site, suns)
+    } else {
+      result.at(site).warmth >= @warmth_alone(site, suns)
+    }
+  }
+
+  // No working mine gets a greater share of its need than a home that's connected to it does.
+  claim every home: Site {
+    every mine: Site {
+      if @wiring.connects(home, mine) and @mine_need(mine) > 0 {
+        result.at(mine).mining <= result.at(home).warmth
+      }
+    }
+  }
+
+  flows = @flows()
+  day = @add_up(flows)
+  proof unlit_sites_get_nothing(self, suns, flows, day)
+  proof own_fields_come_first(self, suns, flows, day)
+  proof homes_lead_all_day(self, suns, flows, day)
+  day
+}
+
+fn Survey.add_up(self, flows: [Flow]) -> Day {
+  claim @averages(flows, result)
+
   (homes, mines) = (@homes(), @mines())
-  supplies = suns_of_day(in_years(@now)).map(sun => @supply(sun))
-  flows = supplies.map(supply => @wiring.share_out(supply, homes, mines))
-  made = List.filled_by(site_count, i => supplies.sum(supply => supply[i]))
+  made = List.filled_by(site_count, i => flows.sum(flow => flow.made[i]))
   to_homes = List.filled_by(site_count, i => flows.sum(flow => homes[i] - flow.homes_short[i]))
   to_mines = List.filled_by(site_count, i => flows.sum(flow => mines[i] - flow.mines_short[i]))
   unused = flows.sum(flow => flow.spare.sum())
@@ -160,6 +275,18 @@ pub fn Survey.day(self) -> Day {
     unused: unused / watches,
   }
 
+  prove every site: Site {
+    to_homes[Int(site)] == flows.sum(flow => @home_need(site) - flow.homes_short[Int(site)])
+      and to_mines[Int(site)] == flows.sum(flow => @mine_need(site) - flow.mines_short[Int(site)])
+  } by {
+    prove homes[Int(site)] == @home_need(site) and mines[Int(site)] == @mine_need(site)
+  }
+
+  prove every site: Site {
+    readings[Int(site)].warmth == in_percent(to_homes[Int(site)], @home_need(site))
+      and readings[Int(site)].mining == in_percent(to_mines[Int(site)], @mine_need(site))
+  }
+
   Day { readings, budget }
 }
 
@@ -169,5 +296,7 @@ fn share_met(got: Int, wanted: Int) -> Percent {
 
 // The ice's richness, the mines' condition and their power are all in percent.
 fn Survey.earnings(self, site: Site, mining: Percent) -> Size {
+  claim result == @wages(site, mining)
+
   @at(site).miners() * credits_a_miner * site.band.ice * @at(site).mines.state * mining / 1_000_000
 }
