@@ -45,7 +45,13 @@ pub fn Colony.population(self) -> Size { @roll.people.size }
 
 pub fn Colony.free_beds(self, site: Site) -> Int { @works.beds(site) - @roll.beds_taken(site) }
 
-pub fn Colony.survey(self) -> Survey { Survey(@works, take_census(@roll, @now), @now) }
+pub fn Colony.survey(self) -> Survey {
+  claim result.now == @now and result.describes(@works)
+  claim every site: Site { result.at(site).heads == take_census(@roll, @now)[Int(site)] }
+  claim every site: Site { result.at(site).heads.residents == @roll.residents(site) }
+
+  Survey(@works, take_census(@roll, @now), @now)
+}
 
 pub type Outcome = grew | dwindled | died_out
 

@@ -71,8 +71,7 @@ pub fn year_record(colony: Colony) -> List<BandRecord> {
     invariant records.sum(record => record.people)
       == Band.all[..at].sum(done => settled_in(people, done))
 
-    proof sites_add_up(people, band)
-    prove residents_in(survey, band) == settled_in(people, band)
+    proof sites_add_up(survey, people, band)
     if band_record(survey, day, band) is some(record) { records.push(record) }
   }
 
@@ -96,7 +95,22 @@ fn band_record(survey: Survey, day: Day, band: Band) -> BandRecord? {
 }
 
 // A band's people are those of its sites.
-proof fn sites_add_up(people: [Colonist], band: Band) {
+proof fn sites_add_up(survey: Survey, people: [Colonist], band: Band) {
+  require every site: Site {
+    survey.at(site).heads.residents == people.count(it => it.lives_at(site))
+  }
+
+  claim residents_in(survey, band) == settled_in(people, band)
+
+  sum_same(
+    Site.all,
+    site => if site.band == band { survey.at(site).heads.residents } else { 0 },
+    site => if site.band == band { people.count(it => it.lives_at(site)) } else { 0 },
+  )
+  homes_add_up(people, band)
+}
+
+proof fn homes_add_up(people: [Colonist], band: Band) {
   claim settled_in(people, band) == Site.all.sum(site => if site.band == band {
     people.count(it => it.lives_at(site))
   } else {

@@ -1,9 +1,11 @@
 // Works out what each site makes, needs and earns, from its people and its equipment.
 import ./calendar { Quarter, in_years, quarters_a_year }
+import ./chains { is_joined }
 import ./equipment {
   Condition, Kind, condition, credits_a_miner, field_output, home_draw, kilowatts_a_miner,
   mine_crew,
 }
+import ./network { is_best_share }
 import ./power { BySite, Flow, Wiring }
 import ./roll { Roll, Warmths }
 import ./sites { Site, site_count }
@@ -21,6 +23,10 @@ pub fn take_census(roll: Roll, now: Quarter) -> Census {
   // Each person is counted once: where they live, or as being on the way to one place.
   claim result.sum(heads => heads.residents + heads.on_the_way) == roll.people.size
   claim every site: Site { result[Int(site)].residents == roll.residents(site) }
+  claim every site: Site {
+    result[Int(site)].adults
+      == roll.people.count(it => it.lives_at(site) and now - it.born >= 18 * 4)
+  }
 
   var census = List.filled(site_count, Headcount {})
   for person in roll.people {
@@ -39,7 +45,19 @@ pub fn take_census(roll: Roll, now: Quarter) -> Census {
 // The buildings of one kind at one site, with their average condition.
 pub data Stock { count: Size, state: Condition }
 
+spec fn Stock.describes(self, works: Works, kind: Kind, site: Site, now: Quarter) -> Bool {
+  total = works.buildings.sum(it => if (it.kind, it.site) == (kind, site) {
+    condition(it.new_since, now)
+  } else {
+    0
+  })
+
+  @count == works.count(kind, site) and (@count == 0 or @state == total / @count)
+}
+
 fn stock(works: Works, kind: Kind, site: Site, now: Quarter) -> Stock {
+  claim result.describes(works, kind, site, now)
+
   found = works.buildings.filter(building => building.site == site and building.kind == kind)
   if found.is_empty() { return Stock { count: 0, state: 100 } }
   Stock {
@@ -72,7 +90,19 @@ pub type Survey {
 }
   claim @settlements.size == site_count
 
+// The survey has just the buildings and the cables that were built, as worn as they are by now.
+pub spec fn Survey.describes(self, works: Works) -> Bool {
+  every site: Site {
+    (every kind: Kind { @at(site).stock(kind).describes(works, kind, site, @now) })
+      and every to: Site {
+        @wiring.connects(site, to) == is_joined(works.cables, site, to)
+          and is_best_share(works.cables, @now, site, to, @wiring.network.share(site, to))
+      }
+  }
+}
+
 pub fn Survey.new(works: Works, census: Census, now: Quarter) -> Survey {
+  claim result.now == now and result.describes(works)
   claim every site: Site { result.at(site).heads == census[Int(site)] }
   claim every cable in works.cables { result.wiring.connects(cable.from, cable.to) }
 
@@ -246,6 +276,29 @@ pub fn Survey.day(self) -> Day {
   proof own_fields_come_first(self, suns, flows, day)
   proof homes_lead_all_day(self, suns, flows, day)
   day
+}
+
+// This goes all the way from what was built. If the sun doesn't rise on any field that a chain of
+// cables joins to a settlement, its homes get nothing and its mines earn nothing.
+pub proof fn darkness_gives_nothing(survey: Survey, works: Works, suns: [Vector], site: Site) {
+  require survey.describes(works), identical(suns, suns_of_day(in_years(survey.now)))
+  require every field in works.buildings {
+    if field.kind == :solar_field and is_joined(works.cables, field.site, site) {
+      every sun in suns { sun_height(sun, field.site.zenith()) <= 0 }
+    }
+  }
+
+  claim if survey.day() returns day and survey.at(site).heads.residents > 0 {
+    day.at(site).warmth == 0 and day.at(site).income == 0
+  }
+
+  prove every field: Site {
+    survey.at(field).fields.count == works.count(:solar_field, field)
+  } by {
+    prove survey.at(field).stock(:solar_field).count == works.count(:solar_field, field)
+  }
+
+  prove survey.is_unlit(site, suns)
 }
 
 fn Survey.add_up(self, flows: [Flow]) -> Day {
