@@ -1,0 +1,97 @@
+// A careless player. Claims say nothing of a call that panics, so this plays generated games
+// through all that the page calls, and checks the things that aren't proved.
+import json
+import ./advice { advise }
+import ./equipment { Kind }
+import ./forecast { forecast, warmth_on_arrival }
+import ./history { History }
+import ./orders { Order }
+import ./sites { Site }
+
+// With so few sites, an order often follows on from an earlier one.
+table Town | site: Site {
+  home     | :gertrude
+  near     | :ursula
+  middle   | :adriana
+  far      | :calphurnia
+}
+
+type Amount = Int where 1 <= it <= 40
+
+type Step =
+  | build(Kind, Town)
+  | salvage(Kind, Town)
+  | lay_cable(Town, Town)
+  | refit(Town)
+  | settle(Town, people: Amount)
+  | move(from: Town, to: Town, people: Amount)
+  | wait(quarters: Amount)
+
+type Steps = List<Step> where 8 <= it.size <= 20
+
+fn rich_landing() -> History {
+  json.decode<History>(json.encode(History()).replace(`"credits":6000`, `"credits":90000`))
+}
+
+fn give(edit history: History, order: Order) {
+  if history.colony.refusal(order) is not none { return }
+  if order is :move(from, to, party) { _ = warmth_on_arrival(history.colony, from, to, party) }
+  history.carry_out(order)
+}
+
+fn play(edit history: History, step: Step) {
+  match step {
+    :build(kind, town) => give(edit history, :build(kind, town.site))
+    :salvage(kind, town) => give(edit history, :salvage(kind, town.site))
+    :lay_cable(from, to) => give(edit history, :lay_cable(from.site, to.site))
+    :refit(town) => give(edit history, :refit(:only(town.site)))
+    :settle(town, people) => {
+      give(edit history, :build(:habitat, town.site))
+      give(edit history, :move(:gertrude, town.site, people))
+    }
+    :move(from, to, people) => give(edit history, :move(from.site, to.site, people))
+    :wait(quarters) => for _ in 0..quarters { history.pass_quarter() }
+  }
+}
+
+// Adds up the entries that begin with these words. Each ends in a number of colonists.
+fn told_of(history: History, opening: Str) -> Int {
+  history.chronicle.filter(entry => entry.text.starts_with(opening)).sum(entry => {
+    words = entry.text.words().list()
+    words[words.size - 2].replace(",", "").to_int() else panic("this entry has no number")
+  })
+}
+
+fn expect_all_accounted_for(history: History) {
+  roll = history.colony.roll
+  travelers = roll.people.count(person => person.place is :moving(_))
+  expect roll.convoys().sum(convoy => convoy.people) == travelers
+  expect told_of(history, "A convoy leaves") == told_of(history, "A convoy reaches") + travelers
+  if history.colony.now % 4 == 0 or history.colony.is_over() {
+    expect told_of(history, "The cold has taken") == roll.froze
+  }
+
+  // Each of the budget's four parts is rounded down, and so is what each of the four towns makes.
+  day = history.colony.survey().day()
+  spent = day.budget.homes + day.budget.mines + day.budget.lost + day.budget.unused
+  expect (day.readings.sum(reading => reading.made) - spent).abs() <= 3
+  if history.colony.works.cables.is_empty() { expect day.budget.lost == 0 }
+}
+
+test "in any game, the chronicle and the power budget add up, and the save reads back" (
+  steps: Steps,
+) {
+  set_time_limit(120s)
+  var history = rich_landing()
+  expect history.colony.credits == 90_000
+  for step in steps {
+    play(edit history, step)
+    expect_all_accounted_for(history)
+  }
+
+  expect json.try_decode<History>(json.encode(history)) == history
+  (colony, survey) = (history.colony, history.colony.survey())
+  advice = advise(colony, survey, survey.day(), forecast(colony))
+  is_deadly = not colony.is_over() and survey.day().readings.any(reading => reading.warmth < 70)
+  expect (advice.first()?.urgency == some(:danger)) == is_deadly
+}
