@@ -31,6 +31,8 @@ pub type Colony {
 pub Colony is Json
 
 pub fn Colony.new() -> Colony {
+  claim result.now == 0 and result.roll.people.size == 100
+
   var works = Works {}
   for _ in 0..3 {
     for kind in Kind.all {
@@ -57,7 +59,9 @@ pub type Outcome = grew | dwindled | died_out
 
 // This is none while the game goes on.
 pub fn Colony.outcome(self) -> Outcome? {
-  claim (result == some(:grew)) == (@now == 2 * 84 * 4 and @roll.people.size > founders)
+  claim (result == some(:grew)) == (@now == 2 * 84 * 4 and @roll.people.size > 100)
+  claim (result is none) == (@now < 2 * 84 * 4 and @roll.people.size > 0)
+  claim (result == some(:died_out)) == @roll.people.is_empty()
 
   if @population() == 0 { return :died_out }
   if @now < last_quarter { return none }
@@ -175,7 +179,7 @@ pub fn Colony.carry_out(edit self, order: Order) {
 pub spec fn is_quarter_passed(before: Colony, after: Colony, day: Day) -> Bool {
   (now, warmths) = (after.now, day.warmths())
   now == before.now + 1
-    and after.credits == before.credits + day.income()
+    and after.credits == before.credits + day.readings.sum(reading => reading.income)
     and after.works == before.works
     and loses_no_traveler(before.roll.people, after.roll.people, now)
     and spares_the_young_and_warm(before.roll.people, after.roll.people, now, warmths)

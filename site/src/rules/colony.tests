@@ -113,3 +113,19 @@ test "a save in which a convoy is overdue isn't believed" {
   expect json.try_decode<Colony>(json.encode(colony)) == colony
   expect json.try_decode<Colony>(json.encode(colony).replace(`"now":0`, `"now":1`)) is none
 }
+
+test "a fare and a journey go by the distance from where the party sets out" {
+  // It's 826 km from Adriana to Helena.
+  expect Colony().price(:move(:adriana, :helena, 10)) == 10 * (75 + 33)
+  expect journey_quarters(:adriana, :helena) == 3
+}
+
+test "each kind of building has its own price, salvage and limit" {
+  (kind, price, most) =
+    each((Kind.solar_field, 1200, 10), (Kind.ice_mine, 1800, 8), (Kind.habitat, 2400, 5))
+  var colony = Colony { ..Colony(), credits: 99_000 }
+  for _ in 0..most { colony.carry_out(:build(kind, :iras)) }
+  expect colony.carry_out(:build(kind, :iras)) fails Refusal.site_full
+  colony.carry_out(:salvage(kind, :iras))
+  expect colony.credits == 99_000 - most * price + price / 2
+}

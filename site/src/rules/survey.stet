@@ -175,7 +175,11 @@ pub fn Day.income(self) -> Size { @readings.sum(reading => reading.income) }
 
 pub fn Day.yearly_income(self) -> Size { @income() * quarters_a_year }
 
-pub fn Day.warmths(self) -> Warmths { @readings.map(reading => reading.warmth) }
+pub fn Day.warmths(self) -> Warmths {
+  claim every site: Site { result[Int(site)] == @at(site).warmth }
+
+  @readings.map(reading => reading.warmth)
+}
 
 pub fn Day.coldest(self) -> Site {
   Site.all.min_by(site => @at(site).warmth) else panic("there are no sites")

@@ -55,7 +55,26 @@ fn Area.has(self, site: Site) -> Bool { self == :everywhere or self == :only(sit
 
 fn Area.has_cable(self, cable: Cable) -> Bool { @has(cable.from) or @has(cable.to) }
 
+spec fn wear(price: Int, new_since: Quarter, now: Quarter) -> Int {
+  price * (100 - condition(new_since, now)) / 100
+}
+
 pub fn Works.refit_price(self, area: Area, now: Quarter) -> Size {
+  // The bill is for the wear on all that the refit covers, and on nothing else.
+  spec for_buildings = @buildings.sum(it => if covers(area, it.site) {
+    wear(it.kind.price, it.new_since, now)
+  } else {
+    0
+  })
+
+  spec for_cables = @cables.sum(it => if covers(area, it.from) or covers(area, it.to) {
+    wear(cable_price(it.from, it.to), it.new_since, now)
+  } else {
+    0
+  })
+
+  claim result == for_buildings + for_cables
+
   buildings = @buildings.filter(building => area.has(building.site))
   cables = @cables.filter(cable => area.has_cable(cable))
   buildings.sum(it => refit_cost(it.kind.price, condition(it.new_since, now)))
