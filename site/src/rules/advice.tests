@@ -37,3 +37,11 @@ test "a colony that's cold and poor is told how to raise money" {
 
   expect cold_now(colony, colony.survey().day()).remedy.contains("salvage")
 }
+
+test "homes that are too cold for children are a warning, and deadly ones a danger" {
+  var colony = left_alone(25)
+  for (limit, urgency) in [(90, Urgency.warning), (70, Urgency.danger)] {
+    while colony.survey().day().least_warmth() >= limit { colony.pass_quarter() }
+    expect advise(colony, colony.survey(), colony.survey().day(), [])[0].urgency == urgency
+  }
+}

@@ -1,3 +1,12 @@
+import ./equipment { Kind }
+import ./steward { played_for }
+
+fn left_alone(years: Int) -> Colony {
+  var colony = Colony()
+  for _ in 0..years * 4 { colony.pass_quarter() }
+  colony
+}
+
 test "the first forecast runs to the far side of the first sunset" {
   outlooks = forecast(Colony())
   expect outlooks.size == 42
@@ -12,4 +21,37 @@ test "a cold destination is forecast before anyone reaches it" {
   colony.carry_out(:build(:habitat, :calphurnia))
   colony.carry_out(:move(:gertrude, :calphurnia, 5))
   expect forecast(colony)[0] is Outlook { year: 1, coldest: :calphurnia, warmth: 0, .. }
+}
+
+test "the forecast doesn't put children to work, or run past the end of the game" {
+  expect census_after_arrivals(left_alone(10))[0] == Headcount { residents: 120, adults: 100 }
+  expect forecast(played_for(166).colony).map(outlook => outlook.year) == [167, 168]
+}
+
+test "a move's quote counts those who are already on their way" {
+  var colony = left_alone(13)
+  for kind in [Kind.habitat, :habitat, :solar_field] { colony.carry_out(:build(kind, :ursula)) }
+  colony.carry_out(:move(:gertrude, :ursula, 40))
+
+  // The field makes 150 kW, and 80 people need 160.
+  expect warmth_on_arrival(colony, :gertrude, :ursula, 40) == 93
+}
+
+test "a move's quote counts the power that the party stops using at home" {
+  var colony = left_alone(13)
+  colony.carry_out(:build(:habitat, :ursula))
+  colony.carry_out(:lay_cable(:gertrude, :ursula))
+  colony.carry_out(:salvage(:solar_field, :gertrude))
+
+  // Those who stay use 180 of 260 kW. The cable passes 70 of the rest, and the party needs 80.
+  expect warmth_on_arrival(colony, :gertrude, :ursula, 40) == 87
+}
+
+test "a move's quote is for the light on the day that the party arrives" {
+  var colony = left_alone(27)
+  for kind in [Kind.habitat, :solar_field] { colony.carry_out(:build(kind, :katherine)) }
+  quote = warmth_on_arrival(colony, :gertrude, :katherine, 30)
+  colony.carry_out(:move(:gertrude, :katherine, 30))
+  for _ in 0..5 { colony.pass_quarter() }
+  expect 0 < quote < 100 and quote == colony.survey().day().at(:katherine).warmth
 }

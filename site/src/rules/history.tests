@@ -55,3 +55,11 @@ test "a save that has a record for a year that hasn't ended isn't believed" {
   expect json.try_decode<History>(text) == History()
   expect json.try_decode<History>(text.replace(`"years":[]`, `"years":[[]]`)) is none
 }
+
+test "the chronicle tells of sunrise only where something has been built" {
+  var history = History()
+  history.carry_out(:build(:solar_field, :calphurnia))
+  for _ in 0..33 * 4 { history.pass_quarter() }
+  sunrises = history.chronicle.filter(entry => entry.text.starts_with("The sun"))
+  expect sunrises == [Entry { when: 131, text: "The sun comes back to the south pole." }]
+}

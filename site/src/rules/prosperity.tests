@@ -38,3 +38,12 @@ test "a band's income is shared among all who live in it" {
   expect far_north(89, 2)?.prosperity == some(:poor)
   expect far_north(0, 0) is none
 }
+
+test "a band gets no credit for another band's mines" {
+  var colony = Colony()
+  colony.carry_out(:build(:habitat, :ursula))
+  colony.carry_out(:lay_cable(:gertrude, :ursula))
+  colony.carry_out(:move(:gertrude, :ursula, 5))
+  colony.pass_quarter()
+  expect year_record(colony).map(record => record.prosperity) == [Prosperity.thriving, :poor]
+}

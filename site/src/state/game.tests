@@ -1,4 +1,5 @@
-import test_tabs { wait }
+import json
+import test_tabs { BrowserTab, wait }
 import ../playing { left_alone, open_game, save_key, text_of }
 
 with test_tabs
@@ -48,4 +49,24 @@ test "a colony is abandoned only if the player agrees" {
   tab.click("Abandon it")
   tab.reload()
   expect text_of(tab, "#year") == "0 of 168"
+}
+
+fn saved_game(tab: BrowserTab) -> History? {
+  json.try_decode<History>(try tab.stored(:local, save_key))
+}
+
+// The proofs stop at History, so this checks that the page adds nothing to what it does.
+test "the page saves just the game that its orders, its undo and its clock should make" {
+  var expected =
+    left_alone(0, orders: [:build(:habitat, :katherine), :move(:gertrude, :katherine, 5)])
+  expected.pass_quarter()
+  tab = open_game(from: expected)
+  for target in ["Ursula", "Build solar field", "Build ice mine", "Undo"] { tab.click(target) }
+  expected.carry_out(:build(:solar_field, :ursula))
+  expect saved_game(tab) == expected
+
+  // This year doesn't end at a new year, which is when the clock would save by itself.
+  tab.click("+1 year")
+  for _ in 0..4 { expected.pass_quarter() }
+  expect saved_game(tab) == expected
 }

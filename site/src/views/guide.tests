@@ -28,3 +28,13 @@ test "the clock stops once when the cold is ten years off" {
   wait(1750ms)
   expect text_of(tab, "#year") == "21 of 168"
 }
+
+test "the clock stops again in the quarter that the cold turns deadly" {
+  var history = left_alone(27)
+  tab = open_game(from: history)
+  tab.click("Fast")
+  wait(3s)
+  while history.colony.survey().day().least_warmth() >= 70 { history.pass_quarter() }
+  expect tab.attribute("Pause", "aria-pressed") == some("true")
+  expect text_of(tab, "#warmth") == "{history.colony.survey().day().least_warmth()}%"
+}
