@@ -32,9 +32,8 @@ pub fn number_grids(cables: [Cable]) -> List<Int> {
 
   var grids = List.filled_by(site_count, site => site)
   prove every site: Site { is_joined(cables, site, site) } by { joined_to_itself(cables, site) }
-  for at, cable in cables {
+  for cable in cables {
     invariant grids.size == site_count
-    invariant every done in cables[..at] { grids[Int(done.from)] == grids[Int(done.to)] }
     invariant every a: Site {
       every b: Site {
         if grids[Int(a)] == grids[Int(b)] { is_joined(cables, a, b) }

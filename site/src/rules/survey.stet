@@ -298,8 +298,6 @@ pub proof fn darkness_gives_nothing(survey: Survey, works: Works, suns: [Vector]
 
   prove every field: Site {
     survey.at(field).fields.count == works.count(:solar_field, field)
-  } by {
-    prove survey.at(field).stock(:solar_field).count == works.count(:solar_field, field)
   }
 
   prove survey.is_unlit(site, suns)

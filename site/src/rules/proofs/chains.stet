@@ -12,7 +12,6 @@ proof fn joined_by_one(cables: [Cable], cable: Cable) {
   claim is_joined(cables, cable.from, cable.to) and is_joined(cables, cable.to, cable.from)
 
   prove Chain { links: [cable] }.joins(cables, cable.from, cable.to)
-  prove Chain { links: [cable] }.joins(cables, cable.to, cable.from)
 }
 
 proof fn joined_through(cables: [Cable], from: Site, via: Site, to: Site) {
@@ -27,6 +26,8 @@ proof fn joined_through(cables: [Cable], from: Site, via: Site, to: Site) {
     }
   } by {
     end_to_end(first.links, second.links, from, via, to)
+
+    // The chain that's wanted is the two put end to end.
     prove Chain { links: first.links + second.links }.joins(cables, from, to)
   }
 }
@@ -52,6 +53,8 @@ pub proof fn joined_across(cables: [Cable], cable: Cable) {
     }
   } by {
     joined_by_one(cables, cable)
+
+    // The chain goes to the cable's near end, along it, and on from its far end.
     if is_joined(cables, a, cable.from) and is_joined(cables, cable.to, b) {
       joined_through(cables, a, cable.from, cable.to)
       joined_through(cables, a, cable.to, b)
@@ -102,7 +105,6 @@ pub proof fn within_one_cable(cables: [Cable], now: Quarter, cable: Cable) {
   claim is_within(cables, now, cable.to, cable.from, cable.effective_km(now))
 
   prove Chain { links: [cable] }.joins(cables, cable.from, cable.to)
-  prove Chain { links: [cable] }.joins(cables, cable.to, cable.from)
 }
 
 pub proof fn within_both(
@@ -128,8 +130,9 @@ pub proof fn within_both(
     }
   } by {
     end_to_end(first.links, second.links, from, via, to)
+
+    // The chain that's wanted is the two put end to end.
     prove Chain { links: first.links + second.links }.joins(cables, from, to)
-    prove length(first.links + second.links, now) <= near + far
   }
 }
 
@@ -178,7 +181,6 @@ proof fn links_are_no_shorter(
   if links.size > 0 {
     links_are_no_shorter(cables, now, measure, links[1..], links[0].to, to)
     links_are_no_shorter(cables, now, measure, links[1..], links[0].from, to)
-    prove length(links, now) == links[0].effective_km(now) + length(links[1..], now)
   }
 }
 
@@ -196,8 +198,5 @@ proof fn links_are_long(links: [Cable], now: Quarter, from: Site, to: Site) {
   claim length(links, now) >= 0
   claim if from != to and lead(links, from, to) { length(links, now) > 300 }
 
-  if links.size > 0 {
-    links_are_long(links[1..], now, from, to)
-    prove length(links, now) == links[0].effective_km(now) + length(links[1..], now)
-  }
+  if links.size > 0 { links_are_long(links[1..], now, from, to) }
 }

@@ -42,7 +42,6 @@ proof fn unlit_sites_get_nothing(survey: Survey, suns: [Vector], flows: [Flow], 
     prove every watch, flow in flows {
       flow.homes_short[i] == homes and flow.mines_short[i] == mines
     } by {
-      prove survey.is_watch(suns[watch], flow)
       prove every field: Site {
         not survey.wiring.connects(field, site) or survey.own_power(field, suns[watch]) == 0
       }
@@ -88,10 +87,7 @@ proof fn own_power_adds_up(survey: Survey, suns: [Vector], flows: [Flow], site: 
     to_homes == own_for_homes and to_mines == own_for_mines
   }
 
-  if suns.size > 0 {
-    prove survey.is_watch(suns[0], flows[0])
-    own_power_adds_up(survey, suns[1..], flows[1..], site)
-  }
+  if suns.size > 0 { own_power_adds_up(survey, suns[1..], flows[1..], site) }
 }
 
 proof fn homes_lead_all_day(survey: Survey, suns: [Vector], flows: [Flow], day: Day) {
@@ -143,8 +139,6 @@ proof fn shares_keep_order(less: Int, its_need: Int, more: Int, other_need: Int)
   if its_need > 0 and other_need > 0 and less * other_need <= more * its_need and less >= 0 {
     percent = in_percent(less, its_need)
     prove percent * 12 * its_need <= 100 * less
-    prove percent * 12 * its_need * other_need <= 100 * less * other_need
-    prove percent * 12 * other_need * its_need <= 100 * more * its_need
     prove percent * 12 * other_need <= 100 * more
   }
 }
