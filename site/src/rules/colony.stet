@@ -5,8 +5,8 @@ import ./colonist { Colonist, Journey }
 import ./equipment { Building, Cable, Kind, cable_price, habitat_beds }
 import ./orders { Order, Party, Refusal, fare, journey_quarters }
 import ./roll {
-  Roll, counts_deaths_fairly, founders, is_newborn, loses_no_traveler, spares_the_young_and_warm,
-  stayed_or_arrived,
+  Roll, accounts_for_everyone, counts_deaths_fairly, founders, loses_no_traveler,
+  spares_the_young_and_warm,
 }
 import ./sites { Site }
 import ./survey { Day, Survey, take_census }
@@ -184,13 +184,7 @@ pub spec fn is_quarter_passed(before: Colony, after: Colony, day: Day) -> Bool {
     and loses_no_traveler(before.roll.people, after.roll.people, now)
     and spares_the_young_and_warm(before.roll.people, after.roll.people, now, warmths)
     and counts_deaths_fairly(before.roll, after.roll, now, warmths)
-    and every person in after.roll.people {
-      if person.id < before.roll.ever_lived {
-        stayed_or_arrived(person, before.roll.people, now)
-      } else {
-        is_newborn(person, before.roll.people, now, warmths)
-      }
-    }
+    and accounts_for_everyone(before.roll, after.roll.people, now, warmths)
 }
 
 pub fn Colony.pass_quarter(edit self) {
@@ -207,6 +201,10 @@ pub fn Colony.pass_quarter(edit self) {
   homes = @roll.expecting(@now, day.warmths())
   @roll.pass_quarter(@now, day.warmths())
   for home in homes {
+    invariant loses_no_traveler(old @roll.people, @roll.people, @now)
+    invariant spares_the_young_and_warm(old @roll.people, @roll.people, @now, day.warmths())
+    invariant accounts_for_everyone(old @roll, @roll.people, @now, day.warmths())
+
     if @free_beds(home) > 0 { @roll.add_child(home, @now) }
   }
 }

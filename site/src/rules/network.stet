@@ -51,10 +51,12 @@ pub fn number_grids(cables: [Cable]) -> List<Int> {
 }
 
 // The best way from one site to another.
-data Way { km: Size, first_stop: Site }
+data Way { km: Length, first_stop: Site }
 
 // This is longer than any real way.
 const no_way = 1_000_000
+
+type Length = Int where 0 <= it <= no_way
 
 // There's a row for each site that power leaves, and a column for each that it reaches.
 type Row = List<Way> where it.size == site_count
@@ -145,10 +147,6 @@ fn direct_ways(cables: [Cable], now: Quarter) -> Ways {
 
 // Sends each way through `via`, if that's shorter.
 fn shorten(edit ways: Ways, via: Site) {
-  proved require every row in ways {
-    every way in row { way.km <= no_way }
-  }
-
   claim is_shortened(old ways, ways, via)
 
   spec before = ways

@@ -133,20 +133,31 @@ pub spec fn counts_deaths_fairly(
     and died_old <= before.people.count(person => is_old(person, now))
 }
 
+// Everyone is either newly born, or is where their home or their journey says that they should be.
+pub spec fn accounts_for_everyone(
+  before: Roll,
+  after: [Colonist],
+  now: Quarter,
+  warmths: Warmths,
+) -> Bool {
+  every person in after {
+    if person.id < before.ever_lived {
+      stayed_or_arrived(person, before.people, now)
+    } else {
+      is_newborn(person, before.people, now, warmths)
+    }
+  }
+}
+
 // This person is where they were, unless a journey of theirs has just ended.
-pub spec fn stayed_or_arrived(person: Colonist, before: [Colonist], now: Quarter) -> Bool {
+spec fn stayed_or_arrived(person: Colonist, before: [Colonist], now: Quarter) -> Bool {
   any earlier in before {
     is_same_person(earlier, person) and person.place == due_at(earlier, now)
   }
 }
 
 // This person has just been born, in a warm home where an adult lived.
-pub spec fn is_newborn(
-  person: Colonist,
-  before: [Colonist],
-  now: Quarter,
-  warmths: Warmths,
-) -> Bool {
+spec fn is_newborn(person: Colonist, before: [Colonist], now: Quarter, warmths: Warmths) -> Bool {
   person.born == now
     and person.place is :settled(home)
     and suits_a_child(home, before, now, warmths)
