@@ -1,5 +1,5 @@
-// What it means for cables to join two sites. Only claims use this file, and it shares no code with
-// the searches in network.stet, which are proved against it.
+// What it means for cables to join two sites. Only claims use this file, and the searches in
+// network.stet are proved against it.
 import ./calendar { Quarter }
 import ./equipment { Cable }
 import ./sites { Site, site_count }

@@ -1,7 +1,7 @@
 // Which sites the cables connect, and how much power survives the way between them.
 import ./calendar { Quarter }
 import ./chains {
-  is_joined, joined_across, joined_sites_agree, joined_to_itself, is_within, no_chain_is_shorter,
+  is_joined, is_within, joined_across, joined_sites_agree, joined_to_itself, no_chain_is_shorter,
   other_sites_are_far, within_both, within_no_distance, within_one_cable,
 }
 import ./equipment { Cable }
@@ -69,7 +69,7 @@ pub type Network { ways: Ways }
     }
   }
 
-// This is what the best chain between the sites delivers, and no chain delivers more.
+// No chain between the sites delivers more than this. Unless it's the least share, one delivers it.
 pub spec fn is_best_share(
   cables: [Cable],
   now: Quarter,
@@ -77,12 +77,15 @@ pub spec fn is_best_share(
   to: Site,
   share: Share,
 ) -> Bool {
-  (share == 100 or any km: Size {
+  is_real = any km: Size {
     is_within(cables, now, from, to, km) and share == share_after(km)
-  })
-    and every km: Size {
-      if is_within(cables, now, from, to, km) { share >= share_after(km) }
-    }
+  }
+
+  is_unbeaten = every km: Size {
+    not is_within(cables, now, from, to, km) or share >= share_after(km)
+  }
+
+  (is_real or share == 100) and is_unbeaten
 }
 
 // This is Floyd and Warshall's search for all the shortest paths.

@@ -1,6 +1,6 @@
 // Shares out the power that's being made at one moment: to homes first, and then to mines.
 import ./calendar { Quarter }
-import ./chains { is_joined }
+import ./chains { alone_without_a_cable, is_joined }
 import ./equipment { Cable }
 import ./network { Network, Share, is_best_share, number_grids }
 import ./sites { Site, site_count }
@@ -36,6 +36,14 @@ pub fn Wiring.new(cables: [Cable], now: Quarter) -> Wiring {
 
   claim every a: Site {
     every b: Site { is_best_share(cables, now, a, b, result.network.share(a, b)) }
+  }
+
+  claim every site: Site {
+    if every cable in cables { cable.from != site and cable.to != site } {
+      result.leaves_alone(site)
+    }
+  } by {
+    alone_without_a_cable(cables, site)
   }
 
   (grids, paths) = (number_grids(cables), Network(cables, now))
@@ -89,6 +97,35 @@ spec fn after_losses(transfer: Transfer, network: Network) -> Int {
   transfer.sent * network.share(transfer.from, transfer.to) / 1000
 }
 
+// Nothing goes short while a field that's connected to it has power to spare.
+pub spec fn Wiring.wastes_nothing(self, flow: Flow) -> Bool {
+  every field: Site {
+    every site: Site {
+      if @connects(field, site) and flow.spare[Int(field)] > 0 {
+        flow.homes_short[Int(site)] == 0 and flow.mines_short[Int(site)] == 0
+      }
+    }
+  }
+}
+
+// Power passes only between connected sites, and some is always lost on the way.
+pub spec fn Wiring.keeps_to_the_cables(self, flow: Flow) -> Bool {
+  every transfer in flow.transfers {
+    @connects(transfer.from, transfer.to)
+      and (transfer.from == transfer.to or after_losses(transfer, @network) < transfer.sent)
+  }
+}
+
+// A site gives up just what it sends, and gets just what's left of all that's sent to it.
+pub spec fn Wiring.balances(self, flow: Flow, homes: BySite, mines: BySite) -> Bool {
+  every site: Site {
+    i = Int(site)
+    got = homes[i] - flow.homes_short[i] + mines[i] - flow.mines_short[i]
+    flow.made[i] - flow.spare[i] == sent_from(site, flow.transfers)
+      and got == arriving_at(site, flow.transfers, @network)
+  }
+}
+
 pub fn Wiring.share_out(self, supply: BySite, homes: BySite, mines: BySite) -> Flow {
   // No mine gets any power while a home that's connected to it is short.
   claim every home: Site {
@@ -99,28 +136,10 @@ pub fn Wiring.share_out(self, supply: BySite, homes: BySite, mines: BySite) -> F
     }
   }
 
-  // Nothing goes short while a field that's connected to it has power to spare.
-  claim every field: Site {
-    every site: Site {
-      if @connects(field, site) and result.spare[Int(field)] > 0 {
-        result.homes_short[Int(site)] == 0 and result.mines_short[Int(site)] == 0
-      }
-    }
-  }
-
-  // Power passes only between connected sites, and some is always lost on the way.
-  claim every transfer in result.transfers {
-    @connects(transfer.from, transfer.to)
-      and (transfer.from == transfer.to or after_losses(transfer, @network) < transfer.sent)
-  }
-
-  // A site gives up just what it sends, and gets just what's left of all that's sent to it.
-  claim every site: Site {
-    i = Int(site)
-    supply[i] - result.spare[i] == sent_from(site, result.transfers)
-      and homes[i] - result.homes_short[i] + mines[i] - result.mines_short[i]
-        == arriving_at(site, result.transfers, @network)
-  }
+  claim result.made == supply
+  claim @wastes_nothing(result)
+  claim @keeps_to_the_cables(result)
+  claim @balances(result, homes, mines)
 
   // A site gets nothing if no field that's connected to it makes anything.
   claim every site: Site {
@@ -130,7 +149,7 @@ pub fn Wiring.share_out(self, supply: BySite, homes: BySite, mines: BySite) -> F
     }
   }
 
-  // A site's own homes have the first call on its fields, so no cable can leave them worse off.
+  // A site's own homes have the first call on its fields, whatever else is connected to them.
   claim every i in 0..site_count { result.homes_short[i] <= max(0, homes[i] - supply[i]) }
 
   // A site with no cable has just what its own fields make.
@@ -151,6 +170,8 @@ pub fn Wiring.share_out(self, supply: BySite, homes: BySite, mines: BySite) -> F
 
   var spare: BySite = supply, homes_short: BySite = homes, mines_short: BySite = mines
   var transfers = @serve(edit spare, edit homes_short)
+
+  // A home that's still short has drained its whole grid, so there's nothing there for a mine.
   prove every home: Site {
     every field: Site {
       if @connects(field, home) and homes_short[Int(home)] > 0 { spare[Int(field)] == 0 }

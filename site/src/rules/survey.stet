@@ -143,6 +143,8 @@ fn Survey.mines(self) -> BySite {
 }
 
 pub fn Survey.flow(self, sun: Vector) -> Flow {
+  claim result.made == @supply(sun) and @wiring.balances(result, @homes(), @mines())
+  claim @wiring.keeps_to_the_cables(result) and @wiring.wastes_nothing(result)
   claim @is_watch(sun, result)
 
   @wiring.share_out(@supply(sun), @homes(), @mines())

@@ -7,6 +7,11 @@ pub proof fn joined_to_itself(cables: [Cable], site: Site) {
   prove Chain { links: [] }.joins(cables, site, site)
 }
 
+pub proof fn alone_without_a_cable(cables: [Cable], site: Site) {
+  require every cable in cables { cable.from != site and cable.to != site }
+  claim every other: Site { other == site or not is_joined(cables, site, other) }
+}
+
 proof fn joined_by_one(cables: [Cable], cable: Cable) {
   require cables.has(cable)
   claim is_joined(cables, cable.from, cable.to) and is_joined(cables, cable.to, cable.from)
