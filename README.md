@@ -21,16 +21,21 @@ It's a web page that draws on a 2D canvas, written in Stet. Stet's pages are exp
 
 | Rule | Proved | Only tested |
 |-|-|-|
-| Panels need the sun | A site makes no power while the sun's height there is zero or less. A field makes some once the sun is a degree up. | Where the sun is, and its height at a site. |
-| Homes come before industry | Whenever power is shared out, no mine gets any while a home that's joined to it by cables is short. Nothing is short while a joined field has power to spare, and no more is delivered than was made. | That sites with no cables between them aren't joined. What homes and mines ask for, and adding a day's shares up into warmth and income. |
-| Colonists are counted individually | Everyone who ever lived is on the roll once, or is counted among the dead. A census counts each of the living once. Everyone has a bed, and one waits for each traveler. | Who is born and when. |
-| Whoever moves leaves one settlement and arrives at exactly one other | A move takes just the number asked for from its site, bound for the different site that was named. Each quarter, every traveler is still on the way or has settled there, on time. Passing time changes nobody else's home. | Fares and journey times, and that a move is refused if it couldn't arrive before the game ends. |
-| Equipment ages, and cables lose power | Condition never rises with age, and a longer way never delivers a greater share. | The rates, refits, salvage, and finding the best way. |
-| Orders are fair | An order costs what it's quoted at, a refused one changes nothing, and none changes the population. | The prices, and most reasons for refusing. |
-| The cold | Nobody freezes in a quarter when every home gets at least 70% of its power. | How quickly people die below that. |
-| The goal | The game is won just when two orbits have passed with more people than landed. | That it can be won: a scripted player ends with over 1,000. |
+| Panels need the sun | A site makes no power while the sun's height there is zero or less. A field makes some once the sun is a degree up. If every field that's joined to a settlement is dark all day, it gets no warmth and no income. | Where the sun is at each time of day, its height at a site, and just how much a lit field makes. |
+| Homes come before industry | Whenever power is shared out, no mine gets any while a home that's joined to it is short. Over a day, no working mine gets a greater share of its need than a joined home does. Nothing is short while a joined field has power to spare. A day's warmth and income follow from those shares, for just the people and buildings that are there. | Which of several other sites a field serves first. |
+| Power keeps to the cables | Two sites are joined just when a chain of cables runs between them, and power passes between no others. A site with no cable lives on its own fields alone, and no cable leaves its homes colder than that. | Which cables the sparks are drawn on. |
+| Cables lose power | A site gets just what's left of all that's sent to it, after the losses of the best chain of cables. At least 9% is lost on the way to any other site, and a longer way never delivers a greater share. | The distances, the rate of loss, and how much wear adds to it. |
+| Equipment ages | Condition never rises with age, and passing time changes nothing that's built but its age. | How quickly it falls. |
+| Colonists are counted individually | Everyone who ever lived is on the roll once, or is counted among the dead. A census counts each of the living once. Everyone has a bed, and one waits for each traveler. Anyone new is a newborn, in a home that had an adult and at least 90% of its power. | That children are born, to whom, and when. |
+| Whoever moves leaves one settlement and arrives at exactly one other | A move takes just the number asked for from its site, bound for the different site that was named. Each quarter, every traveler is still on the way or has settled there, on time, and nobody is on the road when the game ends. Passing time changes nobody else's home. | Fares, journey times, and who is picked to go. |
+| The cold | Anyone under 76 whose own home gets at least 70% of its power lives through the quarter, however cold other homes are. No more are counted as frozen than had a home under 70%, or as dying old than were 76 or over. | How quickly people die below 70%, and each person's lifespan. |
+| Orders are fair | An order costs what it's quoted at, and delivers what was ordered at the site that was named. All else that's built stays as it was, and so does the population. Salvage takes the most worn building, for at most half its price, and a refit bills just the wear that it mends. An order is refused only if the game is over, it makes no sense, or the money, room, people, beds or time are lacking, and then nothing changes. | The prices, and each site's limits. |
+| The record | There's one record for each year that has ended, and no order or quarter changes an earlier one. Its bands count each colonist who's settled at that new year once, at their own latitude. | Which level of prosperity a band is given. |
+| The goal | The game is won just when two orbits have passed with more than the 100 who landed. It ends sooner only if nobody is left. | That it can be won: a scripted player ends with over 1,000. |
 
-The forecast, the advice, the record, saving, and all that the page shows are only tested.
+**Where the proofs stop.** The claims about orders, time and the record reach up to `History.carry_out` and `History.pass_quarter`, which are the page's only ways to change a game. That the page calls them as it should is only tested, and so are undo, saving, the forecast, the advice, the chronicle, the power budget and all that's drawn.
+
+**Checked at run time.** A claim covers the calls that return. Ranges and indexes that the compiler couldn't prove are guarded as the game runs, and generated games test that none fails. A save is checked as it's read, and the page starts a new colony if it has people unaccounted for, too few beds, an overdue convoy or the wrong number of years. What a save says of past years is taken on trust.
 
 ## Where the brief was silent
 
@@ -38,10 +43,11 @@ The forecast, the advice, the record, saving, and all that the page shows are on
 - Cable loses 3% of what's sent every 100 km, and more when worn, but always delivers a tenth. Condition stops falling at 30%.
 - A site has room for 10 fields, 8 mines and 5 habitats. Ice is richest at the poles. Salvage returns half of a building's remaining value.
 - A fare is about three to five years of the best miner's earnings. Convoys carry their own heat, and nobody dies on the road. A party is drawn evenly from young and old.
+- A band's prosperity goes by the average warmth and income of its people, so a small cold site can be hidden by a large warm one. Travelers are in no band.
 - There are no dice, so the same orders always give the same history.
 
 ## The code
 
-In site/src, rules/ has the game and its claims, with no vars or views. state/ has the vars, picture/ draws on the canvases, and views/ has the markup and styles.
+In site/src, rules/ has the game and its claims, with no vars or views, and rules/proofs/ has the longer lemmas. state/ has the vars, picture/ draws on the canvases, and views/ has the markup and styles.
 
 It uses Stet's look, icons, dialog, toasts, tabs, tooltips, shortcuts, data_table, gestures and undo. It leaves out extra/zoomable, which pans a flat picture with edges. A globe has none, so extra/gestures turns it.
