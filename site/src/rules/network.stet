@@ -112,13 +112,8 @@ pub fn Network.new(cables: [Cable], now: Quarter) -> Network {
     }
   }
 
-  proof no_chain_is_shorter(cables, now, (from, to) => km_of(ways, from, to))
-  prove every from: Site {
-    every to: Site { from == to or km_of(ways, from, to) > 300 }
-  } by {
-    other_sites_are_far(cables, now, from, to, km_of(ways, from, to))
-  }
-
+  proof unbeaten_ways_are_best(ways, cables, now)
+  proof real_ways_are_long(ways, cables, now)
   Network { ways }
 }
 

@@ -61,3 +61,31 @@ proof fn stay_unbeaten(before: Ways, after: Ways, via: Site, stop: Site) {
   require is_shortened(before, after, via), stop == via or beat_going_by(before, stop)
   claim beat_going_by(after, stop)
 }
+
+proof fn unbeaten_ways_are_best(ways: Ways, cables: [Cable], now: Quarter) {
+  require are_real(ways, cables, now), beat_each_cable(ways, cables, now)
+  require every stop: Site { beat_going_by(ways, stop) }
+  claim every from: Site {
+    every to: Site {
+      is_best_share(cables, now, from, to, share_after(km_of(ways, from, to)))
+    }
+  } by {
+    no_chain_is_shorter(cables, now, (a, b) => km_of(ways, a, b))
+    shortest_is_best(cables, now, from, to, km_of(ways, from, to))
+  }
+}
+
+proof fn shortest_is_best(cables: [Cable], now: Quarter, from: Site, to: Site, least: Length) {
+  require least == no_way or is_within(cables, now, from, to, least)
+  require every km: Size { not is_within(cables, now, from, to, km) or least <= km }
+  claim is_best_share(cables, now, from, to, share_after(least))
+}
+
+proof fn real_ways_are_long(ways: Ways, cables: [Cable], now: Quarter) {
+  require are_real(ways, cables, now)
+  claim every from: Site {
+    every to: Site { from == to or km_of(ways, from, to) > 300 }
+  } by {
+    other_sites_are_far(cables, now, from, to, km_of(ways, from, to))
+  }
+}
