@@ -62,3 +62,13 @@ test "a home at 69% kills its frailest in the end" {
   roll.pass_quarter(151, everywhere(69))
   expect roll.froze == 1 and roll.people[0].id != 0
 }
+
+test "someone who dies in the quarter that their child is due doesn't have it" {
+  var roll = Roll(:gertrude)
+  roll.pass_quarter(137, everywhere(100))
+  expect roll.people.filter(person => person.is_due_a_child(138)).map(person => person.id) == [66]
+  births = roll.expecting(138, everywhere(100))
+  roll.pass_quarter(138, everywhere(100))
+  expect roll.people.all(person => person.id != 66)
+  expect births.is_empty()
+}
