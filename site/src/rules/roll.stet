@@ -111,9 +111,7 @@ pub spec fn spares_the_young_and_warm(
 ) -> Bool {
   every person in before {
     if person.place is :settled(_) and not is_old(person, now) and not is_cold(person, warmths) {
-      any later in after {
-        is_same_person(person, later) and later.place == person.place
-      }
+      is_still_there(person, after)
     }
   }
 }
@@ -144,7 +142,7 @@ pub spec fn accounts_for_everyone(
     if person.id < before.ever_lived {
       stayed_or_arrived(person, before.people, now)
     } else {
-      is_newborn(person, before.people, now, warmths)
+      is_newborn(person, before.people, after, now, warmths)
     }
   }
 }
@@ -156,16 +154,34 @@ spec fn stayed_or_arrived(person: Colonist, before: [Colonist], now: Quarter) ->
   }
 }
 
-// This person has just been born, in a warm home where an adult lived.
-spec fn is_newborn(person: Colonist, before: [Colonist], now: Quarter, warmths: Warmths) -> Bool {
+// This person has just been born, in a warm home where their parent lived and still does.
+spec fn is_newborn(
+  person: Colonist,
+  before: [Colonist],
+  after: [Colonist],
+  now: Quarter,
+  warmths: Warmths,
+) -> Bool {
   person.born == now
     and person.place is :settled(home)
-    and suits_a_child(home, before, now, warmths)
+    and warmths[Int(home)] >= 90
+    and has_a_parent(home, before, after, now)
 }
 
-spec fn suits_a_child(home: Site, people: [Colonist], now: Quarter, warmths: Warmths) -> Bool {
-  warmths[Int(home)] >= 90
-    and any parent in people { parent.lives_at(home) and now - parent.born >= 18 * 4 }
+spec fn has_a_parent(home: Site, before: [Colonist], after: [Colonist], now: Quarter) -> Bool {
+  any parent in before {
+    is_a_parent(parent, home, now) and is_still_there(parent, after)
+  }
+}
+
+spec fn is_a_parent(person: Colonist, home: Site, now: Quarter) -> Bool {
+  person.lives_at(home) and now - person.born >= 18 * 4 and person.is_due_a_child(now)
+}
+
+spec fn is_still_there(person: Colonist, after: [Colonist]) -> Bool {
+  any later in after {
+    is_same_person(person, later) and later.place == person.place
+  }
 }
 
 spec fn due_at(person: Colonist, now: Quarter) -> Place {
@@ -197,6 +213,12 @@ pub fn Roll.pass_quarter(edit self, now: Quarter, warmths: Warmths) {
 
   // Each person's fate goes by their own age and their own home.
   claim spares_the_young_and_warm(old @people, @people, now, warmths)
+  claim every person in old @people {
+    if person.place is :settled(home) and person.fate(now, warmths[Int(home)]) == :lives {
+      is_still_there(person, @people)
+    }
+  }
+
   claim counts_deaths_fairly(old self, self, now, warmths)
   claim if warmths.all(warmth => warmth >= 70) { @froze == old @froze }
   claim every site: Site { @beds_taken(site) <= old @beds_taken(site) }
@@ -223,7 +245,12 @@ pub fn Roll.pass_quarter(edit self, now: Quarter, warmths: Warmths) {
 
 // The homes of those who would have a child now, if there's a bed for it.
 pub fn Roll.expecting(self, now: Quarter, warmths: Warmths) -> List<Site> {
-  claim every home in result { suits_a_child(home, @people, now, warmths) }
+  claim every home in result {
+    warmth = warmths[Int(home)]
+    warmth >= 90 and any parent in @people {
+      is_a_parent(parent, home, now) and parent.fate(now, warmth) == :lives
+    }
+  }
 
   @people.filter_map(person => {
     :settled(site) = person.place else return none
