@@ -254,7 +254,10 @@ pub fn Roll.expecting(self, now: Quarter, warmths: Warmths) -> List<Site> {
 
   @people.filter_map(person => {
     :settled(site) = person.place else return none
-    if person.is_due_a_child(now) and warmths[Int(site)] >= warm_enough_for_children {
+    warmth = warmths[Int(site)]
+    if person.is_due_a_child(now)
+        and warmth >= warm_enough_for_children
+        and person.fate(now, warmth) == :lives {
       some(site)
     } else {
       none

@@ -40,7 +40,9 @@ test "the old die at home, and never on the road" {
 
 test "each adult is due one child in thirty years, if their home is warm" {
   roll = Roll(:gertrude)
-  (warmth, expected) = each((Percent(90), 100), (Percent(89), 0))
+
+  // One founder dies of old age in year 21, and would have been due in year 29.
+  (warmth, expected) = each((Percent(90), 99), (Percent(89), 0))
   var children = 0
   for now in 1..=120 { children += roll.expecting(now, everywhere(warmth)).size }
   expect children == expected
