@@ -63,3 +63,19 @@ test "the chronicle tells of sunrise only where something has been built" {
   sunrises = history.chronicle.filter(entry => entry.text.starts_with("The sun"))
   expect sunrises == [Entry { when: 131, text: "The sun comes back to the south pole." }]
 }
+
+test "a band in which people are freezing to death is recorded as freezing" {
+  var history = History()
+  for _ in 0..10 * 4 { history.pass_quarter() }
+  history.carry_out(:build(:solar_field, :ursula))
+  for (site, party) in [(Site.ursula, 40), (Site.imogen, 4)] {
+    history.carry_out(:build(:habitat, site))
+    history.carry_out(:move(:gertrude, site, party))
+  }
+
+  // Both sites are in the far north, and nothing powers Imogen.
+  for _ in 0..3 * 4 { history.pass_quarter() }
+  expect history.colony.roll.froze > 0 and history.colony.roll.residents(:imogen) > 0
+  expect history.years[12][1].band == :far_north
+  expect history.years[12][1].prosperity == :freezing
+}
