@@ -4,7 +4,7 @@ import ./calendar { Quarter, in_years, quarters_a_year }
 import ./colony { Colony, is_order_done, is_quarter_passed }
 import ./names { name_of }
 import ./orders { Order }
-import ./prosperity { BandRecord, counts_each_once, year_record }
+import ./prosperity { BandRecord, counts_each_once, shows_the_cold, year_record }
 import ./roll { founders }
 import ./sites { Band, Site }
 import ./sky { daylight }
@@ -53,7 +53,9 @@ pub fn History.pass_quarter(edit self) {
   }
 
   claim every year in old @years.size..@years.size {
-    counts_each_once(@years[year], @colony.roll.people)
+    counts_each_once(@years[year], @colony.roll.people) and every record in @years[year] {
+      shows_the_cold(record, @colony.survey(), @colony.survey().day())
+    }
   }
 
   if @colony.is_over() { return }

@@ -53,8 +53,23 @@ pub spec fn counts_each_once(records: [BandRecord], people: [Colonist]) -> Bool 
   are_exact and are_complete and run_south and add_up
 }
 
+// A band is freezing just when someone's home there is deadly, and warm just when everyone's is.
+pub spec fn shows_the_cold(record: BandRecord, survey: Survey, day: Day) -> Bool {
+  (record.prosperity == :freezing) == has_home_under(70, record.band, survey, day)
+    and (record.prosperity is :freezing | :chilly) == has_home_under(90, record.band, survey, day)
+}
+
+spec fn has_home_under(warmth: Int, band: Band, survey: Survey, day: Day) -> Bool {
+  any site: Site {
+    site.band == band and survey.at(site).heads.residents > 0 and day.at(site).warmth < warmth
+  }
+}
+
 pub fn year_record(colony: Colony) -> List<BandRecord> {
   claim counts_each_once(result, colony.roll.people)
+  claim every record in result {
+    shows_the_cold(record, colony.survey(), colony.survey().day())
+  }
 
   spec people = colony.roll.people
   survey = colony.survey()
@@ -85,6 +100,8 @@ fn band_record(survey: Survey, day: Day, band: Band) -> BandRecord? {
   claim if result is some(record) {
     record.band == band and record.people == residents_in(survey, band)
   }
+
+  claim if result is some(record) { shows_the_cold(record, survey, day) }
 
   sites = Site.all.filter(site => site.band == band)
   people = sites.sum(site => survey.at(site).heads.residents)
