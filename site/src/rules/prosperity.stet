@@ -3,11 +3,12 @@ import json { Json }
 import ./colonist { Colonist, warm_enough_for_children, warm_enough_to_live }
 import ./colony { Colony }
 import ./sites { Band, Site }
+import ./sky { Percent }
 import ./survey { Day, Survey }
 
 pub table Prosperity | title: Str | color: Literal | meaning: Str {
-  freezing           | "Freezing" | "#f0506e"      | "Homes get under 70% of their power, and people die."
-  chilly             | "Chilly"   | "#a583e8"      | "Homes get under 90% of their power, and nobody is born."
+  freezing           | "Freezing" | "#f0506e"      | "Some homes get under 70% of their power, and people there die."
+  chilly             | "Chilly"   | "#a583e8"      | "Some homes get under 90% of their power, and nobody is born there."
   poor               | "Poor"     | "#4f8fd6"      | "Homes are warm, but mines earn under ¢6 a head each year."
   steady             | "Steady"   | "#52d1b8"      | "Homes are warm, and mines earn at least ¢6 a head each year."
   thriving           | "Thriving" | "#ffe07a"      | "Homes are warm, and mines earn at least ¢14 a head each year."
@@ -106,9 +107,22 @@ fn band_record(survey: Survey, day: Day, band: Band) -> BandRecord? {
   sites = Site.all.filter(site => site.band == band)
   people = sites.sum(site => survey.at(site).heads.residents)
   if people == 0 { return none }
-  warmth = sites.sum(site => survey.at(site).heads.residents * day.at(site).warmth) / people
   income = sites.sum(site => day.at(site).yearly_income()) / people
-  BandRecord { band, people, prosperity: prosperity(warmth, income) }
+  BandRecord { band, people, prosperity: prosperity(least_warmth(survey, day, band), income) }
+}
+
+// An average would let a large warm town hide a small one that's dying.
+fn least_warmth(survey: Survey, day: Day, band: Band) -> Percent {
+  claim every limit in 0..=100 { (result < limit) == has_home_under(limit, band, survey, day) }
+
+  var least: Percent = 100
+  for site in Site.all {
+    if site.band == band and survey.at(site).heads.residents > 0 {
+      least = min(least, day.at(site).warmth)
+    }
+  }
+
+  least
 }
 
 // A band's people are those of its sites.

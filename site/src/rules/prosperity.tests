@@ -4,12 +4,13 @@ import ./works { Works }
 
 const midsummer = 13 * 4
 
-// Ursula's 20 miners have all the power that they need, and earn ¢544 a year. Imogen has none.
+// Ursula's 20 miners have all the power that they need, and earn ¢544 a year. Imogen has 150 kW.
 fn far_north(at_ursula: Size, at_imogen: Size) -> BandRecord? {
   works = Works {
     buildings: [
       Building { kind: :solar_field, site: :ursula, new_since: midsummer },
       Building { kind: :solar_field, site: :ursula, new_since: midsummer },
+      Building { kind: :solar_field, site: :imogen, new_since: midsummer },
       Building { kind: :ice_mine, site: :ursula, new_since: midsummer },
     ],
   }
@@ -24,11 +25,12 @@ fn far_north(at_ursula: Size, at_imogen: Size) -> BandRecord? {
   band_record(survey, survey.day(), :far_north)
 }
 
-test "a band's warmth is the average over its people, and not over its sites" {
-  expect far_north(69, 31)?.prosperity == some(:freezing)
-  expect far_north(70, 30)?.prosperity == some(:chilly)
-  expect far_north(89, 11)?.prosperity == some(:chilly)
-  expect far_north(90, 10) == some(BandRecord { band: :far_north, people: 100, prosperity: :poor })
+test "a band is as cold as its coldest homes" {
+  // Imogen's homes get 69%, 70%, 89% and then 90% of their power.
+  expect far_north(120, 108)?.prosperity == some(:freezing)
+  expect far_north(120, 107)?.prosperity == some(:chilly)
+  expect far_north(120, 84)?.prosperity == some(:chilly)
+  expect far_north(120, 83) == some(BandRecord { band: :far_north, people: 203, prosperity: :poor })
 }
 
 test "a band's income is shared among all who live in it" {

@@ -33,5 +33,5 @@ i { width: 0.6rem; height: 0.6rem; border-radius: 2px }
 canvas { display: block; width: 100%; height: 164px; cursor: crosshair; touch-action: pan-y }
 
 @media (width < 1100px) {
-  header { height: 3rem }
+  header { height: 3.5rem }
 }

@@ -3,7 +3,7 @@ import browser
 import ../picture/chart { Chart, year_under }
 import ../picture/pen { start_frame }
 import ../rules/calendar { in_years }
-import ../rules/prosperity { Prosperity }
+import ../rules/prosperity { BandRecord, Prosperity }
 import ../state/game
 import ../state/preview
 import ../words { latitude_text, money }
@@ -19,12 +19,18 @@ fn paint(canvas: HTMLCanvasElement) {
   if preview.year is some(year) { chart.draw_marker(F64(year), "#8fdcf5") }
 }
 
+fn describe_band(record: BandRecord) -> Text {
+  (level, latitude) = (record.prosperity, latitude_text(record.band.latitude))
+  match level {
+    :freezing | :chilly => "{record.people} at {latitude} (some {level.name})"
+    else => "{record.people} {level.name} at {latitude}"
+  }
+}
+
 fn describe(year: Int) -> Text {
   if game.history.years.get(year - 1) is some(records) {
     if records.is_empty() { return "nobody at home" }
-    return records
-      .map(it => "{it.people} {it.prosperity.name} at {latitude_text(it.band.latitude)}")
-      .join(", ")
+    return records.map(record => describe_band(record)).join(", ")
   }
 
   outlook = game.outlooks.first_where(it => it.year == year) else return "beyond the forecast"

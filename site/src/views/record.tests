@@ -26,7 +26,7 @@ test "each band has the color of its fortune and the thickness of its people" {
   expect level_at(tab, 1, equator) == some(:freezing) and level_at(tab, 1, equator + 5.0) is none
   expect level_at(tab, 1, south) is none and level_at(tab, 3, pole) is none
   tab.point_at(css("#record"), x_of(tab, 1), 30.0)
-  expect text_of(tab, "#reading") == "Year 1: 102 thriving at 84°N, 2 freezing at 0°"
+  expect text_of(tab, "#reading") == "Year 1: 102 thriving at 84°N, 2 at 0° (some freezing)"
 }
 
 test "the forecast shows the cold to come, and changes with what's built" {
