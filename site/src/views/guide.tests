@@ -38,3 +38,18 @@ test "the clock stops again in the quarter that the cold turns deadly" {
   expect tab.attribute("Pause", "aria-pressed") == some("true")
   expect text_of(tab, "#warmth") == "{history.colony.survey().day().least_warmth()}%"
 }
+
+test "the clock stops for a town's cold, even if an outpost is already freezing" {
+  var history = left_alone(28)
+  history.carry_out(:build(:habitat, :ursula))
+  history.carry_out(:move(:gertrude, :ursula, 10))
+  history.pass_quarter()
+  tab = open_game(from: history)
+  tab.click("Fast")
+  wait(2s)
+  while history.colony.survey().day().at(:gertrude).warmth >= 70 { history.pass_quarter() }
+  expect tab.attribute("Pause", "aria-pressed") == some("true")
+  warmth = history.colony.survey().day().at(:gertrude).warmth
+  expect text_of(tab, ".is-danger b")
+    == "Homes at Ursula get 0% of their power. | Homes at Gertrude get {warmth}% of their power."
+}
