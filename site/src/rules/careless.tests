@@ -1,12 +1,14 @@
 // A careless player. Claims say nothing of a call that panics, so this plays generated games
 // through all that the page calls, and checks the things that aren't proved.
 import json
-import ./advice { advise }
+import ./advice { Advice, Urgency, advise }
+import ./colony { Colony }
 import ./equipment { Kind }
-import ./forecast { forecast, warmth_on_arrival }
+import ./forecast { census_after_arrivals, forecast, warmth_on_arrival }
 import ./history { History }
 import ./orders { Order }
 import ./sites { Site }
+import ./survey { Survey }
 
 // With so few sites, an order often follows on from an earlier one.
 table Town | site: Site {
@@ -78,7 +80,24 @@ fn expect_all_accounted_for(history: History) {
   if history.colony.works.cables.is_empty() { expect day.budget.lost == 0 }
 }
 
-test "in any game, the chronicle and the power budget add up, and the save reads back" (
+// Each site that's cold, or will be within ten years, gets one alarm, whatever the others get.
+fn expect_an_alarm_for_each_cold_site(colony: Colony, advice: [Advice]) {
+  (today, census) = (colony.survey().day(), census_after_arrivals(colony))
+  years = List.filled_by(10, ahead => min(colony.now / 4 + ahead + 1, 168))
+  days = years.map(year => Survey(colony.works, census, 4 * year).day())
+  for site in Site.all {
+    alarms = advice.filter(it => it.site == site and it.urgency != :hint).map(it => it.urgency)
+    if today.at(site).warmth < 70 {
+      expect alarms == [Urgency.danger]
+    } else if today.at(site).warmth < 90 or days.any(day => day.at(site).warmth < 90) {
+      expect alarms == [Urgency.warning]
+    } else {
+      expect alarms.is_empty()
+    }
+  }
+}
+
+test "in any game, the chronicle, the budget and the alarms are right, and the save reads back" (
   steps: Steps,
 ) {
   set_time_limit(120s)
@@ -94,4 +113,5 @@ test "in any game, the chronicle and the power budget add up, and the save reads
   advice = advise(colony, survey, survey.day(), forecast(colony))
   is_deadly = not colony.is_over() and survey.day().readings.any(reading => reading.warmth < 70)
   expect (advice.first()?.urgency == some(:danger)) == is_deadly
+  if not colony.is_over() { expect_an_alarm_for_each_cold_site(colony, advice) }
 }
