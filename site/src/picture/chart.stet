@@ -68,8 +68,8 @@ pub fn Chart.draw_bands(self, years: [List<BandRecord>]) {
 pub fn Chart.draw_forecast(self, outlooks: [Outlook], population: Int) {
   if population == 0 { return }
   for outlook in outlooks {
-    height = 3.0 + (forecast_height - 3.0) * F64(outlook.warmth) / 100.0
-    level = prosperity(outlook.warmth, outlook.yearly_income / population)
+    height = 3.0 + (forecast_height - 3.0) * F64(outlook.least_warmth()) / 100.0
+    level = prosperity(outlook.least_warmth(), outlook.yearly_income / population)
     @fill_year(outlook.year, axis_top - height, height, level.color)
     @pen.clear_rect(@x(F64(outlook.year)) - 1.0, forecast_top, 1, forecast_height)
   }

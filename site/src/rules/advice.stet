@@ -4,8 +4,9 @@ import ./colonist { warm_enough_for_children, warm_enough_to_live }
 import ./colony { Colony }
 import ./equipment { Kind, condition, mine_crew }
 import ./forecast { Outlook }
+import ./roll { Warmths }
 import ./sites { Site }
-import ./sky { sun_latitude }
+import ./sky { Percent, sun_latitude }
 import ./survey { Day, Survey }
 
 pub type Urgency = hint | warning | danger
@@ -15,13 +16,37 @@ pub data Advice { urgency: Urgency, key headline: Text, remedy: Text, site: Site
 // The most urgent comes first.
 pub fn advise(colony: Colony, survey: Survey, day: Day, outlooks: [Outlook]) -> List<Advice> {
   if colony.is_over() { return [] }
-  cold = if day.least_warmth() < warm_enough_for_children {
-    some(cold_now(colony, day))
-  } else {
-    cold_ahead(colony, outlooks)
+  hints = [dim_mines(day), idle_hands(survey), full_beds(colony), wear(colony)]
+  cold(colony, day, outlooks) + hints.filter_map(it => it)
+}
+
+// The first warning or danger that's worse than all that the player has been `told` of its site.
+pub fn new_alarm(advice: [Advice], told: [Advice]) -> Advice? {
+  advice.first_where(
+    it => it.urgency != :hint
+      and not told.any(known => known.site == it.site and Int(known.urgency) >= Int(it.urgency))
+  )
+}
+
+// Each site that's cold, or soon will be, is named once. If there's none, the next to go cold is.
+fn cold(colony: Colony, day: Day, outlooks: [Outlook]) -> List<Advice> {
+  var advice = cold_sites(day.warmths()).map(site => cold_now(colony, site, day.at(site).warmth))
+  for outlook in outlooks {
+    is_soon = outlook.year - whole_years(colony.now) <= 10
+    for site in cold_sites(outlook.warmths) {
+      if advice.is_empty() or (is_soon and advice.all(it => it.site != site)) {
+        advice.push(cold_ahead(site, outlook.year, if is_soon { :warning } else { :hint }))
+      }
+    }
   }
 
-  [cold, dim_mines(day), idle_hands(survey), full_beds(colony), wear(colony)].filter_map(it => it)
+  advice
+}
+
+// The coldest comes first.
+fn cold_sites(warmths: Warmths) -> List<Site> {
+  sites = Site.all.filter(site => warmths[Int(site)] < warm_enough_for_children)
+  sites.sorted_by(site => warmths[Int(site)])
 }
 
 fn where_the_light_is(year: F64, verb: Str) -> Text {
@@ -33,7 +58,7 @@ fn where_the_light_is(year: F64, verb: Str) -> Text {
   "The sun {verb} over the {if latitude > 0.0 { "north" } else { "south" }}. Build fields there, and lay cable or move people."
 }
 
-fn cold_now(colony: Colony, day: Day) -> Advice {
+fn cold_now(colony: Colony, site: Site, warmth: Percent) -> Advice {
   way_to_pay = if colony.credits < Kind.habitat.price {
     " To pay, salvage dark fields and idle mines."
   } else {
@@ -41,20 +66,19 @@ fn cold_now(colony: Colony, day: Day) -> Advice {
   }
 
   Advice {
-    urgency: if day.least_warmth() < warm_enough_to_live { :danger } else { :warning },
-    headline: "Homes at {day.coldest().title} get {day.least_warmth()}% of their power.",
+    urgency: if warmth < warm_enough_to_live { :danger } else { :warning },
+    headline: "Homes at {site.title} get {warmth}% of their power.",
     remedy: where_the_light_is(in_years(colony.now), "is") + way_to_pay,
-    site: day.coldest(),
+    site,
   }
 }
 
-fn cold_ahead(colony: Colony, outlooks: [Outlook]) -> Advice? {
-  first = try outlooks.first_where(outlook => outlook.warmth < warm_enough_for_children)
+fn cold_ahead(site: Site, year: Int, urgency: Urgency) -> Advice {
   Advice {
-    urgency: if first.year - whole_years(colony.now) <= 10 { :warning } else { :hint },
-    headline: "Homes at {first.coldest.title} go cold by year {first.year}.",
-    remedy: where_the_light_is(F64(first.year), "will be"),
-    site: first.coldest,
+    urgency,
+    headline: "Homes at {site.title} go cold by year {year}.",
+    remedy: where_the_light_is(F64(year), "will be"),
+    site,
   }
 }
 

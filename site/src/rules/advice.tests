@@ -30,12 +30,12 @@ expect where_the_light_is(34.0, "will be").starts_with("The sun will be near the
 
 test "a colony that's cold and poor is told how to raise money" {
   var colony = left_alone(34)
-  expect not cold_now(colony, colony.survey().day()).remedy.contains("salvage")
+  expect not cold_now(colony, :gertrude, 0).remedy.contains("salvage")
   for site in Site.all {
     _ = colony.carry_out(:build(:habitat, site)) catch _ {}
   }
 
-  expect cold_now(colony, colony.survey().day()).remedy.contains("salvage")
+  expect cold_now(colony, :gertrude, 0).remedy.contains("salvage")
 }
 
 test "homes that are too cold for children are a warning, and deadly ones a danger" {
@@ -44,4 +44,16 @@ test "homes that are too cold for children are a warning, and deadly ones a dang
     while colony.survey().day().least_warmth() >= limit { colony.pass_quarter() }
     expect advise(colony, colony.survey(), colony.survey().day(), [])[0].urgency == urgency
   }
+}
+
+fn about(site: Site, urgency: Urgency) -> Advice {
+  Advice { urgency, headline: "", remedy: "", site }
+}
+
+test "an alarm is new if its own site has got worse" {
+  told = [about(:ursula, :danger), about(:gertrude, :warning), about(:viola, :hint)]
+  news = each(about(:gertrude, :danger), about(:viola, :warning), about(:iras, :warning))
+  expect new_alarm([about(:ursula, :danger), news], told) == news
+  expect new_alarm(told, told) is none
+  expect new_alarm([about(:ursula, :warning), about(:iras, :hint)], told) is none
 }

@@ -2,6 +2,7 @@
 import ./calendar { game_years, quarters_a_year, whole_years }
 import ./colony { Colony }
 import ./orders { Party, journey_quarters }
+import ./roll { Warmths }
 import ./sites { Site }
 import ./sky { Percent }
 import ./survey { Census, Headcount, Survey }
@@ -9,7 +10,9 @@ import ./survey { Census, Headcount, Survey }
 // This is half an orbit, so the next equinox is always in view.
 pub const forecast_years = 42
 
-pub data Outlook { year: Int, coldest: Site, warmth: Percent, yearly_income: Size }
+pub data Outlook { year: Int, warmths: Warmths, yearly_income: Size }
+
+pub fn Outlook.least_warmth(self) -> Percent { @warmths.min() else panic("there are no sites") }
 
 pub fn forecast(colony: Colony) -> List<Outlook> {
   if colony.is_over() { return [] }
@@ -18,12 +21,7 @@ pub fn forecast(colony: Colony) -> List<Outlook> {
   var outlooks = List<Outlook>()
   for year in this_year + 1..=min(this_year + forecast_years, game_years) {
     day = Survey(colony.works, census, year * quarters_a_year).day()
-    outlooks.push(Outlook {
-      year,
-      coldest: day.coldest(),
-      warmth: day.least_warmth(),
-      yearly_income: day.yearly_income(),
-    })
+    outlooks.push(Outlook { year, warmths: day.warmths(), yearly_income: day.yearly_income() })
   }
 
   outlooks

@@ -2,7 +2,7 @@
 import storage
 import extra/undo
 import widgets/toasts
-import ../rules/advice { advise }
+import ../rules/advice { advise, new_alarm }
 import ../rules/calendar { in_years, quarters_a_year, whole_years }
 import ../rules/forecast { forecast }
 import ../rules/history { History }
@@ -90,16 +90,14 @@ fn pass_quarter() {
   if @colony.is_over() or @colony.now % quarters_a_year == 0 { checkpoint() }
 }
 
-// Stops the clock whenever the most urgent advice becomes more urgent.
+// Stops the clock whenever the advice about any site becomes more urgent.
 fn pass_quarter_watchfully() {
-  before = @advice.first()?.urgency else :hint
+  told = copy @advice
   pass_quarter()
-  worst = @advice.first() else return
-  if Int(worst.urgency) > Int(before) {
-    toasts.show("Paused. {worst.headline}", kind: :warning)
-    @progress = 0.0
-    set_speed(:paused)
-  }
+  alarm = new_alarm(@advice, told) else return
+  toasts.show("Paused. {alarm.headline}", kind: :warning)
+  @progress = 0.0
+  set_speed(:paused)
 }
 
 task run_clock {

@@ -34,7 +34,7 @@ fn describe(year: Int) -> Text {
   }
 
   outlook = game.outlooks.first_where(it => it.year == year) else return "beyond the forecast"
-  "forecast warmth {outlook.warmth}%, income {money(outlook.yearly_income)}"
+  "forecast warmth {outlook.least_warmth()}%, income {money(outlook.yearly_income)}"
 }
 
 pub view Record() {
