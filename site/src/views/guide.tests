@@ -53,3 +53,11 @@ test "the clock stops for a town's cold, even if an outpost is already freezing"
   expect text_of(tab, ".is-danger b")
     == "Homes at Ursula get 0% of their power. | Homes at Gertrude get {warmth}% of their power."
 }
+
+test "the clock stops if a salvage makes the cold deadly" {
+  tab = open_game(from: left_alone(5))
+  for target in ["Play", "Salvage solar field", "Salvage solar field"] { tab.click(target) }
+  wait(1s)
+  expect tab.count(css(".is-danger")) == 1
+  expect tab.attribute("Pause", "aria-pressed") == some("true")
+}
