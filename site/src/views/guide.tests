@@ -61,3 +61,18 @@ test "the clock stops if a salvage makes the cold deadly" {
   expect tab.count(css(".is-danger")) == 1
   expect tab.attribute("Pause", "aria-pressed") == some("true")
 }
+
+test "whatever the player does to bring on the cold, the clock stops before any time passes" {
+  set_time_limit(120s)
+  (years, clicks) = each(
+    (5, "Salvage solar field, Play, Salvage solar field"),
+    (15, "Play, Salvage solar field"),
+    (15, "Salvage solar field, Build solar field, Play, Undo"),
+    (5, "Ursula, Build habitat, Gertrude, Move people…, Ursula, Play, Send for ¢1,800"),
+  )
+  tab = open_game(from: left_alone(years))
+  for target in clicks.split_text(", ") { tab.click(target) }
+  wait(1s)
+  expect tab.attribute("Pause", "aria-pressed") == some("true") and not tab.is_disabled("Undo")
+  expect tab.has_text(css(".toast"), "Paused. Homes at ")
+}
