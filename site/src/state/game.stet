@@ -2,7 +2,7 @@
 import storage
 import extra/undo
 import widgets/toasts
-import ../rules/advice { advise, new_alarm }
+import ../rules/advice { Advice, advise, new_alarm }
 import ../rules/calendar { in_years, quarters_a_year, whole_years }
 import ../rules/forecast { forecast }
 import ../rules/history { History }
@@ -90,19 +90,22 @@ fn pass_quarter() {
   if @colony.is_over() or @colony.now % quarters_a_year == 0 { checkpoint() }
 }
 
-// Stops the clock whenever the advice about any site becomes more urgent.
-fn pass_quarter_watchfully() {
-  told = copy @advice
-  pass_quarter()
-  alarm = new_alarm(@advice, told) else return
-  toasts.show("Paused. {alarm.headline}", kind: :warning)
-  @progress = 0.0
-  set_speed(:paused)
+// Stops the clock if the advice about any site has become more urgent than what was last `told`,
+// whether time or the player made it so.
+fn heed_advice(edit told: List<Advice>) {
+  if new_alarm(@advice, told) is some(alarm) {
+    toasts.show("Paused. {alarm.headline}", kind: :warning)
+    @progress = 0.0
+    set_speed(:paused)
+  }
+
+  told = @advice
 }
 
 task run_clock {
   run while @speed != :paused
 
+  var told = copy @advice
   var last_frame = await Window.next_frame()
   loop {
     now = await Window.next_frame()
@@ -110,9 +113,11 @@ task run_clock {
     // A hidden tab gets no frames, and no years should pass behind the player's back.
     @progress += min(now - last_frame, 250.0) / 1000.0 * @speed.quarters_a_second
     last_frame = now
+    heed_advice(edit told)
     while @progress >= 1.0 {
       @progress -= 1.0
-      pass_quarter_watchfully()
+      pass_quarter()
+      heed_advice(edit told)
     }
   }
 }
