@@ -27,3 +27,11 @@ test "the clock stops at the end of the second orbit, with a win" {
     "You win, with {text_of(tab, "#population")} colonists after two orbits. That's a world of its own."
   )
 }
+
+test "a finished colony's record is kept unless the player agrees to lose it" {
+  tab = open_game(from: left_alone(60))
+  tab.click("Land again")
+  tab.press("escape")
+  tab.reload()
+  expect text_of(tab, "#year") == "36 of 168"
+}
