@@ -3,6 +3,7 @@ import site
 import widgets/dialog
 import widgets/toasts
 import widgets/tooltips
+import ./state/game
 import ./state/selection
 import ./state/commands
 import ./views/help { Help }
@@ -15,6 +16,9 @@ import ./views/top_bar { TopBar }
 const config = site.Config { base: "./", wasm: ["site/src/picture/shading"] }
 
 view Page() {
+  // A colony's record is never erased unless the player has agreed.
+  claim never uses game.start_over except [selection.ask_to_start_over]
+
   <main class="game" on.keydown={commands.press(event)}>
     <TopBar/>
     <Globe/>

@@ -1,4 +1,5 @@
 // Which site the player is looking at, and any cable or move that they're planning from it.
+import widgets/dialog
 import ../rules/colony { landing_site }
 import ../rules/sites { Site }
 import ./camera
@@ -50,4 +51,20 @@ pub fn drop_plan() { @plan = none }
 pub fn start_over() {
   game.start_over()
   go_to(landing_site)
+}
+
+pub action ask_to_start_over() {
+  skip if running
+  claim before game.start_over() { dialog.confirm returned true }
+
+  game.set_speed(:paused)
+  if await dialog.confirm(
+    "Abandon this colony?",
+    detail: "Its record will be lost.",
+    accept: "Abandon it",
+    is_destructive: true,
+  ) {
+    game.start_over()
+    go_to(landing_site)
+  }
 }

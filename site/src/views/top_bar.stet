@@ -1,28 +1,12 @@
 // The colony's main figures, and the controls for time.
 import icons { Icon }
-import widgets/dialog
 import ../rules/calendar { game_years, in_years }
 import ../rules/colonist { warm_enough_for_children }
-import ../rules/colony { landing_site }
 import ../rules/sky { sun_latitude }
 import ../state/commands
 import ../state/game { Speed }
 import ../state/selection
 import ../words { latitude_text, money }
-
-action ask_to_start_over() {
-  skip if running
-
-  game.set_speed(:paused)
-  if await dialog.confirm(
-    "Abandon this colony?",
-    detail: "Its record will be lost.",
-    accept: "Abandon it",
-    is_destructive: true,
-  ) {
-    selection.start_over()
-  }
-}
 
 pub view TopBar() {
   live overhead = sun_latitude(in_years(game.colony.now)).round().to_int_clamped(-90, 90)
@@ -60,7 +44,7 @@ pub view TopBar() {
         class="ghost icon"
         aria-label="New colony"
         data-tip="New colony"
-        on.click={ask_to_start_over()}
+        on.click={selection.ask_to_start_over()}
       >
         <Icon name={icons.rocket}/>
       </button>
