@@ -16,7 +16,7 @@ import ./views/top_bar { TopBar }
 const config = site.Config { base: "./", wasm: ["site/src/picture/shading"] }
 
 view Page() {
-  // A colony's record is never erased unless the player has agreed.
+  // Only the action that asks the player may erase a colony's record.
   claim never uses game.start_over except [selection.ask_to_start_over]
 
   <main class="game" on.keydown={commands.press(event)}>

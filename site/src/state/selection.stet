@@ -48,14 +48,8 @@ pub fn begin_plan(purpose: Purpose) {
 
 pub fn drop_plan() { @plan = none }
 
-pub fn start_over() {
-  game.start_over()
-  go_to(landing_site)
-}
-
 pub action ask_to_start_over() {
   skip if running
-  claim before game.start_over() { dialog.confirm returned true }
 
   game.set_speed(:paused)
   if await dialog.confirm(

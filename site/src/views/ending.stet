@@ -32,6 +32,6 @@ pub view Ending(outcome: Outcome) {
       }
     </p>
     <Tally/>
-    <button class="primary" on.click={selection.start_over()}>"Land again"</button>
+    <button class="primary" on.click={selection.ask_to_start_over()}>"Land again"</button>
   </section>
 }

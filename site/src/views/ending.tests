@@ -14,6 +14,7 @@ test "a colony that dies is told so, takes no more orders, and can land again" {
   tab.click("Build habitat")
   expect tab.has_text(css(".toast"), "The game is over.")
   tab.click("Land again")
+  tab.click("Abandon it")
   expect text_of(tab, "#year, #population, #ending") == "0 of 168 | 100"
 }
 
