@@ -1,5 +1,5 @@
 import json
-import test_tabs { BrowserTab, wait }
+import test_tabs { BrowserTab, css, wait }
 import ../playing { left_alone, open_game, save_key, text_of }
 
 with test_tabs
@@ -38,6 +38,7 @@ test "a save with people unaccounted for isn't believed" {
   tab.store(:local, save_key, text.replace(`"ever_lived":104`, `"ever_lived":105`))
   tab.reload()
   expect text_of(tab, "#year, #population") == "0 of 168 | 100"
+  expect tab.has_text(css("main"), "Your saved colony couldn't be read.")
 }
 
 test "a colony is abandoned only if the player agrees" {
