@@ -71,3 +71,21 @@ test "the page saves just the game that its orders, its undo and its clock shoul
   for _ in 0..4 { expected.pass_quarter() }
   expect saved_game(tab) == expected
 }
+
+test "whatever is wrong with a save, the player is told, and its text is kept" {
+  set_time_limit(120s)
+  good = json.encode(left_alone(1))
+  damaged = each(
+    "{good.first_bytes(500)}",
+    good.replace("solar_field", "reactor"),
+    good.replace(`"now":4`, `"now":8`),
+  )
+  tab = open_game(from: left_alone(1))
+  expect tab.count(css("#unread")) == 0
+  tab.store(:local, save_key, damaged)
+  tab.reload()
+  expect tab.count(css("#unread")) == 1
+  tab.click("Build habitat")
+  expect tab.count(css("#unread")) == 0
+  expect tab.stored(:local, "{save_key}.unread") == damaged
+}
