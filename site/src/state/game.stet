@@ -29,6 +29,7 @@ var progress = 0.0
 // Orders can be taken back until time moves on.
 var undo_steps = undo.History<History>.new(max_steps: 50)
 
+pub live is_save_unreadable = @saved.is_unreadable
 pub live can_undo = @undo_steps.can_undo()
 pub live colony = @history.colony
 pub live survey = @colony.survey()
