@@ -42,3 +42,14 @@ test "leaving the site's tab drops its plan, and picking a site goes back there"
   for target in ["Lay cable…", "Chronicle", "Viola"] { tab.click(target) }
   expect text_of(tab, ".site h2") == "Viola" and tab.is_visible("Lay cable…")
 }
+
+test "the roll says who is chilled, as the site's crowd does to the pointer" {
+  tab = open_game(from: left_alone(1, orders: [
+    :build(:habitat, :ursula), :move(:gertrude, :ursula, 1),
+  ]))
+  tab.click("Ursula")
+  expect tab.attribute(css(".crowd .chilled"), "data-tip") == some("Nadia Okafor, 37")
+  tab.click("People")
+  tab.type("Find a colonist", "chilled")
+  expect text_of(tab, "tbody tr > :first-child") == "Nadia Okafor"
+}

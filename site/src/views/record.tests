@@ -54,3 +54,10 @@ test "the light is behind the bands, and the keys read the years too" {
   tab.press("tab")
   expect text_of(tab, "#reading") == ""
 }
+
+test "the keyboard can find out what the legend's colors mean" {
+  tab = open_game()
+  tab.press_in(css("#record"), "shift+tab")
+  wait(1s)
+  expect text_of(tab, "[role=tooltip]") == Prosperity.thriving.meaning
+}
