@@ -45,3 +45,12 @@ test "random clicking breaks nothing" {
   tab.run_random_steps(60)
   expect tab.count(css("#population")) == 1
 }
+
+// The crowd's tips are left out, since the People tab says the same.
+test "the keyboard can reach every tooltip" {
+  tab = open_game()
+  for name in ["Site", "Colony", "People", "Chronicle"] {
+    tab.click(css("[role=tab]", text: name))
+    expect tab.count(css("[data-tip]:not(button, [tabindex='0'], .crowd *)")) == 0
+  }
+}
