@@ -23,10 +23,10 @@ test "a colonist can be found by name, and followed on their way" {
   ]))
   tab.click("People")
   tab.type("Find a colonist", "Ursula")
-  expect text_of(tab, "tbody :is(th, td)") == "Nadia Okafor | 36 | To Ursula"
+  expect text_of(tab, "tbody :is(th, td)") == "Nadia Okafor | 36 | To Ursula | Well"
   tab.click("+1 year")
   tab.type("Find a colonist", "Nadia Okafor")
-  expect text_of(tab, "tbody :is(th, td)") == "Nadia Okafor | 37 | Ursula"
+  expect text_of(tab, "tbody :is(th, td)") == "Nadia Okafor | 37 | Ursula | Chilled"
   expect text_of(tab, ".tally") == "100 landed, 4 born, 0 died old, 0 froze."
 }
 

@@ -6,7 +6,7 @@ import ../rules/names { name_of }
 import ../rules/roll { founders }
 import ../state/game
 
-data PersonRow { id: Int, name: Text, age: Int, home: Text }
+data PersonRow { id: Int, name: Text, age: Int, home: Text, health: Text }
 
 PersonRow is fields.Fields
 
@@ -16,7 +16,8 @@ fn person_row(person: Colonist) -> PersonRow {
     :moving(journey) => "To {journey.to.title}"
   }
 
-  PersonRow { id: person.id, name: name_of(person.id), age: person.age(game.colony.now), home }
+  health = if person.chill > 0 { "Chilled" } else { "Well" }
+  PersonRow { id: person.id, name: name_of(person.id), age: person.age(game.colony.now), home, health }
 }
 
 pub view PeoplePanel() {
@@ -25,6 +26,7 @@ pub view PeoplePanel() {
     column("name", "Name"),
     column("age", "Age", numeric: true),
     column("home", "Home"),
+    column("health", "Health"),
   ]
   live table = data_table.table(@rows, row => "{row.id}", @columns)
 

@@ -26,7 +26,7 @@ h2 small {
 
 p { margin: 0; color: var(--ice); font-size: 0.78rem; line-height: 1.1 }
 
-ul { display: flex; gap: 0.7rem; margin: 0; padding: 0 }
+ul { display: flex; gap: 0.7rem; margin: 0; padding: 0 4px }
 li { display: flex; align-items: center; gap: 0.3rem; margin: 0; font-size: 0.75rem }
 i { width: 0.6rem; height: 0.6rem; border-radius: 2px }
 

@@ -55,7 +55,7 @@ pub view Record() {
         <h2>"Prosperity by latitude " <small>"Point at a year to see its light"</small></h2>
         <ul>
           for level in Prosperity.all {
-            <li data-tip={level.meaning}>
+            <li tabindex="0" data-tip={level.meaning}>
               <i style.background-color={level.color}></i>{level.title}
             </li>
           }

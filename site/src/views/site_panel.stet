@@ -80,6 +80,7 @@ view Buildings(kind: Kind, site: Site) {
         <span
           class="condition"
           class.warning={@stock.state <= 75}
+          tabindex="0"
           data-tip="Condition, which falls a point each year"
         >
           "{@stock.state}%"

@@ -24,7 +24,7 @@ pub view TopBar() {
       <div>
         <dt>"Income"</dt><dd id="income">{money(game.day.yearly_income())} <small>"/yr"</small></dd>
       </div>
-      <div data-tip="The share of their power that the coldest homes get">
+      <div tabindex="0" data-tip="The share of their power that the coldest homes get">
         <dt>"Warmth"</dt>
         <dd id="warmth" class.danger={@warmth < warm_enough_for_children}>"{@warmth}%"</dd>
       </div>
