@@ -1,5 +1,5 @@
 import test_tabs { wait }
-import ../playing { open_game, text_of }
+import ../playing { left_alone, open_game, text_of }
 
 with test_tabs
 
@@ -28,4 +28,8 @@ test "time passes at the chosen speed, and not while it's paused or hidden" {
   tab.click("Pause")
   wait(5s)
   expect text_of(tab, "#year") == "6 of 168"
+}
+
+test "a colony that has frozen to death isn't shown as warm" {
+  expect text_of(open_game(from: left_alone(60)), "#population, #warmth") == "0 | –"
 }
