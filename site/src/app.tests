@@ -1,5 +1,5 @@
 import test_tabs { css, wait }
-import ./playing { open_game, text_of }
+import ./playing { left_alone, open_game, text_of }
 
 with test_tabs
 
@@ -53,4 +53,14 @@ test "the keyboard can reach every tooltip" {
     tab.click(css("[role=tab]", text: name))
     expect tab.count(css("[data-tip]:not(button, [tabindex='0'], .crowd *)")) == 0
   }
+}
+
+test "no panel gives a warmth for homes that nobody lives in" {
+  var departed = left_alone(13)
+  for _ in 0..3 { departed.carry_out(:build(:habitat, :ursula)) }
+  departed.carry_out(:move(:gertrude, :ursula, 120))
+  tab = open_game(from: each(departed, left_alone(60)))
+  expect text_of(tab, "#warmth, .habitat small") == "– | 120 empty beds"
+  tab.click("Colony")
+  expect tab.has_text(css("tbody"), "–") and not tab.has_text(css("tbody"), "%")
 }
