@@ -11,6 +11,7 @@ import ../words { latitude_text, money }
 pub view TopBar() {
   live overhead = sun_latitude(in_years(game.colony.now)).round().to_int_clamped(-90, 90)
   live warmth = game.day.least_warmth()
+  live is_anyone_home = game.colony.roll.people.any(person => person.place is :settled(_))
 
   <header>
     <h1>"Forty Years " <span>"of Daylight"</span></h1>
@@ -26,7 +27,9 @@ pub view TopBar() {
       </div>
       <div tabindex="0" data-tip="The share of their power that the coldest homes get">
         <dt>"Warmth"</dt>
-        <dd id="warmth" class.danger={@warmth < warm_enough_for_children}>"{@warmth}%"</dd>
+        <dd id="warmth" class.danger={@warmth < warm_enough_for_children}>
+          if @is_anyone_home { "{@warmth}%" } else { "–" }
+        </dd>
       </div>
     </dl>
     <div class="controls">
