@@ -1,4 +1,8 @@
+import json
+import ./equipment { Building }
 import ./forecast { forecast }
+import ./roll { Roll }
+import ./works { Works }
 
 fn headlines(colony: Colony) -> List<Text> {
   advise(colony, colony.survey(), colony.survey().day(), forecast(colony)).map(it => it.headline)
@@ -56,4 +60,22 @@ test "an alarm is new if its own site has got worse" {
   expect new_alarm([about(:ursula, :danger), news], told) == news
   expect new_alarm(told, told) is none
   expect new_alarm([about(:ursula, :warning), about(:iras, :hint)], told) is none
+}
+
+// Gertrude's five habitats are full, and Ursula has one, with this many people.
+fn advice_on_beds(at_ursula: Size) -> (Site, Text)? {
+  var roll = Roll(:gertrude)
+  for _ in 0..100 { roll.add_child(:gertrude, 0) }
+  for _ in 0..at_ursula { roll.add_child(:ursula, 0) }
+  sites = List.filled(5, Site.gertrude) + [Site.ursula]
+  works = Works { buildings: sites.map(site => Building { kind: :habitat, site, new_since: 0 }) }
+  parts = `{"now":0,"credits":0,"works":` + json.encode(works) + `,"roll":` + json.encode(roll)
+  advice = try full_beds(json.decode<Colony>(parts + `}`))
+  (advice.site, advice.remedy)
+}
+
+test "the advice on beds names a full site that can grow, before one that can't" {
+  expect advice_on_beds(40) == some((Site.ursula, "Build a habitat there."))
+  expect advice_on_beds(39) is none
+  expect advice_on_beds(0) == some((Site.gertrude, "Move some people to a new site."))
 }
