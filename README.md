@@ -9,12 +9,21 @@ It's a web page that draws on a 2D canvas, written in Stet. Stet's pages are exp
     stet test           # runs the tests, of which the page's need Chromium
     stet release        # writes the site to site/dist
 
+## Questions for the owner
+
+The brief doesn't settle these, and the claims allow each of them.
+
+1. **Should people die on the road?** Today nobody does, and travelers need no power. One colonist who's sent from pole to pole on each arrival lives for about two centuries on ¢111 a year, and a convoy can sit out the game's last months. Travelers could instead die of old age like anyone else.
+2. **Who can have a child?** Today any one adult can, once in thirty years, even alone or at 97. An age limit would slow growth, so the prices would need another look.
+3. **Should joined homes share a shortage?** Today the nearest are served in full, so one town can be at 100% while the next freezes, even if sharing would keep both alive. Sharing would lose more in the cables.
+4. **What should a band's level go by?** Today it's the band's coldest homes on new year's day. So one freezing outpost marks its whole band, and a cold spell that's over by new year shows only in the chronicle's deaths. The record could instead split a band by level, or keep the year's worst quarter.
+
 ## How to play
 
 - Drag the globe, and pick a site on it or on the flat map. Buy solar fields, ice mines and habitats there, lay cable to another site, or move people.
 - Mines earn credits, if adults live there to work them. Children are born where homes are warm and beds are free.
 - The chart shows the light on each latitude through both orbits. Your bands of prosperity are drawn over it, thicker where more people live. Under it is a forecast. Point at a year to see its light on the globe.
-- The clock stops by itself when the cold is ten years off, and again when it turns deadly. Orders can be undone until time moves on.
+- The clock stops by itself when the cold is ten years off at any settlement, and again when it turns deadly there, whether time or an order brought it. The last 50 orders can be undone until time moves on.
 - The colony is saved in the browser at each order, pause and new year. Press `?` for the help and the keys.
 
 ## The rules, and how they're checked
@@ -26,16 +35,16 @@ It's a web page that draws on a 2D canvas, written in Stet. Stet's pages are exp
 | Power keeps to the cables | Two sites are joined just when a chain of cables runs between them, and power passes between no others. A site with no cable lives on its own fields alone, and no cable leaves its homes colder than that. | Which cables the sparks are drawn on. |
 | Cables lose power | A site gets just what's left of all that's sent to it, after the losses of the best chain of cables. At least 9% is lost on the way to any other site, and a longer way never delivers a greater share. | The distances, the rate of loss, and how much wear adds to it. |
 | Equipment ages | Condition never rises with age, and passing time changes nothing that's built but its age. | How quickly it falls. |
-| Colonists are counted individually | Everyone who ever lived is on the roll once, or is counted among the dead. A census counts each of the living once. Everyone has a bed, and one waits for each traveler. Anyone new is a newborn, in a home that had an adult and at least 90% of its power. | That children are born, to whom, and when. |
+| Colonists are counted individually | Everyone who ever lived is on the roll once, or is counted among the dead. A census counts each of the living once. Everyone has a bed, and one waits for each traveler. Anyone new is a newborn, in a home that had at least 90% of its power, where an adult who was due a child still lives. | That children are born, how many, and when each adult is due. |
 | Whoever moves leaves one settlement and arrives at exactly one other | A move takes just the number asked for from its site, bound for the different site that was named. Each quarter, every traveler is still on the way or has settled there, on time, and nobody is on the road when the game ends. Passing time changes nobody else's home. | Fares, journey times, and who is picked to go. |
-| The cold | Anyone under 76 whose own home gets at least 70% of its power lives through the quarter, however cold other homes are. No more are counted as frozen than had a home under 70%, or as dying old than were 76 or over. | How quickly people die below 70%, and each person's lifespan. |
+| The cold | Anyone under 76 whose own home gets at least 70% of its power lives through the quarter, however cold other homes are. No more are counted as frozen than had a home under 70%, or as dying old than were 76 or over. | That people do die below 70%, how quickly, and each person's lifespan. |
 | Orders are fair | An order costs what it's quoted at, and delivers what was ordered at the site that was named. All else that's built stays as it was, and so does the population. Salvage takes the most worn building, for at most half its price, and a refit bills just the wear that it mends. An order is refused only if the game is over, it makes no sense, or the money, room, people, beds or time are lacking, and then nothing changes. | The prices, and each site's limits. |
-| The record | There's one record for each year that has ended, and no order or quarter changes an earlier one. Its bands count each colonist who's settled at that new year once, at their own latitude. | Which level of prosperity a band is given. |
+| The record | There's one record for each year that has ended, and no order or quarter changes an earlier one. Its bands count each colonist who's settled at that new year once, at their own latitude. A band is recorded as freezing just when someone's home there gets under 70% of its power that day, and as better than chilly just when everyone's gets at least 90%. | Whether a warm band is poor, steady or thriving. |
 | The goal | The game is won just when two orbits have passed with more than the 100 who landed. It ends sooner only if nobody is left. | That it can be won: a scripted player ends with over 1,000. |
 
-**Where the proofs stop.** The claims about orders, time and the record reach up to `History.carry_out` and `History.pass_quarter`, which are the page's only ways to change a game. That the page calls them as it should is only tested, and so are undo, saving, the forecast, the advice, the chronicle, the power budget and all that's drawn.
+**Where the proofs stop.** The claims about orders, time and the record reach up to `History.carry_out` and `History.pass_quarter`, which are how the page plays a game. The compiler checks that the page starts over only through the action that asks the player first. That the page calls these as it should is only tested, and so are that question, the clock's stops, undo, saving, the forecast, the advice, the chronicle, the power budget and all that's drawn.
 
-**Checked at run time.** A claim covers the calls that return. Ranges and indexes that the compiler couldn't prove are guarded as the game runs, and generated games test that none fails. A save is checked as it's read, and the page starts a new colony if it has people unaccounted for, too few beds, an overdue convoy or the wrong number of years. What a save says of past years is taken on trust.
+**Checked at run time.** A claim covers the calls that return. Ranges and indexes that the compiler couldn't prove are guarded as the game runs, and generated games test that none fails. A save is checked as it's read, and is refused if it has people unaccounted for, too few beds, an overdue convoy or the wrong number of years. The page then says so and starts a new colony, and the old text is kept in the browser under `forty-years-of-daylight.unread`. What a save says of past years is taken on trust.
 
 ## Where the brief was silent
 
@@ -43,7 +52,7 @@ It's a web page that draws on a 2D canvas, written in Stet. Stet's pages are exp
 - Cable loses 3% of what's sent every 100 km, and more when worn, but always delivers a tenth. Condition stops falling at 30%.
 - A site has room for 10 fields, 8 mines and 5 habitats. Ice is richest at the poles. Salvage returns half of a building's remaining value.
 - A fare is about three to five years of the best miner's earnings. Convoys carry their own heat, and nobody dies on the road. A party is drawn evenly from young and old.
-- A band's prosperity goes by the average warmth and income of its people, so a small cold site can be hidden by a large warm one. Travelers are in no band.
+- A band's prosperity goes by its coldest homes, and by the average income of its people. Travelers are in no band.
 - There are no dice, so the same orders always give the same history.
 
 ## The code
