@@ -28,7 +28,9 @@ pub view Guide() {
 view Welcome() {
   <section class="story">
     if game.is_save_unreadable {
-      <p id="unread" class="danger" role="alert">"Your saved colony couldn't be read. This is a new one."</p>
+      <p id="unread" class="danger" role="alert">
+        "Your saved colony couldn't be read. This is a new one."
+      </p>
     }
     <h2>"The sun won't set for a generation."</h2>
     <p>

@@ -17,7 +17,13 @@ fn person_row(person: Colonist) -> PersonRow {
   }
 
   health = if person.chill > 0 { "Chilled" } else { "Well" }
-  PersonRow { id: person.id, name: name_of(person.id), age: person.age(game.colony.now), home, health }
+  PersonRow {
+    id: person.id,
+    name: name_of(person.id),
+    age: person.age(game.colony.now),
+    home,
+    health,
+  }
 }
 
 pub view PeoplePanel() {
