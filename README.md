@@ -9,15 +9,6 @@ It's a web page that draws on a 2D canvas, written in Stet. Stet's pages are exp
     stet test           # runs the tests, of which the page's need Chromium
     stet release        # writes the site to site/dist
 
-## Questions for the owner
-
-The brief doesn't settle these, and the claims allow each of them.
-
-1. **Should people die on the road?** Today nobody does, and travelers need no power. One colonist who's sent from pole to pole on each arrival lives for about two centuries on ¢111 a year, and a convoy can sit out the game's last months. Travelers could instead die of old age like anyone else.
-2. **Who can have a child?** Today any one adult can, once in thirty years, even alone or at 97. An age limit would slow growth, so the prices would need another look.
-3. **Should joined homes share a shortage?** Today the nearest are served in full, so one town can be at 100% while the next freezes, even if sharing would keep both alive. Sharing would lose more in the cables.
-4. **What should a band's level go by?** Today it's the band's coldest homes on new year's day. So one freezing outpost marks its whole band, and a cold spell that's over by new year shows only in the chronicle's deaths. The record could instead split a band by level, or keep the year's worst quarter.
-
 ## How to play
 
 - Drag the globe, and pick a site on it or on the flat map. Buy solar fields, ice mines and habitats there, lay cable to another site, or move people.
@@ -25,6 +16,21 @@ The brief doesn't settle these, and the claims allow each of them.
 - The chart shows the light on each latitude through both orbits. Your bands of prosperity are drawn over it, thicker where more people live. Under it is a forecast. Point at a year to see its light on the globe.
 - The clock stops by itself when the cold is ten years off at any settlement, and again when it turns deadly there, whether time or an order brought it. The last 50 orders can be undone until time moves on.
 - The colony is saved in the browser at each order, pause and new year. Press `?` for the help and the keys.
+
+## The ice
+
+Each site starts with 1,600 tonnes for each percent of its richness, from 88,000 at the equator to 160,000 at a pole. A tonne sells for ¢1, so each credit that mines earn takes one tonne from their own site, and nothing else changes its ice. A quarter's earnings go by the ice that's left as it begins, and are never more than that.
+
+| Ice left | The site is | Its mines |
+|-|-|-|
+| Over a quarter | | Earn in full. |
+| A quarter or less | *thin* | Earn half, rounded down, with the same miners and power. |
+| None | *worked out* | Employ nobody and draw no power. They still age, and can be refitted or salvaged, but a new one is refused. People can still live and move there. |
+
+- **Seeing it coming.** A site's panel gives its tonnes, and the years until its next stage at today's income. The flat map and the Colony table show the ice too, the map and the globe mark thin and worked-out sites, and the forecast uses up the ice as it goes.
+- **Warnings.** After any warnings of cold, the advice names each site with adults that's thin, worked out or within ten years of thin. When a site turns thin, and when it's worked out, the chronicle says so and the running clock stops. Nothing suggests a mine at a worked-out site, or a sixth habitat.
+- **Leaving.** A cable can be taken up from either end, for half of its price times its condition, rounded down. Like salvage, that can be undone, and is allowed even if homes go cold. The cable can be laid again.
+- **Saves.** One from before the ice could run out opens with every deposit full. One with less than none at a site, or more than its deposit, is refused.
 
 ## The rules, and how they're checked
 
@@ -45,6 +51,13 @@ The brief doesn't settle these, and the claims allow each of them.
 **Where the proofs stop.** The claims about orders, time and the record reach up to `History.carry_out` and `History.pass_quarter`, which are how the page plays a game. The compiler checks that the page starts over only through the action that asks the player first. That the page calls these as it should is only tested, and so are that question, the clock's stops, undo, saving, the forecast, the advice, the chronicle, the power budget and all that's drawn.
 
 **Checked at run time.** A claim covers the calls that return. Ranges and indexes that the compiler couldn't prove are guarded as the game runs, and generated games test that none fails. A save is checked as it's read, and is refused if it has people unaccounted for, too few beds, an overdue convoy or the wrong number of years. The page then says so and starts a new colony, and the old text is kept in the browser under `forty-years-of-daylight.unread`. What a save says of past years is taken on trust.
+
+## Settled by the owner
+
+1. Nobody dies on the road, since the brief says that every mover arrives.
+2. Any adult can have a child, even alone or at 97.
+3. The nearest homes are served first, so joined homes don't share a shortage.
+4. A band's level goes by its coldest homes on new year's day.
 
 ## Where the brief was silent
 
