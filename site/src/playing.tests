@@ -31,3 +31,7 @@ pub fn selected_site(tab: BrowserTab) -> Text { tab.name_of(css(".map [aria-pres
 pub fn skip_years(tab: BrowserTab, years: Int) {
   for _ in 0..years { tab.click("+1 year") }
 }
+
+pub fn rich_landing() -> History {
+  json.decode<History>(json.encode(History()).replace(`"credits":6000`, `"credits":90000`))
+}

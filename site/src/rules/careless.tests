@@ -1,6 +1,7 @@
 // A careless player. Claims say nothing of a call that panics, so this plays generated games
 // through all that the page calls, and checks the things that aren't proved.
 import json
+import ../playing { rich_landing }
 import ./advice { Advice, Urgency, advise }
 import ./colony { Colony }
 import ./equipment { Kind }
@@ -30,10 +31,6 @@ type Step =
   | wait(quarters: Amount)
 
 type Steps = List<Step> where 8 <= it.size <= 20
-
-fn rich_landing() -> History {
-  json.decode<History>(json.encode(History()).replace(`"credits":6000`, `"credits":90000`))
-}
 
 fn give(edit history: History, order: Order) {
   if history.colony.refusal(order) is not none { return }

@@ -111,7 +111,8 @@ pub fn Colony.refusal(self, order: Order) -> Refusal? {
     :lay_cable(from, to) if @works.cables.any(cable => cable.joins(from, to)) => :already_joined
     :refit(_) if @price(order) == 0 => :nothing_worn
     :move(from, _, party) if party > @roll.residents(from) => :too_few_people(@roll.residents(from))
-    :move(_, to, party) if party > @free_beds(to) => :too_few_beds(@free_beds(to))
+    :move(_, to, party) if party > @free_beds(to) =>
+      :too_few_beds(@free_beds(to), @works.count(:habitat, to) < Kind.habitat.most)
     :move(from, to, _) if @now + journey_quarters(from, to) > last_quarter => :too_late
     _ if @price(order) > @credits => :too_dear(@price(order) - @credits)
     else => none

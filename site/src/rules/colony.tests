@@ -26,7 +26,7 @@ test "a move is paid for at once, and holds its beds until it ends" {
   colony.carry_out(:move(:gertrude, :ursula, 30))
   expect colony.credits == 6000 - 2400 - 30 * fare(:gertrude, :ursula)
   expect (colony.residents(:gertrude), colony.residents(:ursula)) == (70, 0)
-  expect colony.carry_out(:move(:gertrude, :ursula, 11)) fails Refusal.too_few_beds(10)
+  expect colony.carry_out(:move(:gertrude, :ursula, 11)) fails Refusal.too_few_beds(10, true)
   colony.pass(journey_quarters(:gertrude, :ursula))
   expect colony.residents(:ursula) == 30
 }

@@ -21,7 +21,7 @@ pub type Refusal =
   | already_joined
   | nothing_worn
   | too_few_people(residents: Size)
-  | too_few_beds(free: Int)
+  | too_few_beds(free: Int, has_room_to_build: Bool)
   | too_late
   | too_dear(short_by: Int)
 
@@ -35,8 +35,10 @@ pub fn Refusal.reason(self) -> Text {
     :already_joined => "A cable already joins these sites."
     :nothing_worn => "Nothing is worn yet."
     :too_few_people(residents) => "This site has {residents.with_noun("resident", "residents")}."
-    :too_few_beds(free) =>
-      "That site has {free.with_noun("free bed", "free beds")}. Build a habitat there."
+    :too_few_beds(free, has_room_to_build) => {
+      remedy = if has_room_to_build { "Build a habitat there." } else { "It has no room to grow." }
+      "That site has {free.with_noun("free bed", "free beds")}. {remedy}"
+    }
     :too_late => "They wouldn't arrive before the second orbit ends."
     :too_dear(short_by) => "You're ¢{short_by.with_commas()} short."
   }

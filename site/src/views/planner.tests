@@ -1,5 +1,7 @@
+import json
 import test_tabs { BrowserTab, css }
-import ../playing { open_game, selected_site, skip_years, text_of }
+import ../playing { open_game, rich_landing, selected_site, skip_years, text_of }
+import ../rules/history { History }
 
 with test_tabs
 
@@ -71,4 +73,21 @@ test "a move needs a sensible number, the people, the beds and the money" {
     expect text_of(tab, "#plan p[role=status]") == reason
     expect tab.is_disabled(css("#plan .primary")) and text_of(tab, "#credits") == "¢3,600"
   }
+}
+
+test "a move that's refused for beds suggests a fifth habitat, but not a sixth" {
+  (habitats, reason) = each(
+    (4, "That site has 3 free beds. Build a habitat there."),
+    (5, "That site has 43 free beds. It has no room to grow."),
+  )
+  var history = rich_landing()
+  for _ in 0..habitats { history.carry_out(:build(:habitat, :ursula)) }
+  var roll = copy history.colony.roll
+  for _ in 0..157 { roll.add_child(:ursula, 0) }
+  crowded = json.encode(history).replace(json.encode(history.colony.roll), json.encode(roll))
+  tab = open_game(from: json.decode<History>(crowded))
+  for target in ["Move people…", "Ursula"] { tab.click(target) }
+  tab.type("How many", "44")
+  expect text_of(tab, "#plan p[role=status]") == reason
+  expect tab.is_disabled(css("#plan .primary"))
 }
