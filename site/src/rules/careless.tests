@@ -25,6 +25,7 @@ type Step =
   | build(Kind, Town)
   | salvage(Kind, Town)
   | lay_cable(Town, Town)
+  | take_up_cable(Town, Town)
   | refit(Town)
   | settle(Town, people: Amount)
   | move(from: Town, to: Town, people: Amount)
@@ -43,6 +44,7 @@ fn play(edit history: History, step: Step) {
     :build(kind, town) => give(edit history, :build(kind, town.site))
     :salvage(kind, town) => give(edit history, :salvage(kind, town.site))
     :lay_cable(from, to) => give(edit history, :lay_cable(from.site, to.site))
+    :take_up_cable(from, to) => give(edit history, :take_up_cable(from.site, to.site))
     :refit(town) => give(edit history, :refit(:only(town.site)))
     :settle(town, people) => {
       give(edit history, :build(:habitat, town.site))

@@ -10,7 +10,7 @@ import ./roll {
 }
 import ./sites { Site }
 import ./survey { Day, Survey, take_census }
-import ./works { Works, is_refit, is_salvage }
+import ./works { Works, is_refit, is_salvage, is_taking_up, runs_between }
 
 pub const landing_site = Site.gertrude
 const starting_credits = 6000
@@ -76,6 +76,7 @@ pub fn Colony.price(self, order: Order) -> Int {
     :build(kind, _) => kind.price
     :salvage(kind, site) => -@works.salvage_value(kind, site, @now)
     :lay_cable(from, to) => cable_price(from, to)
+    :take_up_cable(from, to) => -@works.cable_value(from, to, @now)
     :refit(area) => @works.refit_price(area, @now)
     :move(from, to, party) => party * fare(from, to)
   }
@@ -90,6 +91,7 @@ spec fn Colony.has_means_for(self, order: Order) -> Bool {
     :lay_cable(from, to) => from != to and every cable in @works.cables {
       (cable.from, cable.to) != (from, to) and (cable.from, cable.to) != (to, from)
     }
+    :take_up_cable(from, to) => any cable in @works.cables { runs_between(cable, from, to) }
     :refit(area) => @works.refit_price(area, @now) > 0
     :move(from, to, party) => from != to
       and party <= @roll.residents(from)
@@ -109,6 +111,7 @@ pub fn Colony.refusal(self, order: Order) -> Refusal? {
     :salvage(:habitat, site) if @free_beds(site) < habitat_beds => :beds_in_use
     :lay_cable(from, to) | :move(from, to, _) if from == to => :same_site
     :lay_cable(from, to) if @works.cables.any(cable => cable.joins(from, to)) => :already_joined
+    :take_up_cable(from, to) if not @works.cables.any(cable => cable.joins(from, to)) => :no_cable
     :refit(_) if @price(order) == 0 => :nothing_worn
     :move(from, _, party) if party > @roll.residents(from) => :too_few_people(@roll.residents(from))
     :move(_, to, party) if party > @free_beds(to) =>
@@ -134,6 +137,7 @@ spec fn builds_as_ordered(before: Works, after: Works, order: Order, now: Quarte
     :salvage(kind, site) => is_salvage(before, after, kind, site)
     :lay_cable(from, to) => after.buildings == before.buildings
       and after.cables == before.cables + [Cable { from, to, new_since: now }]
+    :take_up_cable(from, to) => is_taking_up(before, after, from, to, now)
     :refit(area) => is_refit(before, after, area, now)
     :move(_, _, _) => after == before
   }
@@ -166,6 +170,7 @@ pub fn Colony.carry_out(edit self, order: Order) {
     :build(kind, site) => @works.buildings.push(Building { kind, site, new_since: @now })
     :salvage(kind, site) => @works.salvage(kind, site)
     :lay_cable(from, to) => @works.cables.push(Cable { from, to, new_since: @now })
+    :take_up_cable(from, to) => @works.take_up_cable(from, to)
     :refit(area) => @works.refit(area, @now)
     :move(from, to, party) => @roll.send(party, Journey {
       from,

@@ -129,3 +129,24 @@ test "each kind of building has its own price, salvage and limit" {
   colony.carry_out(:salvage(kind, :iras))
   expect colony.credits == 99_000 - most * price + price / 2
 }
+
+test "a cable is taken up from either end, for half of its price times its condition" {
+  (from, to) = each((Site.gertrude, Site.ursula), (Site.ursula, Site.gertrude))
+  (years, refund) = each((0, 399), (10, 359), (100, 119))
+  var colony = Colony()
+  colony.carry_out(:lay_cable(:gertrude, :ursula))
+  colony.now = 4 * years
+  colony.carry_out(:take_up_cable(from, to))
+  expect colony.credits == 6000 - 798 + refund and colony.works == Colony().works
+}
+
+test "only the cable that's named is taken up, and it can be laid again" {
+  var colony = Colony()
+  for site in [Site.imogen, :ursula, :marina] { colony.carry_out(:lay_cable(:gertrude, site)) }
+  expect colony.carry_out(:take_up_cable(:imogen, :ursula)) fails Refusal.no_cable
+  expect colony.carry_out(:take_up_cable(:gertrude, :gertrude)) fails Refusal.no_cable
+  colony.carry_out(:take_up_cable(:ursula, :gertrude))
+  expect colony.carry_out(:take_up_cable(:ursula, :gertrude)) fails Refusal.no_cable
+  colony.carry_out(:lay_cable(:gertrude, :ursula))
+  expect colony.works.cables.map(cable => cable.to) == [Site.imogen, :marina, :ursula]
+}

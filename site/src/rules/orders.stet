@@ -9,6 +9,7 @@ pub type Order =
   | build(kind: Kind, site: Site)
   | salvage(kind: Kind, site: Site)
   | lay_cable(from: Site, to: Site)
+  | take_up_cable(from: Site, to: Site)
   | refit(Area)
   | move(from: Site, to: Site, party: Party)
 
@@ -19,6 +20,7 @@ pub type Refusal =
   | beds_in_use
   | same_site
   | already_joined
+  | no_cable
   | nothing_worn
   | too_few_people(residents: Size)
   | too_few_beds(free: Int, has_room_to_build: Bool)
@@ -33,6 +35,7 @@ pub fn Refusal.reason(self) -> Text {
     :beds_in_use => "Its beds are needed."
     :same_site => "Choose another site."
     :already_joined => "A cable already joins these sites."
+    :no_cable => "No cable joins these sites."
     :nothing_worn => "Nothing is worn yet."
     :too_few_people(residents) => "This site has {residents.with_noun("resident", "residents")}."
     :too_few_beds(free, has_room_to_build) => {

@@ -48,6 +48,36 @@ pub fn Works.salvage(edit self, kind: Kind, site: Site) {
   _ = @buildings.remove(@most_worn(kind, site) else return)
 }
 
+fn Works.cable_between(self, a: Site, b: Site) -> Size? {
+  @cables.find_where(cable => cable.joins(a, b))
+}
+
+pub spec fn runs_between(cable: Cable, a: Site, b: Site) -> Bool {
+  (cable.from, cable.to) == (a, b) or (cable.from, cable.to) == (b, a)
+}
+
+// Like salvage, taking up a cable recovers half of the value that's left in it.
+pub fn Works.cable_value(self, a: Site, b: Site, now: Quarter) -> Size {
+  cable = @cables[@cable_between(a, b) else return 0]
+  cable_price(cable.from, cable.to) * condition(cable.new_since, now) / 200
+}
+
+// Just one cable has gone, which ran between the two sites. It was valued at half of its price
+// times its condition, so laying cable and taking it up never makes money.
+pub spec fn is_taking_up(before: Works, after: Works, a: Site, b: Site, now: Quarter) -> Bool {
+  after.buildings == before.buildings and any at, sold in before.cables {
+    (value, price) = (before.cable_value(a, b, now), cable_price(sold.from, sold.to))
+    runs_between(sold, a, b)
+      and after.cables == before.cables.without(at)
+      and value == price * condition(sold.new_since, now) / 200
+      and 2 * value <= price
+  }
+}
+
+pub fn Works.take_up_cable(edit self, a: Site, b: Site) {
+  _ = @cables.remove(@cable_between(a, b) else return)
+}
+
 // A site's refit includes the cables that end there.
 pub type Area = everywhere | only(Site)
 

@@ -12,7 +12,7 @@ test "a cable costs and carries what its quote says" {
   tab.click("Katherine")
   expect text_of(tab, "#plan p") == "It's 1,928 km, so 42% of the power will get through."
   tab.click("Lay for ¢3,856")
-  expect text_of(tab, "#credits, #cables button") == "¢2,144 | Katherine 42%"
+  expect text_of(tab, "#credits, #cables button") == "¢2,144 | Katherine 42% | Take up for ¢1,928"
   tab.click("Katherine 42%")
   tab.click("Lay cable…")
   tab.click("Gertrude")

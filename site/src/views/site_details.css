@@ -1,7 +1,7 @@
 h3 { margin: 0 0 0.4rem; color: var(--muted-foreground); font: inherit; font-size: 0.78rem }
 p { margin: 0; font-size: 0.82rem }
 
-.links { display: flex; flex-wrap: wrap; gap: 0.3rem }
+.pair { row-gap: 0.3rem }
 
 /* Each row of the crowd is twenty people. */
 .crowd { display: grid; grid-template-columns: repeat(20, minmax(0, 13px)); gap: 4px }

@@ -1,9 +1,12 @@
 // The selected site's cables, and its people one by one.
+import icons { Icon }
 import ../rules/names { name_of }
 import ../rules/network { share_after }
 import ../rules/sites { Site }
 import ../state/game
 import ../state/selection
+import ../words { money }
+import ./order_button { OrderButton }
 
 pub view Cables(site: Site) {
   live cables = game.colony.works.cables.filter(cable => cable.touches(site))
@@ -11,12 +14,20 @@ pub view Cables(site: Site) {
   if not @cables.is_empty() {
     <section id="cables">
       <h3>"Cables, and the power that gets through each"</h3>
-      <div class="links">
+      <div class="pair">
         for cable in @cables key (cable.from, cable.to) {
           far_end = if cable.from == site { cable.to } else { cable.from }
           <button class="small" on.click={selection.go_to(far_end)}>
             "{far_end.title} {share_after(cable.effective_km(game.colony.now)) / 10}%"
           </button>
+          refund = money(-game.colony.price(:take_up_cable(site, far_end)))
+          <OrderButton
+            order={:take_up_cable(site, far_end)}
+            class="ghost small"
+            aria-label="Take up for {refund} the cable to {far_end.title}"
+          >
+            <Icon name={icons.minus}/>"Take up for {refund}"
+          </OrderButton>
         }
       </div>
     </section>
