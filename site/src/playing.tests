@@ -3,6 +3,7 @@ import json
 import test_tabs { BrowserTab, css, open_blank_tab }
 import ./rules/history { History }
 import ./rules/orders { Order }
+import ./rules/sites { Site }
 
 pub const save_key = "forty-years-of-daylight"
 
@@ -35,3 +36,16 @@ pub fn skip_years(tab: BrowserTab, years: Int) {
 pub fn rich_landing() -> History {
   json.decode<History>(json.encode(History()).replace(`"credits":6000`, `"credits":90000`))
 }
+
+// The game's save, edited so that a site has this much ice left.
+pub fn save_with_ice(history: History, site: Site, tonnes: Int) -> Text {
+  before = history.colony.ice.tonnes
+  after: List<Int> = Site.all.map(it => if it == site { tonnes } else { before[Int(it)] })
+  json.encode(history).replace(json.encode(before), json.encode(after))
+}
+
+pub fn with_ice(history: History, site: Site, tonnes: Int) -> History {
+  json.decode<History>(save_with_ice(history, site, tonnes))
+}
+
+pub fn landing_with(tonnes: Int) -> History { with_ice(History(), :gertrude, tonnes) }

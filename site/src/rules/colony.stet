@@ -3,6 +3,7 @@ import json { Json }
 import ./calendar { Quarter, last_quarter }
 import ./colonist { Colonist, Journey }
 import ./equipment { Building, Cable, Kind, cable_price, habitat_beds }
+import ./ice { Ice }
 import ./orders { Order, Party, Refusal, fare, journey_quarters }
 import ./roll {
   Roll, accounts_for_everyone, counts_deaths_fairly, founders, loses_no_traveler,
@@ -20,6 +21,8 @@ pub type Colony {
   pub readonly credits: Size,
   pub readonly works: Works,
   pub readonly roll: Roll,
+  // A save from before the ice could run out opens with every deposit full.
+  pub readonly ice: Ice = Ice(),
 }
   // Everyone has a bed, and one is waiting for each traveler.
   claim every site in Site.all { @roll.beds_taken(site) <= @works.beds(site) }
@@ -32,6 +35,7 @@ pub Colony is Json
 
 pub fn Colony.new() -> Colony {
   claim result.now == 0 and result.roll.people.size == 100
+  claim every site: Site { result.ice.at(site).left == 1600 * site.band.ice }
 
   var works = Works {}
   for _ in 0..3 {
@@ -126,6 +130,7 @@ pub fn Colony.refusal(self, order: Order) -> Refusal? {
 pub spec fn is_order_done(before: Colony, after: Colony, order: Order) -> Bool {
   after.now == before.now
     and after.credits == before.credits - before.price(order)
+    and after.ice == before.ice
     and builds_as_ordered(before.works, after.works, order, before.now)
     and moves_as_ordered(before.roll, after.roll, order, before.now)
 }

@@ -1,6 +1,7 @@
 import json
 import test_tabs { BrowserTab, css, wait }
-import ../playing { left_alone, open_game, save_key, text_of }
+import ../playing { left_alone, open_game, save_key, save_with_ice, text_of }
+import ../rules/ice { Ice }
 
 with test_tabs
 
@@ -79,6 +80,10 @@ test "whatever is wrong with a save, the player is told, and its text is kept" {
     "{good.first_bytes(500)}",
     good.replace("solar_field", "reactor"),
     good.replace(`"now":4`, `"now":8`),
+    save_with_ice(left_alone(1), :gertrude, 160_001),
+    save_with_ice(left_alone(1), :gertrude, -1),
+    save_with_ice(left_alone(1), :adriana, 88_001),
+    good.replace(",160000]", "]"),
   )
   tab = open_game(from: left_alone(1))
   expect tab.count(css("#unread")) == 0
@@ -88,4 +93,19 @@ test "whatever is wrong with a save, the player is told, and its text is kept" {
   tab.click("Build habitat")
   expect tab.count(css("#unread")) == 0
   expect tab.stored(:local, "{save_key}.unread") == damaged
+}
+
+// The page saved this before the ice could run out, in year 10 of a game with no orders.
+const save_before_ice: Str = embed "save_before_ice.json"
+
+test "an earlier save opens as it was, with every deposit full" {
+  tab = open_game()
+  tab.store(:local, save_key, save_before_ice)
+  tab.reload()
+  expect text_of(tab, "#year, #population, #credits") == "10 of 168 | 120 | ¢23,401"
+  for target in ["Build habitat", "Undo"] { tab.click(target) }
+  saved_again = tab.stored(:local, save_key) else panic("nothing was saved")
+  full_ice = `,"ice":` + json.encode(Ice())
+  expect saved_again.contains(full_ice)
+  expect saved_again.replace(full_ice, "") == save_before_ice.trim()
 }

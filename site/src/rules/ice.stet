@@ -1,0 +1,41 @@
+// The ice that's left at each site. Only this file can change it.
+import json { Json }
+import ./sites { Site, site_count }
+
+pub const tonnes_a_percent = 1600
+
+pub fn full_deposit(site: Site) -> Size { tonnes_a_percent * site.band.ice }
+
+pub type Stage = plentiful | thin | worked_out
+
+// One site's ice, in tonnes.
+pub data Deposit { full: Size, left: Size }
+
+fn Deposit.thin_at(self) -> Size { @full / 4 }
+
+pub fn Deposit.stage(self) -> Stage {
+  claim (result == :worked_out) == (@left == 0)
+  claim (result == :plentiful) == (4 * @left > @full)
+
+  if @left == 0 { :worked_out } else if @left <= @thin_at() { :thin } else { :plentiful }
+}
+
+// The tonnes are in the order of Site.all.
+pub type Ice { pub readonly tonnes: List<Size> }
+  // No site has less than none, or more than it started with.
+  claim @tonnes.size == site_count
+  claim every site in Site.all { 0 <= @tonnes[Int(site)] <= 1600 * site.band.ice }
+
+pub Ice is Json
+
+pub fn Ice.new() -> Ice {
+  claim every site: Site { result.at(site).left == 1600 * site.band.ice }
+
+  Ice { tonnes: Site.all.map(full_deposit) }
+}
+
+pub fn Ice.at(self, site: Site) -> Deposit {
+  claim result.full == 1600 * site.band.ice and result.left == @tonnes[Int(site)]
+
+  Deposit { full: full_deposit(site), left: @tonnes[Int(site)] }
+}
