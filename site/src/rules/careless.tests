@@ -83,7 +83,7 @@ fn expect_all_accounted_for(history: History) {
 fn expect_an_alarm_for_each_cold_site(colony: Colony, advice: [Advice]) {
   (today, census) = (colony.survey().day(), census_after_arrivals(colony))
   years = List.filled_by(10, ahead => min(colony.now / 4 + ahead + 1, 168))
-  days = years.map(year => Survey(colony.works, census, 4 * year).day())
+  days = years.map(year => Survey(colony.works, census, colony.ice, 4 * year).day())
   for site in Site.all {
     alarms = advice.filter(it => it.site == site and it.urgency != :hint).map(it => it.urgency)
     if today.at(site).warmth < 70 {

@@ -30,6 +30,10 @@ pub type Colony {
   claim every person in @roll.people {
     if person.place is :moving(journey) { @now < journey.arrives }
   }
+  // Ice never comes back.
+  claim every pub method {
+    every site: Site { @ice.at(site).left <= (old @ice).at(site).left }
+  }
 
 pub Colony is Json
 
@@ -55,8 +59,9 @@ pub fn Colony.survey(self) -> Survey {
   claim result.now == @now and result.describes(@works)
   claim every site: Site { result.at(site).heads == take_census(@roll, @now)[Int(site)] }
   claim every site: Site { result.at(site).heads.residents == @roll.residents(site) }
+  claim every site: Site { result.at(site).ice == @ice.at(site) }
 
-  Survey(@works, take_census(@roll, @now), @now)
+  Survey(@works, take_census(@roll, @now), @ice, @now)
 }
 
 pub type Outcome = grew | dwindled | died_out
@@ -191,11 +196,18 @@ pub spec fn is_quarter_passed(before: Colony, after: Colony, day: Day) -> Bool {
   (now, warmths) = (after.now, day.warmths())
   now == before.now + 1
     and after.credits == before.credits + day.readings.sum(reading => reading.income)
+    and takes_a_tonne_a_credit(before.ice, after.ice, day)
     and after.works == before.works
     and loses_no_traveler(before.roll.people, after.roll.people, now)
     and spares_the_young_and_warm(before.roll.people, after.roll.people, now, warmths)
     and counts_deaths_fairly(before.roll, after.roll, now, warmths)
     and accounts_for_everyone(before.roll, after.roll.people, now, warmths)
+}
+
+spec fn takes_a_tonne_a_credit(before: Ice, after: Ice, day: Day) -> Bool {
+  every site: Site {
+    after.at(site).left == before.at(site).left - day.at(site).income
+  }
 }
 
 pub fn Colony.pass_quarter(edit self) {
@@ -208,6 +220,7 @@ pub fn Colony.pass_quarter(edit self) {
   if @is_over() { return }
   day = @survey().day()
   @credits += day.income()
+  @ice.mine(day.readings.map(reading => reading.income))
   @now += 1
   homes = @roll.expecting(@now, day.warmths())
   @roll.pass_quarter(@now, day.warmths())

@@ -20,7 +20,7 @@ pub fn forecast(colony: Colony) -> List<Outlook> {
   this_year = whole_years(colony.now)
   var outlooks = List<Outlook>()
   for year in this_year + 1..=min(this_year + forecast_years, game_years) {
-    day = Survey(colony.works, census, year * quarters_a_year).day()
+    day = Survey(colony.works, census, colony.ice, year * quarters_a_year).day()
     outlooks.push(Outlook { year, warmths: day.warmths(), yearly_income: day.yearly_income() })
   }
 
@@ -47,5 +47,7 @@ pub fn warmth_on_arrival(colony: Colony, from: Site, to: Site, party: Party) -> 
   var census = census_after_arrivals(colony)
   census[Int(from)].residents -= party
   census[Int(to)].residents += party
-  Survey(colony.works, census, colony.now + journey_quarters(from, to)).day().at(to).warmth
+  Survey(colony.works, census, colony.ice, colony.now + journey_quarters(from, to))
+    .day()
+    .at(to).warmth
 }

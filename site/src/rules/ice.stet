@@ -20,6 +20,11 @@ pub fn Deposit.stage(self) -> Stage {
   if @left == 0 { :worked_out } else if @left <= @thin_at() { :thin } else { :plentiful }
 }
 
+// What mines earn in a quarter, if they'd earn `in_full` from plentiful ice. A tonne sells for ¢1.
+pub fn Deposit.earnings(self, in_full: Size) -> Size {
+  min(if @stage() == :plentiful { in_full } else { in_full / 2 }, @left)
+}
+
 // The tonnes are in the order of Site.all.
 pub type Ice { pub readonly tonnes: List<Size> }
   // No site has less than none, or more than it started with.
@@ -38,4 +43,14 @@ pub fn Ice.at(self, site: Site) -> Deposit {
   claim result.full == 1600 * site.band.ice and result.left == @tonnes[Int(site)]
 
   Deposit { full: full_deposit(site), left: @tonnes[Int(site)] }
+}
+
+pub fn Ice.mine(edit self, mined: [Size]) {
+  require mined.size == site_count
+  proved require every site: Site { mined[Int(site)] <= @at(site).left }
+  claim every site: Site {
+    @at(site).left == (old self).at(site).left - mined[Int(site)]
+  }
+
+  @tonnes = Site.all.map(site => @tonnes[Int(site)] - mined[Int(site)])
 }

@@ -1,5 +1,6 @@
-import ../playing { landing_with }
+import ../playing { landing_with, left_alone, with_ice }
 import ./colony { Colony }
+import ./history { History }
 
 test "each site starts with 1,600 tonnes for each percent of its richness" {
   sites = [Site.gertrude, :ursula, :beatrice, :adriana]
@@ -9,4 +10,44 @@ test "each site starts with 1,600 tonnes for each percent of its richness" {
 test "a site is thin with a quarter of its ice or less, and worked out with none" {
   stages = [40_001, 40_000, 1, 0].map(it => landing_with(it).colony.ice.at(:gertrude).stage())
   expect stages == [Stage.plentiful, :thin, :thin, :worked_out]
+}
+
+fn later(take history: History, quarters: Int) -> History {
+  for _ in 0..quarters { history.pass_quarter() }
+  history
+}
+
+fn credits_and_ice(history: History) -> (Int, Int) {
+  (history.colony.credits, history.colony.ice.at(:gertrude).left)
+}
+
+test "each credit takes a tonne from the site that earned it" {
+  expect credits_and_ice(left_alone(1)) == (7920, 158_080)
+  expect credits_and_ice(left_alone(10)) == (23_401, 142_599)
+  expect left_alone(10).colony.ice.tonnes[1..] == Ice().tonnes[1..]
+}
+
+test "a quarter's earnings go by the ice that's left as it begins" {
+  expect credits_and_ice(later(landing_with(40_001), 1)) == (6000 + 480, 39_521)
+  expect credits_and_ice(later(landing_with(40_001), 2)) == (6000 + 480 + 240, 39_281)
+  expect credits_and_ice(later(landing_with(40_000), 1)) == (6000 + 240, 39_760)
+  expect credits_and_ice(later(landing_with(100), each(1, 2))) == (6000 + 100, 0)
+}
+
+test "a thin site earns half, rounded down, with the same miners and power" {
+  plentiful = left_alone(1).colony.survey()
+  thin = with_ice(left_alone(1), :gertrude, 40_000).colony.survey()
+  expect (plentiful.day().income(), thin.day().income()) == (475, 237)
+  expect thin.at(:gertrude).miners() == 60 and thin.day().budget == plentiful.day().budget
+}
+
+test "a worked-out site's mines employ nobody and draw no power" {
+  survey = later(landing_with(100), 1).colony.survey()
+  expect survey.at(:gertrude).miners() == 0 and survey.at(:gertrude).idle_adults() == 100
+  expect survey.day().budget.mines == 0 and survey.day().least_warmth() == 100
+}
+
+test "the record's prosperity goes by what the ice lets a site earn" {
+  levels = [160_000, 40_000, 100].map(it => later(landing_with(it), 4).years[0][0].prosperity)
+  expect levels.map(level => level.name).join(" ") == "thriving steady poor"
 }

@@ -1,4 +1,5 @@
 import ./equipment { Building }
+import ./ice { Ice }
 import ./survey { Census, Headcount }
 import ./works { Works }
 
@@ -21,7 +22,7 @@ fn far_north(at_ursula: Size, at_imogen: Size) -> BandRecord? {
     else => Headcount { on_the_way: 7 }
   })
 
-  survey = Survey(works, census, midsummer)
+  survey = Survey(works, census, Ice(), midsummer)
   band_record(survey, survey.day(), :far_north)
 }
 

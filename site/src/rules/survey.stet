@@ -5,6 +5,7 @@ import ./equipment {
   Condition, Kind, condition, credits_a_miner, field_output, home_draw, kilowatts_a_miner,
   mine_crew,
 }
+import ./ice { Deposit, Ice }
 import ./network { is_best_share }
 import ./power { BySite, Flow, Wiring }
 import ./roll { Roll, Warmths }
@@ -66,7 +67,7 @@ fn stock(works: Works, kind: Kind, site: Site, now: Quarter) -> Stock {
   }
 }
 
-pub data Settlement { heads: Headcount, fields: Stock, mines: Stock, habitats: Stock }
+pub data Settlement { heads: Headcount, fields: Stock, mines: Stock, habitats: Stock, ice: Deposit }
 
 pub fn Settlement.stock(self, kind: Kind) -> Stock {
   match kind {
@@ -78,8 +79,10 @@ pub fn Settlement.stock(self, kind: Kind) -> Stock {
 
 pub fn Settlement.is_built(self) -> Bool { @fields.count + @mines.count + @habitats.count > 0 }
 
-// Only adults work, and only in the mines where they live.
-pub fn Settlement.miners(self) -> Size { min(@heads.adults, @mines.count * mine_crew) }
+// Only adults work, and only in the mines where they live, until the ice there is gone.
+pub fn Settlement.miners(self) -> Size {
+  if @ice.stage() == :worked_out { 0 } else { min(@heads.adults, @mines.count * mine_crew) }
+}
 
 pub fn Settlement.idle_adults(self) -> Size { @heads.adults - @miners() }
 
@@ -101,9 +104,10 @@ pub spec fn Survey.describes(self, works: Works) -> Bool {
   }
 }
 
-pub fn Survey.new(works: Works, census: Census, now: Quarter) -> Survey {
+pub fn Survey.new(works: Works, census: Census, ice: Ice, now: Quarter) -> Survey {
   claim result.now == now and result.describes(works)
   claim every site: Site { result.at(site).heads == census[Int(site)] }
+  claim every site: Site { result.at(site).ice == ice.at(site) }
   claim every cable in works.cables { result.wiring.connects(cable.from, cable.to) }
 
   settlements = Site.all.map(site => Settlement {
@@ -111,6 +115,7 @@ pub fn Survey.new(works: Works, census: Census, now: Quarter) -> Survey {
     fields: stock(works, :solar_field, site, now),
     mines: stock(works, :ice_mine, site, now),
     habitats: stock(works, :habitat, site, now),
+    ice: ice.at(site),
   })
 
   Survey { now, settlements, wiring: Wiring(works.cables, now) }
@@ -197,7 +202,7 @@ spec fn Survey.home_need(self, site: Site) -> Int {
 spec fn Survey.mine_need(self, site: Site) -> Int { 3 * @crew(site) }
 
 spec fn Survey.crew(self, site: Site) -> Int {
-  min(@at(site).heads.adults, 20 * @at(site).mines.count)
+  if @at(site).ice.left == 0 { 0 } else { min(@at(site).heads.adults, 20 * @at(site).mines.count) }
 }
 
 spec fn Survey.own_power(self, site: Site, sun: Vector) -> Int {
@@ -227,10 +232,18 @@ spec fn Survey.is_unlit(self, site: Site, suns: [Vector]) -> Bool {
 }
 
 // A miner earns up to 8 credits a quarter, less for poor ice, for wear and for want of power.
-spec fn Survey.wages(self, site: Site, mining: Percent) -> Int {
+spec fn Survey.full_wages(self, site: Site, mining: Percent) -> Int {
   claim if mining == 0 or @mine_need(site) == 0 { result == 0 }
 
   @crew(site) * 8 * site.band.ice * @at(site).mines.state * mining / 1_000_000
+}
+
+// A site earns half once it's down to a quarter of its ice, and never more than it has left.
+spec fn Survey.wages(self, site: Site, mining: Percent) -> Int {
+  claim if mining == 0 or @mine_need(site) == 0 { result == 0 }
+
+  (ice, in_full) = (@at(site).ice, @full_wages(site, mining))
+  min(if 4 * ice.left > ice.full { in_full } else { in_full / 2 }, ice.left)
 }
 
 // The day's warmth and mining are the shares of their need that these flows deliver, and its income
@@ -248,6 +261,7 @@ spec fn Survey.averages(self, flows: [Flow], day: Day) -> Bool {
 pub fn Survey.day(self) -> Day {
   spec suns = suns_of_day(in_years(@now))
   claim @averages(@flows(), result)
+  claim every site: Site { result.at(site).income <= @at(site).ice.left }
 
   // There's no warmth and no income if every field that a site can draw on is dark all day.
   claim every site: Site {
@@ -351,9 +365,15 @@ fn share_met(got: Int, wanted: Int) -> Percent {
   if wanted == 0 { 100 } else { 100 * got / wanted }
 }
 
-// The ice's richness, the mines' condition and their power are all in percent.
 fn Survey.earnings(self, site: Site, mining: Percent) -> Size {
   claim result == @wages(site, mining)
+
+  @at(site).ice.earnings(@full_earnings(site, mining))
+}
+
+// The ice's richness, the mines' condition and their power are all in percent.
+fn Survey.full_earnings(self, site: Site, mining: Percent) -> Size {
+  claim result == @full_wages(site, mining)
 
   @at(site).miners() * credits_a_miner * site.band.ice * @at(site).mines.state * mining / 1_000_000
 }

@@ -9,8 +9,12 @@ pub var year: Int? = none
 pub live exact_year = if @year is some(year) { F64(year) } else { game.exact_year }
 
 pub live survey = match @year {
-  some(other) =>
-    Survey(game.colony.works, census_after_arrivals(game.colony), other * quarters_a_year)
+  some(other) => Survey(
+    game.colony.works,
+    census_after_arrivals(game.colony),
+    game.colony.ice,
+    other * quarters_a_year,
+  )
   none => game.survey
 }
 
