@@ -1,3 +1,4 @@
+import ../playing { landing_with }
 import ./equipment { Kind }
 import ./steward { played_for }
 
@@ -60,4 +61,24 @@ test "a move's quote is for the light on the day that the party arrives" {
   colony.carry_out(:move(:gertrude, :katherine, 30))
   for _ in 0..5 { colony.pass_quarter() }
   expect 0 < quote < 100 and quote == colony.survey().day().at(:katherine).warmth
+}
+
+test "the forecast's income stops with the ice, and its warmth doesn't" {
+  outlooks = forecast(landing_with(1000).colony)
+
+  // The first year takes 960 tonnes, and the next quarter takes the last 40.
+  expect outlooks[0].yearly_income == 4 * 40 and outlooks[1..].all(it => it.yearly_income == 0)
+  expect outlooks.map(it => it.warmths) == forecast(Colony()).map(it => it.warmths)
+}
+
+// For three years the landing's mines have all their miners and power, so the forecast can be
+// exact.
+test "the forecast's income halves and stops when the game's does, from any quarter of the year" {
+  var colony = landing_with(each(100, 960, 961, 2000, 41_920, 41_921, 44_000)).colony
+  for _ in 0..each(0..4) { colony.pass_quarter() }
+  outlooks = forecast(colony)
+  for outlook in outlooks[..3] {
+    while colony.now < 4 * outlook.year { colony.pass_quarter() }
+    expect outlook.yearly_income == colony.survey().day().yearly_income()
+  }
 }

@@ -372,7 +372,7 @@ fn Survey.earnings(self, site: Site, mining: Percent) -> Size {
 }
 
 // The ice's richness, the mines' condition and their power are all in percent.
-fn Survey.full_earnings(self, site: Site, mining: Percent) -> Size {
+pub fn Survey.full_earnings(self, site: Site, mining: Percent) -> Size {
   claim result == @full_wages(site, mining)
 
   @at(site).miners() * credits_a_miner * site.band.ice * @at(site).mines.state * mining / 1_000_000
