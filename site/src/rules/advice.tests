@@ -1,4 +1,5 @@
 import json
+import ../playing { landing_with }
 import ./equipment { Building }
 import ./forecast { forecast }
 import ./roll { Roll }
@@ -78,4 +79,10 @@ test "the advice on beds names a full site that can grow, before one that can't"
   expect advice_on_beds(40) == some((Site.ursula, "Build a habitat there."))
   expect advice_on_beds(39) is none
   expect advice_on_beds(0) == some((Site.gertrude, "Move some people to a new site."))
+}
+
+test "idle hands are offered a mine only while there's ice" {
+  expect idle_hands(landing_with(1).colony.survey())?.remedy
+    == "An ice mine there would employ up to 20."
+  expect idle_hands(landing_with(0).colony.survey()) is none
 }

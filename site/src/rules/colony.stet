@@ -95,6 +95,7 @@ pub fn Colony.price(self, order: Order) -> Int {
 spec fn Colony.has_means_for(self, order: Order) -> Bool {
   match order {
     :build(kind, site) => @works.count(kind, site) < kind.most
+      and (kind != :ice_mine or @ice.at(site).left > 0)
     :salvage(kind, site) => @works.count(kind, site) > 0
       and (kind != :habitat or @roll.beds_taken(site) <= 40 * (@works.count(kind, site) - 1))
     :lay_cable(from, to) => from != to and every cable in @works.cables {
@@ -115,6 +116,7 @@ pub fn Colony.refusal(self, order: Order) -> Refusal? {
 
   if @is_over() { return :game_over }
   match order {
+    :build(:ice_mine, site) if @ice.at(site).stage() == :worked_out => :worked_out
     :build(kind, site) if @works.count(kind, site) >= kind.most => :site_full
     :salvage(kind, site) if @works.count(kind, site) == 0 => :nothing_to_sell
     :salvage(:habitat, site) if @free_beds(site) < habitat_beds => :beds_in_use

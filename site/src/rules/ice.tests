@@ -1,6 +1,7 @@
 import ../playing { landing_with, left_alone, with_ice }
 import ./colony { Colony }
 import ./history { History }
+import ./orders { Refusal }
 
 test "each site starts with 1,600 tonnes for each percent of its richness" {
   sites = [Site.gertrude, :ursula, :beatrice, :adriana]
@@ -50,4 +51,17 @@ test "a worked-out site's mines employ nobody and draw no power" {
 test "the record's prosperity goes by what the ice lets a site earn" {
   levels = [160_000, 40_000, 100].map(it => later(landing_with(it), 4).years[0][0].prosperity)
   expect levels.map(level => level.name).join(" ") == "thriving steady poor"
+}
+
+test "a worked-out site refuses only a new mine" {
+  var colony = with_ice(left_alone(4, orders: [:build(:ice_mine, :ursula)]), :ursula, 0).colony
+  expect colony.carry_out(:build(:ice_mine, :ursula)) fails Refusal.worked_out
+  expect colony.price(:refit(:only(:ursula))) == 4 * 18
+  colony.carry_out(:refit(:only(:ursula)))
+  colony.carry_out(:build(:solar_field, :ursula))
+  colony.carry_out(:build(:habitat, :ursula))
+  colony.carry_out(:move(:gertrude, :ursula, 5))
+  colony.pass_quarter()
+  expect colony.roll.residents(:ursula) == 5
+  expect landing_with(1).colony.refusal(:build(:ice_mine, :gertrude)) is none
 }

@@ -15,6 +15,7 @@ pub type Order =
 
 pub type Refusal =
   | game_over
+  | worked_out
   | site_full
   | nothing_to_sell
   | beds_in_use
@@ -30,6 +31,7 @@ pub type Refusal =
 pub fn Refusal.reason(self) -> Text {
   match self {
     :game_over => "The game is over."
+    :worked_out => "This site is worked out, so there's no ice to mine."
     :site_full => "There's no room for another here."
     :nothing_to_sell => "There's none here to sell."
     :beds_in_use => "Its beds are needed."

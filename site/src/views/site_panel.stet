@@ -87,7 +87,13 @@ view Buildings(kind: Kind, site: Site) {
         </span>
       }
       <small>
-        if @stock.count > 0 { {performance(kind, site)} } else { {promise(kind)} }
+        if kind == :ice_mine and game.colony.ice.at(site).stage() == :worked_out {
+          "No ice is left to mine"
+        } else if @stock.count > 0 {
+          {performance(kind, site)}
+        } else {
+          {promise(kind)}
+        }
       </small>
     </div>
     if @stock.count > 0 {

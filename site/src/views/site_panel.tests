@@ -1,5 +1,5 @@
 import test_tabs { css }
-import ../playing { left_alone, open_game, skip_years, text_of }
+import ../playing { landing_with, left_alone, open_game, skip_years, text_of }
 
 with test_tabs
 
@@ -64,4 +64,16 @@ test "orders can be undone until time moves on" {
     == "¢3,600 | 3 solar fields | 3 ice mines | 4 habitats"
   skip_years(tab, 1)
   expect tab.is_disabled("Undo")
+}
+
+test "nothing suggests a mine at a worked-out site, where the old ones can still be salvaged" {
+  var history = landing_with(100)
+  history.pass_quarter()
+  tab = open_game(from: history)
+  expect not text_of(tab, ".advice").contains("An ice mine there")
+  tab.click("Build ice mine")
+  expect tab.has_text(css(".toast"), "This site is worked out, so there's no ice to mine.")
+  for _ in 0..3 { tab.click("Salvage ice mine") }
+  expect text_of(tab, "#credits, .ice_mine div > *")
+    == "¢8,800 | 0 ice mines | No ice is left to mine"
 }
