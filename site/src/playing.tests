@@ -25,6 +25,10 @@ pub fn open_game(from: History? = none) -> BrowserTab {
   tab
 }
 
+pub fn saved_game(tab: BrowserTab) -> History? {
+  json.try_decode<History>(try tab.stored(:local, save_key))
+}
+
 pub fn text_of(tab: BrowserTab, selector: Str) -> Text { tab.texts(css(selector)).join(" | ") }
 
 pub fn selected_site(tab: BrowserTab) -> Text { tab.name_of(css(".map [aria-pressed=true]")) }

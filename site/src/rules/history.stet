@@ -2,6 +2,7 @@
 import json { Json }
 import ./calendar { Quarter, in_years, quarters_a_year }
 import ./colony { Colony, is_order_done, is_quarter_passed }
+import ./ice { Ice }
 import ./names { name_of }
 import ./orders { Order }
 import ./prosperity { BandRecord, counts_each_once, shows_the_cold, year_record }
@@ -67,6 +68,7 @@ pub fn History.pass_quarter(edit self) {
     @write(text)
   }
 
+  for text in ice_news(before.ice, @colony.ice) { @write(text) }
   if is_new_year or @colony.is_over() { @mourn() }
 }
 
@@ -101,6 +103,16 @@ fn sky_news(before: Colony, after: Colony) -> List<Text> {
   }
 
   news
+}
+
+// Ice never comes back, so each site reaches each stage just once.
+pub fn ice_news(before: Ice, after: Ice) -> List<Text> {
+  changed = Site.all.filter(site => after.at(site).stage() != before.at(site).stage())
+  changed.map(site => if after.at(site).stage() == :thin {
+    "{site.title} is thin, and its mines now earn half."
+  } else {
+    "{site.title} is worked out, and its mines have stopped."
+  })
 }
 
 fn family_news(before: Colony, after: Colony) -> List<Text> {

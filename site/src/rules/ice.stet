@@ -6,7 +6,11 @@ pub const tonnes_a_percent = 1600
 
 pub fn full_deposit(site: Site) -> Size { tonnes_a_percent * site.band.ice }
 
-pub type Stage = plentiful | thin | worked_out
+pub table Stage | title: Str {
+  plentiful     | "plentiful"
+  thin          | "thin"
+  worked_out    | "worked out"
+}
 
 // One site's ice, in tonnes.
 pub data Deposit { full: Size, left: Size }

@@ -1,6 +1,6 @@
 import ../playing { landing_with, left_alone, with_ice }
 import ./colony { Colony }
-import ./history { History }
+import ./history { Entry, History }
 import ./orders { Refusal }
 
 test "each site starts with 1,600 tonnes for each percent of its richness" {
@@ -64,4 +64,16 @@ test "a worked-out site refuses only a new mine" {
   colony.pass_quarter()
   expect colony.roll.residents(:ursula) == 5
   expect landing_with(1).colony.refusal(:build(:ice_mine, :gertrude)) is none
+}
+
+test "the chronicle tells of each stage once, at each site that reaches it" {
+  history = left_alone(1, orders: [
+    :lay_cable(:gertrude, :ursula), :build(:habitat, :ursula), :build(:ice_mine, :ursula),
+    :move(:gertrude, :ursula, 10),
+  ])
+  running_out = with_ice(with_ice(history, :gertrude, 40_001), :ursula, 1)
+  expect later(running_out, 8).chronicle.filter(entry => entry.text.contains("mines")) == [
+    Entry { when: 5, text: "Gertrude is thin, and its mines now earn half." },
+    Entry { when: 5, text: "Ursula is worked out, and its mines have stopped." },
+  ]
 }

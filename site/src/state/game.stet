@@ -5,7 +5,7 @@ import widgets/toasts
 import ../rules/advice { Advice, advise, new_alarm }
 import ../rules/calendar { in_years, quarters_a_year, whole_years }
 import ../rules/forecast { forecast }
-import ../rules/history { History }
+import ../rules/history { History, ice_news }
 import ../rules/orders { Order }
 
 pub table Speed | title: Str | quarters_a_second: F64 {
@@ -91,15 +91,17 @@ fn pass_quarter() {
   if @colony.is_over() or @colony.now % quarters_a_year == 0 { checkpoint() }
 }
 
+fn stop_clock(reason: Str) {
+  if @colony.is_over() { return }
+  toasts.show("Paused. {reason}", kind: :warning)
+  @progress = 0.0
+  set_speed(:paused)
+}
+
 // Stops the clock if the advice about any site has become more urgent than what was last `told`,
 // whether time or the player made it so.
 fn heed_advice(edit told: List<Advice>) {
-  if new_alarm(@advice, told) is some(alarm) {
-    toasts.show("Paused. {alarm.headline}", kind: :warning)
-    @progress = 0.0
-    set_speed(:paused)
-  }
-
+  if new_alarm(@advice, told) is some(alarm) { stop_clock(alarm.headline) }
   told = @advice
 }
 
@@ -117,7 +119,11 @@ task run_clock {
     heed_advice(edit told)
     while @progress >= 1.0 {
       @progress -= 1.0
+      ice_before = copy @colony.ice
       pass_quarter()
+      for news in ice_news(ice_before, @colony.ice) { stop_clock(news) }
+
+      // This comes last, since a stop renews the forecast, which may bring a new warning of cold.
       heed_advice(edit told)
     }
   }

@@ -1,6 +1,6 @@
 import json
-import test_tabs { BrowserTab, css, wait }
-import ../playing { left_alone, open_game, save_key, save_with_ice, text_of }
+import test_tabs { css, wait }
+import ../playing { left_alone, open_game, save_key, save_with_ice, saved_game, text_of }
 import ../rules/ice { Ice }
 
 with test_tabs
@@ -51,10 +51,6 @@ test "a colony is abandoned only if the player agrees" {
   tab.click("Abandon it")
   tab.reload()
   expect text_of(tab, "#year") == "0 of 168"
-}
-
-fn saved_game(tab: BrowserTab) -> History? {
-  json.try_decode<History>(try tab.stored(:local, save_key))
 }
 
 // The proofs stop at History, so this checks that the page adds nothing to what it does.

@@ -1,5 +1,7 @@
-import test_tabs { css, wait }
-import ../playing { left_alone, open_game, selected_site, text_of }
+import test_tabs { BrowserTab, becomes_true, css, wait }
+import ../playing {
+  landing_with, left_alone, open_game, saved_game, selected_site, text_of, with_ice,
+}
 
 with test_tabs
 
@@ -75,4 +77,49 @@ test "whatever the player does to bring on the cold, the clock stops before any 
   wait(1s)
   expect tab.attribute("Pause", "aria-pressed") == some("true") and not tab.is_disabled("Undo")
   expect tab.has_text(css(".toast"), "Paused. Homes at ")
+}
+
+// Returns the quarter in which the clock stops by itself.
+fn run_until_stopped(tab: BrowserTab) -> Int {
+  tab.click("Fast")
+  expect becomes_true(15s, () => tab.attribute("Pause", "aria-pressed") == some("true"))
+  (saved_game(tab) else panic("nothing was saved")).colony.now
+}
+
+test "the clock stops once when a site turns thin, and once when it's worked out" {
+  set_time_limit(120s)
+  (tonnes, news, credits) = each(
+    (40_001, "Gertrude is thin, and its mines now earn half.", "¢6,480"),
+    (100, "Gertrude is worked out, and its mines have stopped.", "¢6,100"),
+  )
+  tab = open_game(from: landing_with(tonnes))
+  expect run_until_stopped(tab) == 1 and text_of(tab, "#credits") == credits
+  expect tab.has_text(css(".toast"), "Paused. {news}")
+  tab.click("Play")
+  wait(2s)
+  expect tab.attribute("Play", "aria-pressed") == some("true")
+  tab.click("Chronicle")
+  expect text_of(tab, "#year") == "1 of 168" and tab.count(css("#chronicle span", text: news)) == 1
+}
+
+test "the clock stops for the cold in the same quarters, with or without ice" {
+  set_time_limit(120s)
+  (years, stop) = each((17, 72), (29, 118))
+  var history = landing_with(each(160_000, 1000))
+  for _ in 0..4 * years { history.pass_quarter() }
+  tab = open_game(from: history)
+  expect run_until_stopped(tab) == stop
+  expect tab.has_text(css(".toast"), "Paused. Homes at Gertrude")
+}
+
+test "a stop for ice doesn't swallow a warning of cold" {
+  var history = left_alone(12)
+  history.carry_out(:build(:habitat, :gertrude))
+  for _ in 0..5 * 4 { history.pass_quarter() }
+
+  // The next quarter's child brings the cold a year closer, which the stop's forecast finds.
+  tab = open_game(from: with_ice(history, :gertrude, 40_001))
+  expect run_until_stopped(tab) == 69
+  expect text_of(tab, ".toast").contains("Paused. Gertrude is thin")
+  expect text_of(tab, ".toast").contains("Paused. Homes at Gertrude go cold by year 27.")
 }
