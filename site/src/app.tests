@@ -1,5 +1,6 @@
 import test_tabs { css, wait }
 import ./playing { left_alone, open_game, text_of }
+import ./rules/steward { played_for }
 
 with test_tabs
 
@@ -36,6 +37,17 @@ test "every tab fits a phone" {
     tab.click(css("[role=tab]", text: name))
   }
 
+  expect not tab.overflows_horizontally(css("html"))
+}
+
+test "a large colony's cables and table fit a phone, with nothing to scroll sideways" {
+  set_time_limit(120s)
+  tab = open_game(from: played_for(167))
+  tab.resize(360, 740)
+  expect tab.count(css("#cables")) == 1 and not tab.overflows_horizontally(css(".site"))
+  tab.click("Colony")
+  (table, panel) = (tab.bounding_box(css("table")), tab.bounding_box(css("[role=tabpanel]")))
+  expect tab.has_text(css("table"), "Calphurnia") and table.width <= panel.width
   expect not tab.overflows_horizontally(css("html"))
 }
 

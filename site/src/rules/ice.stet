@@ -29,6 +29,21 @@ pub fn Deposit.earnings(self, in_full: Size) -> Size {
   min(if @stage() == :plentiful { in_full } else { in_full / 2 }, @left)
 }
 
+pub data Prospect { stage: Stage, years: Size }
+
+pub fn Prospect.words(self) -> Text { "{@stage.title} in {@years.with_noun("year", "years")}" }
+
+// The next stage, and the years until it at this income, rounded up. It's none if nothing is
+// earned.
+pub fn Deposit.prospect(self, yearly_income: Size) -> Prospect? {
+  if yearly_income == 0 { return none }
+  match @stage() {
+    :plentiful => Prospect { stage: :thin, years: (@left - @thin_at()).ceil_div(yearly_income) }
+    :thin => Prospect { stage: :worked_out, years: @left.ceil_div(yearly_income) }
+    :worked_out => none
+  }
+}
+
 // The tonnes are in the order of Site.all.
 pub type Ice { pub readonly tonnes: List<Size> }
   // No site has less than none, or more than it started with.

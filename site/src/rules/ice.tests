@@ -77,3 +77,15 @@ test "the chronicle tells of each stage once, at each site that reaches it" {
     Entry { when: 5, text: "Ursula is worked out, and its mines have stopped." },
   ]
 }
+
+test "the years to the next stage are rounded up" {
+  (left, words) = each(
+    (41_001, "thin in 2 years"),
+    (41_000, "thin in 1 year"),
+    (40_001, "thin in 1 year"),
+    (40_000, "worked out in 40 years"),
+    (1, "worked out in 1 year"),
+  )
+  deposit = Deposit { full: 160_000, left }
+  expect deposit.prospect(1000)?.words() == words and deposit.prospect(0) is none
+}

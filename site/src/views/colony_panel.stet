@@ -7,7 +7,7 @@ import ../state/game
 import ../state/selection
 import ../words { kilowatts, money }
 
-data SiteRow { site: Site, people: Int, made: Int, warmth: Int, income: Int }
+data SiteRow { site: Site, people: Int, made: Int, warmth: Int, income: Int, ice: Int }
 
 SiteRow is fields.Fields
 
@@ -19,6 +19,7 @@ fn site_row(site: Site) -> SiteRow {
     made: reading.made,
     warmth: reading.warmth,
     income: reading.yearly_income(),
+    ice: game.colony.ice.at(site).left,
   }
 }
 
@@ -30,6 +31,7 @@ pub view ColonyPanel() {
     column("made", "kW", numeric: true),
     column("warmth", "Warm", numeric: true),
     column("income", "¢/yr", numeric: true),
+    column("ice", "Ice", numeric: true),
   ]
   live table = data_table.table(@rows, row => row.site.name, @columns, default_sort: "-people")
 
@@ -47,6 +49,7 @@ pub view ColonyPanel() {
           </span>
           "made" => "{row.made.with_commas()}"
           "income" => "{row.income.with_commas()}"
+          "ice" => "{row.ice.with_commas()}"
           else => "{@table.cell_text(row, field)}"
         }
       }

@@ -12,7 +12,7 @@ test "the colony's tab accounts for every kilowatt, and leads to each site" {
   // At midsummer each field makes 130 kW. Gertrude needs 61 more, and the cable passes 86.5%.
   expect text_of(tab, "#budget dd") == "271 kW | 180 kW | 10 kW | 59 kW"
   expect text_of(tab, "tbody :is(th, td)")
-    == "Gertrude | 120 | 390 | 100% | 1,668 | Ursula | 0 | 130 | – | 0"
+    == "Gertrude | 120 | 390 | 100% | 1,668 | 136,556 | Ursula | 0 | 130 | – | 0 | 136,000"
   tab.click(css("tbody button", text: "Ursula"))
   expect text_of(tab, ".site h2") == "Ursula"
 }

@@ -19,6 +19,15 @@ figure svg {
 polygon { fill: var(--sunlight); opacity: 0.55 }
 line { stroke: #fff; stroke-width: 2; vector-effect: non-scaling-stroke }
 
+.ice figcaption { flex-wrap: wrap; column-gap: 0.5rem }
+.ice b { color: var(--ice) }
+
+.gauge { position: relative; border-radius: 4px; background: var(--line); overflow: hidden }
+.gauge div { height: 0.5rem; background: var(--ice) }
+
+/* The notch is where the site turns thin. */
+.gauge::after { content: ""; position: absolute; inset: 0 auto 0 25%; border-left: 2px solid var(--panel) }
+
 ul { margin: 0; padding: 0 }
 
 li {

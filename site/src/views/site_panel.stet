@@ -8,15 +8,16 @@ import ../state/game
 import ./order_button { OrderButton }
 import ./planner { Planner }
 import ./site_details { Cables, Residents }
-import ../words { kilowatts, latitude_text, money }
+import ../words { kilowatts, latitude_text, money, tonnes }
 
 pub view SitePanel(site: Site) {
   <div class="site" tabindex="-1">
     <hgroup>
       <h2>{site.title}</h2>
-      <p>"{site.band.title}, {latitude_text(site.band.latitude)} · {site.band.ice}% ice"</p>
+      <p>"{site.band.title}, {latitude_text(site.band.latitude)} · {site.band.ice}% richness"</p>
     </hgroup>
     <Sky latitude={site.band.latitude}/>
+    <IceLeft site={site}/>
     <ul>
       for kind in Kind.all { <Buildings kind={kind} site={site}/> }
     </ul>
@@ -62,6 +63,31 @@ view Sky(latitude: Int) {
       <polygon points="0,100 {@curve} {game_years},100"/>
       <line x1={@year} x2={@year} y1="0" y2="100"/>
     </svg>
+  </figure>
+}
+
+view IceLeft(site: Site) {
+  live ice = game.colony.ice.at(site)
+
+  <figure id="ice" class="ice">
+    <figcaption>
+      <b>
+        "{tonnes(@ice.left)} of ice"
+        if @ice.stage() != :plentiful { <span class="warning">" · {@ice.stage().title}"</span> }
+      </b>
+      if @ice.prospect(game.day.at(site).yearly_income()) is some(prospect) {
+        <span>{prospect.words()}</span>
+      }
+    </figcaption>
+    <div
+      class="gauge"
+      role="meter"
+      aria-label="Ice left"
+      aria-valuenow={@ice.left}
+      aria-valuemax={@ice.full}
+    >
+      <div style.width="{100.0 * F64(@ice.left) / F64(@ice.full)}%"></div>
+    </div>
   </figure>
 }
 

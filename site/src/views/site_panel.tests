@@ -7,7 +7,7 @@ test "each site tells of its own sky" {
   tab = open_game()
   expect text_of(tab, "#sky > *") == "Midnight sun, 98% light | Long night in year 35"
   tab.click("Calphurnia")
-  expect text_of(tab, ".site hgroup > *") == "Calphurnia | South pole, 84°S · 100% ice"
+  expect text_of(tab, ".site hgroup > *") == "Calphurnia | South pole, 84°S · 100% richness"
   expect text_of(tab, "#sky > *") == "Polar night, 0% light | Sunrise in year 32"
 
   // The curve's points are years across, and darkness downward.
@@ -76,4 +76,20 @@ test "nothing suggests a mine at a worked-out site, where the old ones can still
   for _ in 0..3 { tab.click("Salvage ice mine") }
   expect text_of(tab, "#credits, .ice_mine div > *")
     == "¢8,800 | 0 ice mines | No ice is left to mine"
+}
+
+test "a site's panel gives its ice, and the years to its next stage while it earns" {
+  set_time_limit(120s)
+  (left, shown) = each(
+    (160_000, "¢1,920/yr | 160,000 tonnes of ice | thin in 63 years"),
+    (1000, "¢960/yr | 1,000 tonnes of ice · thin | worked out in 2 years"),
+    (0, "¢0/yr | 0 tonnes of ice · worked out"),
+  )
+  tab = open_game(from: landing_with(left))
+  expect text_of(tab, "#income, #ice figcaption > *") == shown
+  share = tab.bounding_box(css(".gauge div")).width / tab.bounding_box(css(".gauge")).width
+  expect (share - F64(left) / 160_000.0).abs() < 0.001
+  tab.click("Ursula")
+  expect text_of(tab, "#ice figcaption > *") == "136,000 tonnes of ice"
+  expect tab.bounding_box(css(".gauge div")).width == tab.bounding_box(css(".gauge")).width
 }
