@@ -4,6 +4,7 @@ import ./colonist { warm_enough_for_children, warm_enough_to_live }
 import ./colony { Colony }
 import ./equipment { Kind, condition, mine_crew }
 import ./forecast { Outlook }
+import ./ice { Deposit }
 import ./roll { Warmths }
 import ./sites { Site }
 import ./sky { Percent, sun_latitude }
@@ -17,7 +18,7 @@ pub data Advice { urgency: Urgency, key headline: Text, remedy: Text, site: Site
 pub fn advise(colony: Colony, survey: Survey, day: Day, outlooks: [Outlook]) -> List<Advice> {
   if colony.is_over() { return [] }
   hints = [dim_mines(day), idle_hands(survey), full_beds(colony), wear(colony)]
-  cold(colony, day, outlooks) + hints.filter_map(it => it)
+  cold(colony, day, outlooks) + scarce_ice(survey, day) + hints.filter_map(it => it)
 }
 
 // The first warning or danger that's worse than all that the player has been `told` of its site.
@@ -79,6 +80,37 @@ fn cold_ahead(site: Site, year: Int, urgency: Urgency) -> Advice {
     headline: "Homes at {site.title} go cold by year {year}.",
     remedy: where_the_light_is(F64(year), "will be"),
     site,
+  }
+}
+
+// These are only hints, so that the clock never takes one for a warning of cold that it has given.
+fn scarce_ice(survey: Survey, day: Day) -> List<Advice> {
+  with_adults = Site.all.filter(site => survey.at(site).heads.adults > 0)
+  with_adults.sorted_by(site => survey.at(site).ice.left).filter_map(site => some(Advice {
+    urgency: :hint,
+    headline: try ice_headline(site, survey.at(site).ice, day.at(site).yearly_income()),
+    remedy: ice_remedy(survey, site),
+    site,
+  }))
+}
+
+fn ice_headline(site: Site, ice: Deposit, yearly_income: Size) -> Text? {
+  if ice.stage() != :plentiful { return "{site.title} is {ice.stage().title}." }
+  prospect = try ice.prospect(yearly_income)
+  if prospect.years <= 10 { "{site.title} will be {prospect.words()}." } else { none }
+}
+
+fn ice_remedy(survey: Survey, site: Site) -> Text {
+  here = survey.at(site)
+  if Site.all.all(other => survey.at(other).ice.left <= here.ice.left) {
+    return "No site has more ice. Save your credits to keep homes warm."
+  }
+
+  match here.ice.stage() {
+    :plentiful => "Its income will halve. Save up to move people to a site with more ice."
+    :thin => "Mines there earn half. Move people to a site with more ice."
+    :worked_out if here.mines.count > 0 => "Salvage its mines, and move people to a site with ice."
+    :worked_out => "Move people to a site with ice."
   }
 }
 

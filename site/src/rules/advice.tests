@@ -1,5 +1,5 @@
 import json
-import ../playing { landing_with }
+import ../playing { landing_with, with_ice }
 import ./equipment { Building }
 import ./forecast { forecast }
 import ./roll { Roll }
@@ -85,4 +85,24 @@ test "idle hands are offered a mine only while there's ice" {
   expect idle_hands(landing_with(1).colony.survey())?.remedy
     == "An ice mine there would employ up to 20."
   expect idle_hands(landing_with(0).colony.survey()) is none
+}
+
+test "the advice on ice begins ten years before a site is thin, and follows the cold" {
+  // The landing earns ¢1,920 a year.
+  expect headlines(landing_with(59_201).colony) == headlines(Colony())
+  (left, headline, remedy) = each(
+    (59_200, "Gertrude will be thin in 10 years.", "Save up to move people"),
+    (40_000, "Gertrude is thin.", "Move people"),
+    (0, "Gertrude is worked out.", "Salvage its mines, and move people"),
+  )
+  colony = landing_with(left).colony
+  expect headlines(colony)[0] == "Homes at Gertrude go cold by year 29."
+  expect headlines(colony)[1] == headline
+  expect ice_remedy(colony.survey(), :gertrude).contains(remedy)
+}
+
+test "nobody is told to move when no site has more ice" {
+  var history = landing_with(0)
+  for site in Site.all { history = with_ice(history, site, 0) }
+  expect ice_remedy(history.colony.survey(), :gertrude).starts_with("No site has more ice.")
 }

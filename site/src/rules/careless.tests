@@ -1,7 +1,7 @@
 // A careless player. Claims say nothing of a call that panics, so this plays generated games
 // through all that the page calls, and checks the things that aren't proved.
 import json
-import ../playing { rich_landing }
+import ../playing { rich_landing, with_ice }
 import ./advice { Advice, Urgency, advise }
 import ./colony { Colony }
 import ./equipment { Kind }
@@ -32,6 +32,14 @@ type Step =
   | wait(quarters: Amount)
 
 type Steps = List<Step> where 8 <= it.size <= 20
+
+// A game may begin with a town's ice close to its next stage. These are percents of its deposit.
+table Start   | percent: Int {
+  untouched   | 100
+  nearly_thin | 26
+  nearly_gone | 1
+  gone        | 0
+}
 
 fn give(edit history: History, order: Order) {
   if history.colony.refusal(order) is not none { return }
@@ -96,12 +104,45 @@ fn expect_an_alarm_for_each_cold_site(colony: Colony, advice: [Advice]) {
   }
 }
 
+// Each site with adults is named once if its ice is scarce or soon will be, after all the cold
+// ones.
+fn expect_advice_for_each_scarce_site(colony: Colony, advice: [Advice]) {
+  survey = colony.survey()
+  day = survey.day()
+  after_cold = advice[advice.count(it => it.headline.starts_with("Homes at"))..]
+  expect after_cold.all(it => it.urgency == :hint and not it.headline.starts_with("Homes at"))
+  for site in Site.all {
+    in_ten_years = colony.ice.at(site).left - 40 * day.at(site).income
+    is_scarce = survey.at(site).heads.adults > 0 and in_ten_years <= 400 * site.band.ice
+    named = after_cold.filter(it => it.headline.contains(" thin") or it.headline.contains("worked"))
+    expect named.count(it => it.site == site) == if is_scarce { 1 } else { 0 }
+  }
+}
+
+fn expect_each_stage_told_once(start: Colony, history: History) {
+  for site in Site.all {
+    for (limit, stage) in [(400 * site.band.ice, "thin"), (0, "worked out")] {
+      is_reached = history.colony.ice.at(site).left <= limit < start.ice.at(site).left
+      entries = history.chronicle.count(it => it.text.starts_with("{site.title} is {stage}"))
+      expect entries == if is_reached { 1 } else { 0 }
+    }
+  }
+}
+
 test "in any game, the chronicle, the budget and the alarms are right, and the save reads back" (
   steps: Steps,
+  at_home: Start,
+  elsewhere: Start,
 ) {
   set_time_limit(120s)
   var history = rich_landing()
   expect history.colony.credits == 90_000
+  for town in Town.all {
+    ice = if town == :home { at_home } else { elsewhere }
+    history = with_ice(history, town.site, 16 * town.site.band.ice * ice.percent)
+  }
+
+  start = copy history.colony
   for step in steps {
     play(edit history, step)
     expect_all_accounted_for(history)
@@ -112,5 +153,9 @@ test "in any game, the chronicle, the budget and the alarms are right, and the s
   advice = advise(colony, survey, survey.day(), forecast(colony))
   is_deadly = not colony.is_over() and survey.day().readings.any(reading => reading.warmth < 70)
   expect (advice.first()?.urgency == some(:danger)) == is_deadly
-  if not colony.is_over() { expect_an_alarm_for_each_cold_site(colony, advice) }
+  expect_each_stage_told_once(start, history)
+  if not colony.is_over() {
+    expect_an_alarm_for_each_cold_site(colony, advice)
+    expect_advice_for_each_scarce_site(colony, advice)
+  }
 }

@@ -95,6 +95,7 @@ test "the clock stops once when a site turns thin, and once when it's worked out
   tab = open_game(from: landing_with(tonnes))
   expect run_until_stopped(tab) == 1 and text_of(tab, "#credits") == credits
   expect tab.has_text(css(".toast"), "Paused. {news}")
+  expect tab.texts(css(".advice b"))[1] == "{news.cut(',').0}."
   tab.click("Play")
   wait(2s)
   expect tab.attribute("Play", "aria-pressed") == some("true")
