@@ -29,6 +29,12 @@ test "no time passes while the help is open" {
   expect text_of(tab, "#year") == "0 of 168"
 }
 
+test "the help explains the ice" {
+  tab = open_game()
+  tab.click("Help")
+  expect tab.has_text(css(".help"), "1,600 tonnes for each percent of its richness")
+}
+
 test "every tab fits a phone" {
   tab = open_game()
   tab.resize(360, 740)
@@ -43,7 +49,7 @@ test "every tab fits a phone" {
 test "a large colony's cables and table fit a phone, with nothing to scroll sideways" {
   set_time_limit(120s)
   tab = open_game(from: played_for(167))
-  tab.resize(360, 740)
+  tab.resize(320, 740)
   expect tab.count(css("#cables")) == 1 and not tab.overflows_horizontally(css(".site"))
   tab.click("Colony")
   (table, panel) = (tab.bounding_box(css("table")), tab.bounding_box(css("[role=tabpanel]")))

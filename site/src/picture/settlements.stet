@@ -1,5 +1,5 @@
 // Draws each site. A settlement is a dome with a petal for each solar field, and a row of diamonds
-// for its mines.
+// for its mines. A tag underneath says if the site is thin or worked out.
 import browser
 import math { pi, tau }
 import ../rules/colonist { warm_enough_for_children }
@@ -47,6 +47,10 @@ fn draw_site(pen: Pen, scene: Scene, site: Site) {
 
   if not here.is_built() and not is_marked { pen.global_alpha = 0.8 * pen.global_alpha }
   label(pen, name, 0.0, reach + 10.0, "#f2f6ff")
+  if here.ice.stage() != :plentiful {
+    below = reach + if here.mines.count > 0 { 42.0 } else { 28.0 }
+    label(pen, here.ice.stage().title, 0.0, below, "#ffb070")
+  }
 }
 
 fn disc(pen: Pen, radius: F64, inside: Str, edge: Str) {

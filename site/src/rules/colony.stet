@@ -94,8 +94,8 @@ pub fn Colony.price(self, order: Order) -> Int {
 // What an order needs, apart from money.
 spec fn Colony.has_means_for(self, order: Order) -> Bool {
   match order {
-    :build(kind, site) => @works.count(kind, site) < kind.most
-      and (kind != :ice_mine or @ice.at(site).left > 0)
+    :build(kind, site) =>
+      @works.count(kind, site) < kind.most and (kind != :ice_mine or @ice.at(site).left > 0)
     :salvage(kind, site) => @works.count(kind, site) > 0
       and (kind != :habitat or @roll.beds_taken(site) <= 40 * (@works.count(kind, site) - 1))
     :lay_cable(from, to) => from != to and every cable in @works.cables {

@@ -19,6 +19,7 @@ dd { margin: 0; color: var(--foreground) }
 :is(.bar, dl) > :nth-child(3) { color: var(--alarm) }
 :is(.bar, dl) > :nth-child(4) { color: #8494b0 }
 
-/* Six columns fit a phone only in smaller type, and closer together. */
+/* Six columns fit a phone only in smaller type, close together, with no room for unseen arrows. */
 .stack :global(:is(th, td, th button, td button)) { font-size: 0.78rem }
 .stack :global(table :is(th, td)) { padding-inline: 0.15rem }
+.stack :global(th:not([aria-sort$="ending"]) svg) { display: none }

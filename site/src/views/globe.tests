@@ -1,5 +1,5 @@
 import test_tabs { BrowserTab, TestColor, css, wait }
-import ../playing { left_alone, open_game, selected_site }
+import ../playing { left_alone, open_game, selected_site, with_ice }
 import ../rules/history { History }
 
 with test_tabs
@@ -130,4 +130,16 @@ test "a field in the night is blue, and a cold dome is red" {
   petal = color(tab, 0.0, 19.0 / 220.0)
   expect petal.b > petal.r
   expect color(tab, 0.0, 0.0) == TestColor { r: 240, g: 80, b: 110, a: 255 }
+}
+
+// This is whether a dark tag under the middle site's name reaches so many pixels to the side.
+fn has_tag_at(tab: BrowserTab, across: F64) -> Bool {
+  color(tab, across / 220.0, -45.5 / 220.0).r < 60
+}
+
+test "a thin site has a short tag, and a worked-out one a longer tag" {
+  set_time_limit(120s)
+  (tonnes, tagged) = each((22_001, (false, false)), (22_000, (true, false)), (0, (true, true)))
+  tab = face_adriana(from: with_ice(History(), :adriana, tonnes))
+  expect (has_tag_at(tab, 0.0), has_tag_at(tab, 25.0)) == tagged
 }

@@ -3,8 +3,10 @@ import widgets/shortcuts
 import ../rules/calendar { game_years, orbit_years }
 import ../rules/colonist { warm_enough_for_children, warm_enough_to_live }
 import ../rules/equipment { kilowatts_a_miner, kilowatts_a_resident }
+import ../rules/ice { tonnes_a_percent }
 import ../rules/roll { founders }
 import ../state/commands
+import ../words { tonnes }
 
 pub view Help() {
   <dialog.Dialog class="help" aria-label="How to play" on.close={commands.close_help()}>
@@ -30,9 +32,19 @@ pub view Help() {
         "Below {warm_enough_to_live}%, people begin to die. A move needs beds at the far end, and years of savings."
       </section>
       <section>
+        <h3>"Ice"</h3>
+        "A site starts with {tonnes(tonnes_a_percent)} for each percent of its richness, and each credit mined takes one. "
+        "With a quarter left it's thin, and earns half. With none it's worked out, and its mines stop for good."
+      </section>
+      <section>
+        <h3>"Moving on"</h3>
+        "The bars on the map show the ice that's left. Move people while you can still pay their fares. "
+        "Then salvage buildings and take up cables for half their value, unless homes need their power."
+      </section>
+      <section>
         <h3>"Age"</h3>
         "Equipment loses a point of condition a year, until you refit it. Fields and mines make less, and "
-        "habitats and cables waste more. The forecast assumes today's people, and no refits."
+        "habitats and cables waste more. The forecast assumes today's people and no refits, and uses up the ice."
       </section>
     </div>
     <shortcuts.Sheet commands={commands.all}/>

@@ -6,7 +6,7 @@
   overflow: hidden;
 }
 
-.band { position: relative; height: 24px }
+.band { position: relative; height: 25px }
 
 button {
   position: absolute;
@@ -43,3 +43,31 @@ button::before {
 .cold::before { background: var(--alarm) }
 button:hover { box-shadow: inset 0 0 0 1.5px #fff7 }
 button[aria-pressed="true"] { box-shadow: inset 0 0 0 1.5px #fff }
+
+.gauge { position: absolute; top: 20px; left: 0; width: 24px; background: #fff3 }
+.ice { display: block; height: 3px; background: var(--ice) }
+
+b {
+  width: 12px;
+  border-radius: 3px;
+  background: #fff;
+  color: var(--space);
+  font: 700 11px/12px var(--font-sans);
+  text-align: center;
+}
+
+button b { position: absolute; top: 6px; left: -8px }
+
+.legend {
+  display: flex;
+  justify-content: space-evenly;
+  margin: 0;
+  max-width: none;
+  border-top: 1px solid var(--line);
+  color: var(--muted-foreground);
+  font-size: 0.7rem;
+  line-height: 20px;
+}
+
+.legend span { display: flex; align-items: center; gap: 0.3rem }
+.legend .ice { width: 16px }
