@@ -10,7 +10,7 @@ import ./roll {
   spares_the_young_and_warm,
 }
 import ./sites { Site }
-import ./survey { Day, Survey, take_census }
+import ./survey { Day, Reading, Survey, take_census }
 import ./works { Works, is_refit, is_salvage, is_taking_up, runs_between }
 
 pub const landing_site = Site.gertrude
@@ -233,4 +233,26 @@ pub fn Colony.pass_quarter(edit self) {
 
     if @free_beds(home) > 0 { @roll.add_child(home, @now) }
   }
+}
+
+// No credit comes from nowhere, no ice goes unpaid for, and none is lost where nobody can mine.
+pub proof fn ice_is_only_sold(before: Colony, after: Colony, survey: Survey, day: Day) {
+  require identical(survey, before.survey()), identical(day, survey.day())
+  require is_quarter_passed(before, after, day)
+  claim after.credits + after.ice.tonnes.sum() == before.credits + before.ice.tonnes.sum()
+  claim every site: Site {
+    if survey.at(site).heads.adults == 0 or before.works.count(:ice_mine, site) == 0 {
+      after.ice.at(site).left == before.ice.at(site).left
+    }
+  }
+
+  incomes_add_up(before.ice.tonnes, after.ice.tonnes, day.readings)
+}
+
+proof fn incomes_add_up(before: [Size], after: [Size], readings: [Reading]) {
+  require before.size == readings.size, after.size == readings.size
+  require every i, reading in readings { after[i] == before[i] - reading.income }
+  claim after.sum() == before.sum() - readings.sum(reading => reading.income)
+
+  if readings.size > 0 { incomes_add_up(before[1..], after[1..], readings[1..]) }
 }
