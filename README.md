@@ -1,6 +1,6 @@
 # Forty Years of Daylight
 
-A colony game on Titania, a moon of Uranus, where each pole gets some forty years of sun and then forty of night. A hundred settlers land near the north pole. Bring them through two 84-year orbits, and end with more people than landed.
+A colony game on Titania, a moon of Uranus, where each pole gets some forty years of sun and then forty of night. A hundred settlers land near the north pole. Bring them through two 84-year orbits, following the light and the ice, and end with more people than landed.
 
 It's a web page that draws on a 2D canvas, written in Stet. Stet's pages are experimental, and this one has been tried only in Chromium.
 
@@ -9,10 +9,14 @@ It's a web page that draws on a 2D canvas, written in Stet. Stet's pages are exp
     stet test           # runs the tests, of which the page's need Chromium
     stet release        # writes the site to site/dist
 
+## Questions for the owner
+
+1. **Should a yearly income be capped at the ice that's left?** Today it's a rate: four times the coming quarter's earnings, in the top bar, the table, the forecast and the record. So a site's last 100 tonnes show as ¢400 a year, for that one quarter. A cap would lower a band's level in its last year of mining.
+
 ## How to play
 
-- Drag the globe, and pick a site on it or on the flat map. Buy solar fields, ice mines and habitats there, lay cable to another site, or move people.
-- Mines earn credits, if adults live there to work them. Children are born where homes are warm and beds are free.
+- Drag the globe, and pick a site on it or on the flat map. Buy solar fields, ice mines and habitats there, lay cable to another site or take it up, or move people.
+- Mines earn credits, if adults live there to work them, until the ice runs out. Children are born where homes are warm and beds are free.
 - The chart shows the light on each latitude through both orbits. Your bands of prosperity are drawn over it, thicker where more people live. Under it is a forecast. Point at a year to see its light on the globe.
 - The clock stops by itself when the cold is ten years off at any settlement, and again when it turns deadly there, whether time or an order brought it. The last 50 orders can be undone until time moves on.
 - The colony is saved in the browser at each order, pause and new year. Press `?` for the help and the keys.
@@ -23,12 +27,12 @@ Each site starts with 1,600 tonnes for each percent of its richness, from 88,000
 
 | Ice left | The site is | Its mines |
 |-|-|-|
-| Over a quarter | | Earn in full. |
+| Over a quarter | plentiful | Earn in full. |
 | A quarter or less | *thin* | Earn half, rounded down, with the same miners and power. |
 | None | *worked out* | Employ nobody and draw no power. They still age, and can be refitted or salvaged, but a new one is refused. People can still live and move there. |
 
-- **Seeing it coming.** A site's panel gives its tonnes, and the years until its next stage at today's income. The flat map and the Colony table show the ice too, the map and the globe mark thin and worked-out sites, and the forecast uses up the ice as it goes.
-- **Warnings.** After any warnings of cold, the advice names each site with adults that's thin, worked out or within ten years of thin. When a site turns thin, and when it's worked out, the chronicle says so and the running clock stops. Nothing suggests a mine at a worked-out site, or a sixth habitat.
+- **Seeing it coming.** A site's panel gives its tonnes, and the years until its next stage at today's income. The Colony table has the tonnes too, and the flat map has a bar for each site, all to one scale. Thin and worked-out sites have a sign on the map, and a tag on the globe. The forecast uses up the ice a quarter at a time, with the power of each new year's day. Pointing at another year shows today's ice on the globe.
+- **Warnings.** After any warnings of cold, the advice names each site with adults that's thin, worked out or within ten years of thin. When a site turns thin, and when it's worked out, the chronicle says so and the running clock stops. As with the cold, "+1 year" always passes the whole year. Nothing suggests a mine at a worked-out site, or a sixth habitat.
 - **Leaving.** A cable can be taken up from either end, for half of its price times its condition, rounded down. Like salvage, that can be undone, and is allowed even if homes go cold. The cable can be laid again.
 - **Saves.** One from before the ice could run out opens with every deposit full. One with less than none at a site, or more than its deposit, is refused.
 
@@ -37,20 +41,21 @@ Each site starts with 1,600 tonnes for each percent of its richness, from 88,000
 | Rule | Proved | Only tested |
 |-|-|-|
 | Panels need the sun | A site makes no power while the sun's height there is zero or less. A field makes some once the sun is a degree up. If every field that's joined to a settlement is dark all day, it gets no warmth and no income. | Where the sun is at each time of day, its height at a site, and just how much a lit field makes. |
-| Homes come before industry | Whenever power is shared out, no mine gets any while a home that's joined to it is short. Over a day, no working mine gets a greater share of its need than a joined home does. Nothing is short while a joined field has power to spare. A day's warmth and income follow from those shares, for just the people and buildings that are there. | Which of several other sites a field serves first. |
+| Homes come before industry | Whenever power is shared out, no mine gets any while a home that's joined to it is short. Over a day, no working mine gets a greater share of its need than a joined home does. Nothing is short while a joined field has power to spare. A day's warmth and income follow from those shares, for just the people, buildings and ice that are there. | Which of several other sites a field serves first. |
 | Power keeps to the cables | Two sites are joined just when a chain of cables runs between them, and power passes between no others. A site with no cable lives on its own fields alone, and no cable leaves its homes colder than that. | Which cables the sparks are drawn on. |
 | Cables lose power | A site gets just what's left of all that's sent to it, after the losses of the best chain of cables. At least 9% is lost on the way to any other site, and a longer way never delivers a greater share. | The distances, the rate of loss, and how much wear adds to it. |
 | Equipment ages | Condition never rises with age, and passing time changes nothing that's built but its age. | How quickly it falls. |
+| The ice runs out | A new game's deposits are full, and no site ever has less than none or more than its deposit. Each quarter a site earns as the table above says, and loses just a tonne for each credit, so credits and tonnes add up to what they did. No ice goes from a site with no adults or no mines, no order changes any, and it never rises. A worked-out site's mines ask for no power, and a new one is refused. | Each site's richness, the years until its next stage, and that earlier saves open with full deposits. |
 | Colonists are counted individually | Everyone who ever lived is on the roll once, or is counted among the dead. A census counts each of the living once. Everyone has a bed, and one waits for each traveler. Anyone new is a newborn, in a home that had at least 90% of its power, where an adult who was due a child still lives. | That children are born, how many, and when each adult is due. |
 | Whoever moves leaves one settlement and arrives at exactly one other | A move takes just the number asked for from its site, bound for the different site that was named. Each quarter, every traveler is still on the way or has settled there, on time, and nobody is on the road when the game ends. Passing time changes nobody else's home. | Fares, journey times, and who is picked to go. |
 | The cold | Anyone under 76 whose own home gets at least 70% of its power lives through the quarter, however cold other homes are. No more are counted as frozen than had a home under 70%, or as dying old than were 76 or over. | That people do die below 70%, how quickly, and each person's lifespan. |
-| Orders are fair | An order costs what it's quoted at, and delivers what was ordered at the site that was named. All else that's built stays as it was, and so does the population. Salvage takes the most worn building, for at most half its price, and a refit bills just the wear that it mends. An order is refused only if the game is over, it makes no sense, or the money, room, people, beds or time are lacking, and then nothing changes. | The prices, and each site's limits. |
+| Orders are fair | An order costs what it's quoted at, and delivers what was ordered at the site that was named. All else that's built stays as it was, and so does the population. Salvage takes the most worn building, for at most half its price, and a refit bills just the wear that it mends. Taking up a cable removes just one between the two sites, for half of its price times its condition. An order is refused only if the game is over, it makes no sense, or the money, room, ice, people, beds or time are lacking, and then nothing changes. | The prices, and each site's limits. |
 | The record | There's one record for each year that has ended, and no order or quarter changes an earlier one. Its bands count each colonist who's settled at that new year once, at their own latitude. A band is recorded as freezing just when someone's home there gets under 70% of its power that day, and as better than chilly just when everyone's gets at least 90%. | Whether a warm band is poor, steady or thriving. |
-| The goal | The game is won just when two orbits have passed with more than the 100 who landed. It ends sooner only if nobody is left. | That it can be won: a scripted player ends with over 1,000. |
+| The goal | The game is won just when two orbits have passed with more than the 100 who landed. It ends sooner only if nobody is left. | That it can be won: a scripted player who follows the ice ends with over 1,000, and nobody frozen. |
 
 **Where the proofs stop.** The claims about orders, time and the record reach up to `History.carry_out` and `History.pass_quarter`, which are how the page plays a game. The compiler checks that the page starts over only through the action that asks the player first. That the page calls these as it should is only tested, and so are that question, the clock's stops, undo, saving, the forecast, the advice, the chronicle, the power budget and all that's drawn.
 
-**Checked at run time.** A claim covers the calls that return. Ranges and indexes that the compiler couldn't prove are guarded as the game runs, and generated games test that none fails. A save is checked as it's read, and is refused if it has people unaccounted for, too few beds, an overdue convoy or the wrong number of years. The page then says so and starts a new colony, and the old text is kept in the browser under `forty-years-of-daylight.unread`. What a save says of past years is taken on trust.
+**Checked at run time.** A claim covers the calls that return. Ranges and indexes that the compiler couldn't prove are guarded as the game runs, and generated games test that none fails. A save is checked as it's read, and is refused if it has people unaccounted for, too few beds, an overdue convoy, an impossible amount of ice or the wrong number of years. The page then says so and starts a new colony, and the old text is kept in the browser under `forty-years-of-daylight.unread`. What a save says of past years is taken on trust.
 
 ## Settled by the owner
 
