@@ -87,9 +87,11 @@ test "a site's panel gives its ice, and the years to its next stage while it ear
   )
   tab = open_game(from: landing_with(left))
   expect text_of(tab, "#income, #ice figcaption > *") == shown
-  share = tab.bounding_box(css(".gauge div")).width / tab.bounding_box(css(".gauge")).width
+  share =
+    tab.bounding_box(css("#ice .gauge div")).width / tab.bounding_box(css("#ice .gauge")).width
   expect (share - F64(left) / 160_000.0).abs() < 0.001
   tab.click("Ursula")
   expect text_of(tab, "#ice figcaption > *") == "136,000 tonnes of ice"
-  expect tab.bounding_box(css(".gauge div")).width == tab.bounding_box(css(".gauge")).width
+  expect tab.bounding_box(css("#ice .gauge div")).width
+    == tab.bounding_box(css("#ice .gauge")).width
 }
