@@ -11,7 +11,7 @@ It's a web page that draws on a 2D canvas, written in Stet. Stet's pages are exp
 
 ## Questions for the owner
 
-1. **Should a yearly income be capped at the ice that's left?** Today it's a rate: four times the coming quarter's earnings, in the top bar, the table, the forecast and the record. So a site's last 100 tonnes show as ¢400 a year, for that one quarter. A cap would lower a band's level in its last year of mining.
+1. **May a convoy be diverted back to the site that it left?** The ticket says "any site" with the beds, but the brief says that everyone who moves "leaves one settlement and arrives at exactly one other". The brief's rule is kept, so that one pick is refused, with the reason. To get home, people have to arrive somewhere else and move again.
 
 ## How to play
 
@@ -31,10 +31,20 @@ Each site starts with 1,600 tonnes for each percent of its richness, from 88,000
 | A quarter or less | *thin* | Earn half, rounded down, with the same miners and power. |
 | None | *worked out* | Employ nobody and draw no power. They still age, and can be refitted or salvaged, but a new one is refused. People can still live and move there. |
 
-- **Seeing it coming.** A site's panel gives its tonnes, and the years until its next stage at today's income. The Colony table has the tonnes too, and the flat map has a bar for each site, all to one scale. Thin and worked-out sites have a sign on the map, and a tag on the globe. The forecast uses up the ice a quarter at a time, with the power of each new year's day. Pointing at another year shows today's ice on the globe.
-- **Warnings.** After any warnings of cold, the advice names each site with adults that's thin, worked out or within ten years of thin. When a site turns thin, and when it's worked out, the chronicle says so and the running clock stops. As with the cold, "+1 year" always passes the whole year. Nothing suggests a mine at a worked-out site, or a sixth habitat.
+- **Seeing it coming.** A site's panel gives its tonnes, and the years until its next stage at today's income. The Colony table has the tonnes too, and the flat map has a bar for each site, all to one scale. Thin and worked-out sites have a sign on the map, and a tag on the globe, which the picture's edge never cuts off. The forecast uses up the ice a quarter at a time, with the power of each new year's day. Pointing at another year shows today's ice on the globe.
+- **Warnings.** After any warnings of cold, the advice names each site with adults that's thin, worked out or within ten years of thin. When a site turns thin, and when it's worked out, the chronicle says so and the running clock stops. As with the cold, "+1 year" always passes the whole year. Nothing suggests a mine at a thin or worked-out site, or a sixth habitat.
 - **Leaving.** A cable can be taken up from either end, for half of its price times its condition, rounded down. Like salvage, that can be undone, and is allowed even if homes go cold. The cable can be laid again.
 - **Saves.** One from before the ice could run out opens with every deposit full. One with less than none at a site, or more than its deposit, is refused.
+
+## Diverting a convoy
+
+Those who leave one site for another in the same quarter are a convoy. The Colony tab lists each, soonest first. Press its "Divert…", and pick the new site on the globe or the map. Before you confirm, you see the price, the months left, and how warm the homes would be on arrival.
+
+- **The price.** The whole convoy turns. Each traveler pays the fare from the old destination to the new one, with no refund. Nobody else changes, nor anything built, nor any ice.
+- **The time.** It arrives when a move between those two sites would if ordered now, or when it was already due, whichever is later.
+- **The beds.** Those at the old destination are freed at once, and the new ones are kept for it.
+- **Refusals.** It can't be sent where it's already bound, or back to the site that it left. It needs a free bed for each traveler, the credits, and time to arrive by the end of the game.
+- **Afterward.** The globe, the People tab, the forecast and the advice follow the new destination. Each diversion is saved, goes in the chronicle and can be undone, and the convoy can be diverted again. So can one in an earlier save.
 
 ## The rules, and how they're checked
 
@@ -63,6 +73,7 @@ Each site starts with 1,600 tonnes for each percent of its richness, from 88,000
 2. Any adult can have a child, even alone or at 97.
 3. The nearest homes are served first, so joined homes don't share a shortage.
 4. A band's level goes by its coldest homes on new year's day.
+5. A yearly income is a rate, four times the coming quarter's, however little ice is left.
 
 ## Where the brief was silent
 
