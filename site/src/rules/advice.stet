@@ -126,8 +126,8 @@ fn dim_mines(day: Day) -> Advice? {
 }
 
 fn idle_hands(survey: Survey) -> Advice? {
-  with_ice = Site.all.filter(site => survey.at(site).ice.stage() != :worked_out)
-  with_room = with_ice.filter(site => survey.at(site).mines.count < Kind.ice_mine.most)
+  plentiful = Site.all.filter(site => survey.at(site).ice.stage() == :plentiful)
+  with_room = plentiful.filter(site => survey.at(site).mines.count < Kind.ice_mine.most)
   site = try with_room.max_by(site => survey.at(site).idle_adults())
   idle = survey.at(site).idle_adults()
   if idle < mine_crew * 3 / 4 { return none }

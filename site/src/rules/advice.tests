@@ -81,10 +81,24 @@ test "the advice on beds names a full site that can grow, before one that can't"
   expect advice_on_beds(0) == some((Site.gertrude, "Move some people to a new site."))
 }
 
-test "idle hands are offered a mine only while there's ice" {
-  expect idle_hands(landing_with(1).colony.survey())?.remedy
+test "idle hands are offered a mine only while the ice is plentiful" {
+  expect idle_hands(landing_with(40_001).colony.survey())?.remedy
     == "An ice mine there would employ up to 20."
-  expect idle_hands(landing_with(0).colony.survey()) is none
+  expect idle_hands(landing_with(each(40_000, 1, 0)).colony.survey()) is none
+}
+
+test "a thin site is offered no mine, though one can be built" {
+  colony = landing_with(40_000).colony
+  expect headlines(colony) == ["Homes at Gertrude go cold by year 29.", "Gertrude is thin."]
+  expect colony.refusal(:build(:ice_mine, :gertrude)) is none
+}
+
+test "idle hands at a thin site don't hide fewer at a plentiful one" {
+  var colony = landing_with(40_000).colony
+  colony.carry_out(:build(:habitat, :ursula))
+  colony.carry_out(:move(:gertrude, :ursula, 16))
+  colony.pass_quarter()
+  expect idle_hands(colony.survey())?.headline == "16 adults at Ursula have no work."
 }
 
 test "the advice on ice begins ten years before a site is thin, and follows the cold" {
