@@ -39,15 +39,22 @@ pub fn glow(pen: Pen, x: F64, y: F64, radius: F64, rgb: Str, strength: F64) {
 
 pub const small_font = "500 11.5px system-ui, sans-serif"
 
+pub const label_height = 17.0
+
+pub fn label_width(pen: Pen, text: Str) -> F64 {
+  pen.font = small_font
+  pen.measure_text(text).width + 12.0
+}
+
 // Words on a dark tag, so that they can be read by day and by night.
 pub fn label(pen: Pen, text: Str, x: F64, y: F64, color: Str) {
   pen.font = small_font
   pen.text_align = :center
   pen.text_baseline = :middle
-  width = pen.measure_text(text).width + 12.0
+  width = label_width(pen, text)
   pen.fill_style = "rgb(8 14 26 / 0.8)"
   pen.begin_path()
-  pen.round_rect(x - width / 2.0, y - 8.5, width, 17, 8)
+  pen.round_rect(x - width / 2.0, y - label_height / 2.0, width, label_height, 8)
   pen.fill()
   pen.fill_style = color
   pen.fill_text(text, x, y + 0.5)

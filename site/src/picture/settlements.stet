@@ -6,8 +6,11 @@ import ../rules/colonist { warm_enough_for_children }
 import ../rules/equipment { Kind }
 import ../rules/sites { Site }
 import ../rules/sky { Percent, light, sun_height }
-import ./pen { Pen, circle, glow, label }
+import ./pen { Pen, circle, glow, label, label_height, label_width }
 import ./scene { Scene }
+
+// The picture's edges, measured from a site, at the scale that the site is drawn in.
+data Edges { left: F64, right: F64, bottom: F64 }
 
 pub fn draw_sites(pen: Pen, scene: Scene) {
   for site in Site.all.sorted_by(it => scene.lens.project(it.zenith()).depth) {
@@ -18,12 +21,17 @@ pub fn draw_sites(pen: Pen, scene: Scene) {
     pen.translate(point.x, point.y)
     pen.scale(scale, scale)
     pen.global_alpha = min(point.depth * 6.0, 1.0)
-    draw_site(pen, scene, site)
+    draw_site(pen, scene, site, Edges {
+      left: -point.x / scale,
+      right: (scene.lens.width - point.x) / scale,
+      bottom: (scene.lens.height - point.y) / scale,
+    })
+
     pen.restore()
   }
 }
 
-fn draw_site(pen: Pen, scene: Scene, site: Site) {
+fn draw_site(pen: Pen, scene: Scene, site: Site, edges: Edges) {
   here = scene.survey.at(site)
   is_marked = site == scene.selected or scene.hovered == some(site) or scene.aimed_at == some(site)
   reach = if here.fields.count > 0 { 28.0 } else if here.is_built() { 18.0 } else { 11.0 }
@@ -46,11 +54,33 @@ fn draw_site(pen: Pen, scene: Scene, site: Site) {
   }
 
   if not here.is_built() and not is_marked { pen.global_alpha = 0.8 * pen.global_alpha }
-  label(pen, name, 0.0, reach + 10.0, "#f2f6ff")
+  name_tag = edges.fit(Tag { x: 0.0, y: reach + 10.0, width: label_width(pen, name) })
+  label(pen, name, name_tag.x, name_tag.y, "#f2f6ff")
   if here.ice.stage() != :plentiful {
+    stage = here.ice.stage().title
     below = reach + if here.mines.count > 0 { 42.0 } else { 28.0 }
-    label(pen, here.ice.stage().title, 0.0, below, "#ffb070")
+    tag = edges.fit_clear_of(name_tag, Tag { x: 0.0, y: below, width: label_width(pen, stage) })
+    label(pen, stage, tag.x, tag.y, "#ffb070")
   }
+}
+
+// `x` and `y` are its middle.
+data Tag { x: F64, y: F64, width: F64 }
+
+// Moves a tag just far enough to be whole.
+fn Edges.fit(self, tag: Tag) -> Tag {
+  Tag {
+    ..tag,
+    x: max(@left + tag.width / 2.0, min(tag.x, @right - tag.width / 2.0)),
+    y: min(tag.y, @bottom - label_height / 2.0),
+  }
+}
+
+// With no room under the name, a tag goes beside it, toward the middle of the picture.
+fn Edges.fit_clear_of(self, name: Tag, tag: Tag) -> Tag {
+  if tag.y + label_height / 2.0 <= @bottom { return @fit(tag) }
+  apart = (name.width + tag.width) / 2.0 + 1.0
+  Tag { ..tag, x: if @right > -@left { name.x + apart } else { name.x - apart }, y: name.y }
 }
 
 fn disc(pen: Pen, radius: F64, inside: Str, edge: Str) {

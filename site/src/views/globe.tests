@@ -1,5 +1,5 @@
 import test_tabs { BrowserTab, TestColor, css, wait }
-import ../playing { left_alone, open_game, selected_site, with_ice }
+import ../playing { left_alone, open_game, rich_landing, selected_site, with_ice }
 import ../rules/history { History }
 
 with test_tabs
@@ -142,4 +142,25 @@ test "a thin site has a short tag, and a worked-out one a longer tag" {
   (tonnes, tagged) = each((22_001, (false, false)), (22_000, (true, false)), (0, (true, true)))
   tab = face_adriana(from: with_ice(History(), :adriana, tonnes))
   expect (has_tag_at(tab, 0.0), has_tag_at(tab, 25.0)) == tagged
+}
+
+fn valeria_on_a_phone(tonnes: Int) -> BrowserTab {
+  var history = rich_landing()
+  history.carry_out(:build(:habitat, :valeria))
+  history.carry_out(:build(:ice_mine, :valeria))
+  history.carry_out(:move(:gertrude, :valeria, 20))
+  for _ in 0..4 { history.pass_quarter() }
+  tab = open_game(from: with_ice(history, :valeria, tonnes))
+  tab.resize(375, 760)
+  wait(250ms)
+  tab
+}
+
+// Under the mine, the tag would be at the very edge of the canvas, which is 345 pixels high.
+test "on a phone, the tag of a thin site near the lower edge is beside its name" {
+  set_time_limit(120s)
+  (tonnes, is_thin) = each((28_000, true), (28_001, false))
+  tab = valeria_on_a_phone(tonnes)
+  pixels = List.filled_by(20, across => tab.color_at(css("#globe"), 178.0 + F64(across), 321.0))
+  expect pixels.any(pixel => pixel.r > pixel.b + 50) == is_thin
 }
