@@ -1,6 +1,7 @@
 // Helpers for the page tests.
 import json
 import test_tabs { BrowserTab, css, open_blank_tab }
+import ./rules/colony { Colony }
 import ./rules/history { History }
 import ./rules/orders { Order }
 import ./rules/sites { Site }
@@ -53,3 +54,20 @@ pub fn with_ice(history: History, site: Site, tonnes: Int) -> History {
 }
 
 pub fn landing_with(tonnes: Int) -> History { with_ice(History(), :gertrude, tonnes) }
+
+// Twenty people left for Katherine, which has no power, so many quarters after year 10 began. There
+// are beds at Valeria and Imogen too, and a cable to Imogen.
+pub fn convoy_game(quarters: Int = 0) -> History {
+  var history = left_alone(10)
+  for site in [Site.katherine, :valeria, :imogen] { history.carry_out(:build(:habitat, site)) }
+  history.carry_out(:lay_cable(:gertrude, :imogen))
+  history.carry_out(:move(:gertrude, :katherine, 20))
+  for _ in 0..quarters { history.pass_quarter() }
+  history
+}
+
+// The order that diverts the soonest convoy that's bound for one site to another.
+pub fn diversion(colony: Colony, bound_for: Site, to: Site) -> Order {
+  convoy = colony.roll.convoys().first_where(it => it.journey.to == bound_for) else panic("no convoy is bound there")
+  :divert(convoy.journey, to)
+}

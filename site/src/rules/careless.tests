@@ -21,6 +21,9 @@ table Town | site: Site {
 
 type Amount = Int where 1 <= it <= 40
 
+// So few quarters often leave a convoy on the road.
+type Delay = Int where 0 <= it <= 2
+
 type Step =
   | build(Kind, Town)
   | salvage(Kind, Town)
@@ -29,6 +32,7 @@ type Step =
   | refit(Town)
   | settle(Town, people: Amount)
   | move(from: Town, to: Town, people: Amount)
+  | divert(convoy: Amount, to: Town, after: Delay)
   | wait(quarters: Amount)
 
 type Steps = List<Step> where 8 <= it.size <= 20
@@ -59,6 +63,13 @@ fn play(edit history: History, step: Step) {
       give(edit history, :move(:gertrude, town.site, people))
     }
     :move(from, to, people) => give(edit history, :move(from.site, to.site, people))
+    :divert(convoy, to, after) => {
+      for _ in 0..after { history.pass_quarter() }
+      convoys = history.colony.roll.convoys()
+      if convoys.is_empty() { return }
+      give(edit history, :build(:habitat, to.site))
+      give(edit history, :divert(convoys[convoy % convoys.size].journey, to.site))
+    }
     :wait(quarters) => for _ in 0..quarters { history.pass_quarter() }
   }
 }

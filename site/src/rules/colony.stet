@@ -88,7 +88,13 @@ pub fn Colony.price(self, order: Order) -> Int {
     :take_up_cable(from, to) => -@works.cable_value(from, to, @now)
     :refit(area) => @works.refit_price(area, @now)
     :move(from, to, party) => party * fare(from, to)
+    :divert(journey, to) => @roll.travelers(journey) * fare(journey.to, to)
   }
+}
+
+// This may be after the game has ended.
+pub fn Colony.arrival_if_diverted(self, journey: Journey, to: Site) -> Int {
+  max(@now + journey_quarters(journey.to, to), journey.arrives)
 }
 
 // What an order needs, apart from money.
@@ -107,6 +113,11 @@ spec fn Colony.has_means_for(self, order: Order) -> Bool {
       and party <= @roll.residents(from)
       and @roll.beds_taken(to) + party <= 40 * @works.count(:habitat, to)
       and @now + journey_quarters(from, to) <= 2 * 84 * 4
+    :divert(journey, to) => @roll.travelers(journey) > 0
+      and to != journey.to
+      and to != journey.from
+      and @roll.beds_taken(to) + @roll.travelers(journey) <= 40 * @works.count(:habitat, to)
+      and @now + journey_quarters(journey.to, to) <= 2 * 84 * 4
   }
 }
 
@@ -125,12 +136,21 @@ pub fn Colony.refusal(self, order: Order) -> Refusal? {
     :take_up_cable(from, to) if not @works.cables.any(cable => cable.joins(from, to)) => :no_cable
     :refit(_) if @price(order) == 0 => :nothing_worn
     :move(from, _, party) if party > @roll.residents(from) => :too_few_people(@roll.residents(from))
-    :move(_, to, party) if party > @free_beds(to) =>
-      :too_few_beds(@free_beds(to), @works.count(:habitat, to) < Kind.habitat.most)
+    :move(_, to, party) if party > @free_beds(to) => @lack_of_beds(to)
     :move(from, to, _) if @now + journey_quarters(from, to) > last_quarter => :too_late
+    :divert(journey, _) if @roll.travelers(journey) == 0 => :no_convoy
+    :divert(journey, to) if to == journey.to => :already_bound
+    // Whoever moves leaves one settlement and arrives at another.
+    :divert(journey, to) if to == journey.from => :turning_back
+    :divert(journey, to) if @roll.travelers(journey) > @free_beds(to) => @lack_of_beds(to)
+    :divert(journey, to) if @arrival_if_diverted(journey, to) > last_quarter => :too_late
     _ if @price(order) > @credits => :too_dear(@price(order) - @credits)
     else => none
   }
+}
+
+fn Colony.lack_of_beds(self, site: Site) -> Refusal {
+  :too_few_beds(@free_beds(site), @works.count(:habitat, site) < Kind.habitat.most)
 }
 
 // The order has been paid for at its quoted price and delivered, and nothing else has changed.
@@ -151,13 +171,27 @@ spec fn builds_as_ordered(before: Works, after: Works, order: Order, now: Quarte
       and after.cables == before.cables + [Cable { from, to, new_since: now }]
     :take_up_cable(from, to) => is_taking_up(before, after, from, to, now)
     :refit(area) => is_refit(before, after, area, now)
-    :move(_, _, _) => after == before
+    :move(_, _, _) | :divert(_, _) => after == before
+  }
+}
+
+spec fn moves_as_ordered(before: Roll, after: Roll, order: Order, now: Quarter) -> Bool {
+  match order {
+    :move(from, to, party) => is_departure(before, after, from, to, party, now)
+    :divert(journey, to) => is_diversion(before, after, journey, to, now)
+    else => identical(after, before)
   }
 }
 
 // Whoever a move changes has left the one site, and is bound for the other.
-spec fn moves_as_ordered(before: Roll, after: Roll, order: Order, now: Quarter) -> Bool {
-  :move(from, to, party) = order else return identical(after, before)
+spec fn is_departure(
+  before: Roll,
+  after: Roll,
+  from: Site,
+  to: Site,
+  party: Party,
+  now: Quarter,
+) -> Bool {
   after.residents(from) == before.residents(from) - party
     and (after.died_old, after.froze) == (before.died_old, before.froze)
     and after.people.size == before.people.size
@@ -168,6 +202,22 @@ spec fn moves_as_ordered(before: Roll, after: Roll, order: Order, now: Quarter) 
           and after.people[i] == Colonist { ..person, place: :moving(journey) }
           and (journey.from, journey.to, journey.left) == (from, to, now)
           and journey.arrives == now + journey_quarters(from, to))
+    }
+}
+
+// The whole convoy is bound for the new site, no sooner than it was due, and nobody else changes.
+spec fn is_diversion(before: Roll, after: Roll, journey: Journey, to: Site, now: Quarter) -> Bool {
+  (after.died_old, after.froze) == (before.died_old, before.froze)
+    and after.people.size == before.people.size
+    and every i, person in before.people {
+      if person.place == :moving(journey) {
+        after.people[i].place is :moving(diverted)
+          and after.people[i] == Colonist { ..person, place: :moving(diverted) }
+          and (diverted.from, diverted.to, diverted.left) == (journey.from, to, journey.left)
+          and diverted.arrives == max(journey.arrives, now + journey_quarters(journey.to, to))
+      } else {
+        after.people[i] == person
+      }
     }
 }
 
@@ -190,6 +240,8 @@ pub fn Colony.carry_out(edit self, order: Order) {
       left: @now,
       arrives: @now + journey_quarters(from, to),
     })
+    :divert(journey, to) =>
+      @roll.divert(journey, Journey { ..journey, to, arrives: @arrival_if_diverted(journey, to) })
   }
 }
 

@@ -1,3 +1,5 @@
+import ../playing { convoy_game, diversion }
+
 fn Colony.pass(edit self, quarters: Int) {
   for _ in 0..quarters { @pass_quarter() }
 }
@@ -149,4 +151,82 @@ test "only the cable that's named is taken up, and it can be laid again" {
   expect colony.carry_out(:take_up_cable(:ursula, :gertrude)) fails Refusal.no_cable
   colony.carry_out(:lay_cable(:gertrude, :ursula))
   expect colony.works.cables.map(cable => cable.to) == [Site.imogen, :marina, :ursula]
+}
+
+fn Colony.divert(edit self, bound_for: Site, to: Site) {
+  @carry_out(diversion(self, bound_for, to))
+}
+
+// Each convoy's people, destination and months left.
+fn Colony.on_the_road(self) -> List<(Int, Site, Int)> {
+  @roll.convoys().map(it => (Int(it.people), it.journey.to, 3 * (it.journey.arrives - @now)))
+}
+
+test "a diversion costs the fares between the destinations, and moves the beds at once" {
+  var colony = convoy_game().colony
+  expect colony.credits == 12_133
+  colony.divert(:katherine, :valeria)
+  expect colony.credits == 10_173 and colony.on_the_road() == [(20, Site.valeria, 15)]
+  expect (colony.free_beds(:katherine), colony.free_beds(:valeria)) == (40, 20)
+}
+
+test "a longer way puts off the arrival, and keeps only the new habitat from being sold" {
+  var colony = convoy_game(quarters: 4).colony
+  expect colony.credits == 13_861 and colony.on_the_road() == [(20, Site.katherine, 3)]
+  colony.divert(:katherine, :imogen)
+  expect colony.credits == 10_741 and colony.on_the_road() == [(20, Site.imogen, 18)]
+  expect colony.carry_out(:salvage(:habitat, :imogen)) fails Refusal.beds_in_use
+  colony.carry_out(:salvage(:habitat, :katherine))
+  expect colony.credits == 10_741 + 1188
+}
+
+test "a convoy can be diverted again, but not to where it's already bound" {
+  var colony = convoy_game(quarters: 4).colony
+  colony.divert(:katherine, :imogen)
+  colony.divert(:imogen, :katherine)
+  expect colony.credits == 7621 and colony.on_the_road() == [(20, Site.katherine, 18)]
+  expect colony.divert(:katherine, :katherine) fails Refusal.already_bound
+}
+
+test "a convoy can't go back to the site that it left, even by way of another" {
+  var colony = convoy_game().colony
+  expect colony.free_beds(:gertrude) == 20
+  expect colony.divert(:katherine, :gertrude) fails Refusal.turning_back
+  colony.divert(:katherine, :valeria)
+  expect colony.divert(:valeria, :gertrude) fails Refusal.turning_back
+}
+
+test "a diversion can't take the beds that are kept for another convoy" {
+  var crowded = convoy_game(quarters: 4).colony, colony = convoy_game(quarters: 4).colony
+  crowded.carry_out(:move(:gertrude, :imogen, 21))
+  expect crowded.divert(:katherine, :imogen) fails Refusal.too_few_beds(19, true)
+  colony.carry_out(:move(:gertrude, :imogen, 20))
+  colony.divert(:katherine, :imogen)
+  expect colony.credits == 8841
+  expect colony.on_the_road() == [(20, Site.imogen, 6), (20, Site.imogen, 18)]
+}
+
+test "a diversion may take the last credit, but no more" {
+  var colony = Colony { ..convoy_game().colony, credits: 1959 }
+  expect colony.divert(:katherine, :valeria) fails Refusal.too_dear(1)
+  colony.credits += 1
+  colony.divert(:katherine, :valeria)
+  expect colony.credits == 0
+}
+
+test "a diverted convoy may arrive as the game ends, but no later" {
+  var colony = Colony { ..Colony(), credits: 99_000, now: last_quarter - 5 }
+  for site in [Site.katherine, :valeria, :imogen] { colony.carry_out(:build(:habitat, site)) }
+  colony.carry_out(:move(:gertrude, :katherine, 20))
+  expect colony.divert(:katherine, :imogen) fails Refusal.too_late
+  colony.divert(:katherine, :valeria)
+  colony.pass(5)
+  expect colony.now == last_quarter and colony.residents(:valeria) == 20
+}
+
+test "an order for a convoy that has since turned, or arrived, is refused" {
+  var colony = convoy_game().colony
+  order = diversion(colony, :katherine, :valeria)
+  if each(true, false) { colony.carry_out(order) } else { colony.pass(5) }
+  expect colony.carry_out(order) fails Refusal.no_convoy
 }

@@ -40,10 +40,9 @@ pub fn History.carry_out(edit self, order: Order) {
   claim if fails { identical(self, old self) } else { is_order_done(old @colony, @colony, order) }
   claim @years == old @years
 
+  news = order_news(@colony, order)
   @colony.carry_out(order)
-  if order is :move(from, to, party) {
-    @write("A convoy leaves {from.title} for {to.title} with {colonists(party)}.")
-  }
+  if news is some(text) { @write(text) }
 }
 
 pub fn History.pass_quarter(edit self) {
@@ -78,6 +77,17 @@ fn History.mourn(edit self) {
   dead = @colony.roll.froze - @frozen_mourned
   if dead > 0 { @write("The cold has taken {colonists(dead)}.") }
   @frozen_mourned = @colony.roll.froze
+}
+
+fn order_news(before: Colony, order: Order) -> Text? {
+  match order {
+    :move(from, to, party) => "A convoy leaves {from.title} for {to.title} with {colonists(party)}."
+    :divert(journey, to) => {
+      party = colonists(before.roll.travelers(journey))
+      "A convoy bound for {journey.to.title} is diverted to {to.title} with {party}."
+    }
+    else => none
+  }
 }
 
 fn arrivals(before: Colony, after: Colony) -> List<Text> {

@@ -1,3 +1,4 @@
+import ../playing { convoy_game, diversion }
 import ./prosperity { Prosperity, prosperity }
 
 expect prosperity(69, 99) == :freezing and prosperity(70, 99) == :chilly
@@ -78,4 +79,18 @@ test "a band in which people are freezing to death is recorded as freezing" {
   expect history.colony.roll.froze > 0 and history.colony.roll.residents(:imogen) > 0
   expect history.years[12][1].band == :far_north
   expect history.years[12][1].prosperity == :freezing
+}
+
+test "a diverted convoy has one departure, one diversion and one arrival" {
+  var history = convoy_game(quarters: 4)
+  history.carry_out(diversion(history.colony, :katherine, :imogen))
+  for _ in 0..8 { history.pass_quarter() }
+  expect history.chronicle.filter(entry => entry.text.contains("convoy")) == [
+    Entry { when: 40, text: "A convoy leaves Gertrude for Katherine with 20 colonists." },
+    Entry {
+      when: 44,
+      text: "A convoy bound for Katherine is diverted to Imogen with 20 colonists.",
+    },
+    Entry { when: 50, text: "A convoy reaches Imogen with 20 colonists." },
+  ]
 }

@@ -1,4 +1,5 @@
 // What the player can ask for, and why the answer may be no.
+import ./colonist { Journey }
 import ./equipment { Kind }
 import ./sites { Site, distance }
 import ./works { Area }
@@ -12,6 +13,8 @@ pub type Order =
   | take_up_cable(from: Site, to: Site)
   | refit(Area)
   | move(from: Site, to: Site, party: Party)
+  // A convoy is known by the journey that its people are on.
+  | divert(journey: Journey, to: Site)
 
 pub type Refusal =
   | game_over
@@ -23,6 +26,9 @@ pub type Refusal =
   | already_joined
   | no_cable
   | nothing_worn
+  | no_convoy
+  | already_bound
+  | turning_back
   | too_few_people(residents: Size)
   | too_few_beds(free: Int, has_room_to_build: Bool)
   | too_late
@@ -39,6 +45,9 @@ pub fn Refusal.reason(self) -> Text {
     :already_joined => "A cable already joins these sites."
     :no_cable => "No cable joins these sites."
     :nothing_worn => "Nothing is worn yet."
+    :no_convoy => "That convoy is no longer on its way there."
+    :already_bound => "The convoy is already bound there."
+    :turning_back => "A convoy can't go back to the site that it left."
     :too_few_people(residents) => "This site has {residents.with_noun("resident", "residents")}."
     :too_few_beds(free, has_room_to_build) => {
       remedy = if has_room_to_build { "Build a habitat there." } else { "It has no room to grow." }

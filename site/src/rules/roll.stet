@@ -92,6 +92,17 @@ pub fn Roll.send(edit self, count: Size, journey: Journey) {
   @people = people
 }
 
+pub fn Roll.travelers(self, journey: Journey) -> Size {
+  @people.count(person => person.place == :moving(journey))
+}
+
+// Puts everyone who is on one journey on another.
+pub fn Roll.divert(edit self, journey: Journey, diverted: Journey) {
+  for edit person in @people {
+    if person.place == :moving(journey) { person.place = :moving(diverted) }
+  }
+}
+
 // Each traveler is still on the way, or else has settled where they set out for, on time.
 pub spec fn loses_no_traveler(before: [Colonist], after: [Colonist], now: Quarter) -> Bool {
   every person in before {
@@ -281,11 +292,13 @@ pub fn Roll.add_child(edit self, home: Site, now: Quarter) {
 // Those who set out on the same journey travel together.
 pub data Convoy { journey: Journey, people: Size }
 
+// The soonest to arrive comes first.
 pub fn Roll.convoys(self) -> List<Convoy> {
   var counts = Map<Journey, Size>()
   for person in @people {
     if person.place is :moving(journey) { counts.get_or_insert(journey, 0) += 1 }
   }
 
-  counts.map((journey, people) => Convoy { journey, people })
+  convoys = counts.map((journey, people) => Convoy { journey, people })
+  convoys.sorted_by(convoy => convoy.journey.arrives)
 }
