@@ -68,6 +68,7 @@ pub fn convoy_game(quarters: Int = 0) -> History {
 
 // The order that diverts the soonest convoy that's bound for one site to another.
 pub fn diversion(colony: Colony, bound_for: Site, to: Site) -> Order {
-  convoy = colony.roll.convoys().first_where(it => it.journey.to == bound_for) else panic("no convoy is bound there")
+  convoy = colony.roll.convoys().first_where(it => it.journey.to == bound_for)
+    else panic("no convoy is bound there")
   :divert(convoy.journey, to)
 }

@@ -1,6 +1,5 @@
 // Draws the lines on the moon: its parallels, its cables and the tracks of convoys.
 import browser
-import ../rules/calendar { in_years }
 import ../rules/sites { Band, Site }
 import ../rules/vector { Vector }
 import ./lens { Lens }
@@ -23,8 +22,8 @@ fn trace_curve(pen: Pen, lens: Lens, curve: fn(F64) -> Vector) {
   }
 }
 
-fn trace_route(pen: Pen, lens: Lens, from: Site, to: Site) {
-  trace_curve(pen, lens, part => from.zenith().along(to.zenith(), part))
+fn trace_route(pen: Pen, lens: Lens, from: Vector, to: Site) {
+  trace_curve(pen, lens, part => from.along(to.zenith(), part))
 }
 
 fn stroke(pen: Pen, color: Str, width: F64, dashes: [F64] = [], offset: F64 = 0.0) {
@@ -57,7 +56,7 @@ pub fn draw_cables(pen: Pen, scene: Scene) {
   for cable in scene.cables {
     forward =
       (carried.get((cable.from, cable.to)) else 0) - (carried.get((cable.to, cable.from)) else 0)
-    trace_route(pen, scene.lens, cable.from, cable.to)
+    trace_route(pen, scene.lens, cable.from.zenith(), cable.to)
     if forward == 0 {
       stroke(pen, "#465a7d", 1.6)
     } else {
@@ -75,7 +74,7 @@ pub fn draw_cables(pen: Pen, scene: Scene) {
 }
 
 pub fn draw_plan(pen: Pen, scene: Scene) {
-  trace_route(pen, scene.lens, scene.selected, scene.aimed_at else return)
+  trace_route(pen, scene.lens, scene.selected.zenith(), scene.aimed_at else return)
   stroke(pen, "rgb(8 14 26 / 0.5)", 5.0)
   stroke(pen, "#fff", 2.0, dashes: [6.0, 7.0], offset: -scene.pulse)
 }
@@ -83,11 +82,9 @@ pub fn draw_plan(pen: Pen, scene: Scene) {
 pub fn draw_convoys(pen: Pen, scene: Scene) {
   for convoy in scene.convoys {
     journey = convoy.journey
-    trace_route(pen, scene.lens, journey.from, journey.to)
+    trace_route(pen, scene.lens, journey.last_leg().0, journey.to)
     stroke(pen, "#ff8a4c", 2.0, dashes: [0.5, 6.0])
-    part = (scene.year - in_years(journey.left)) / in_years(journey.arrives - journey.left)
-    point =
-      scene.lens.project(journey.from.zenith().along(journey.to.zenith(), part.clamp(0.0, 1.0)))
+    point = scene.lens.project(journey.position(scene.year))
     if point.depth <= 0.0 { continue }
     glow(pen, point.x, point.y, 20.0, "255 138 76", 0.9)
     circle(pen, point.x, point.y, 4.5)

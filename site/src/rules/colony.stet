@@ -240,8 +240,7 @@ pub fn Colony.carry_out(edit self, order: Order) {
       left: @now,
       arrives: @now + journey_quarters(from, to),
     })
-    :divert(journey, to) =>
-      @roll.divert(journey, Journey { ..journey, to, arrives: @arrival_if_diverted(journey, to) })
+    :divert(journey, to) => @roll.divert(journey, to, @now, @arrival_if_diverted(journey, to))
   }
 }
 

@@ -230,3 +230,31 @@ test "an order for a convoy that has since turned, or arrived, is refused" {
   if each(true, false) { colony.carry_out(order) } else { colony.pass(5) }
   expect colony.carry_out(order) fails Refusal.no_convoy
 }
+
+// All three leave together, and are due together.
+test "convoys that are diverted to the same site stay apart, and can part again" {
+  var colony = Colony { ..Colony(), credits: 99_000 }
+  for (site, party) in [(Site.emilia, 5), (Site.mopsa, 6), (Site.olivia, 7)] {
+    colony.carry_out(:build(:habitat, site))
+    colony.carry_out(:move(:gertrude, site, party))
+  }
+
+  for site in [Site.mopsa, :olivia] { colony.divert(site, :emilia) }
+  expect colony.on_the_road() == [(7, Site.emilia, 18), (6, Site.emilia, 18), (5, Site.emilia, 18)]
+  colony.divert(:emilia, :mopsa)
+  expect colony.on_the_road() == [(7, Site.mopsa, 18), (6, Site.emilia, 18), (5, Site.emilia, 18)]
+}
+
+test "a convoy goes on from where it was each time that it's diverted" {
+  var colony = convoy_game(quarters: each(0..=3)).colony
+  for to in [Site.imogen, :valeria, :katherine] {
+    (before, year) = (colony.roll.convoys()[0].journey, F64(colony.now) / 4.0)
+    colony.carry_out(:divert(before, to))
+    after = colony.roll.convoys()[0].journey
+    expect after.position(year).angle_to(before.position(year)).to_degrees() < 1.0
+    end = after.position(F64(after.arrives) / 4.0)
+    expect end.latitude().is_near(F64(to.band.latitude), 0.01)
+    expect end.longitude().is_near(F64(to.longitude), 0.01)
+    colony.pass(1)
+  }
+}

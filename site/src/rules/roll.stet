@@ -1,7 +1,7 @@
 // The roll of everyone who is alive. Only this file can add, remove or move a person.
 import json { Json }
-import ./calendar { Quarter, quarters_a_year }
-import ./colonist { Colonist, Fate, Journey, Place, warm_enough_for_children }
+import ./calendar { Quarter, in_years, quarters_a_year }
+import ./colonist { Colonist, Fate, Journey, Place, Turn, warm_enough_for_children }
 import ./sites { Site, site_count }
 import ./sky { Percent }
 
@@ -96,10 +96,28 @@ pub fn Roll.travelers(self, journey: Journey) -> Size {
   @people.count(person => person.place == :moving(journey))
 }
 
-// Puts everyone who is on one journey on another.
-pub fn Roll.divert(edit self, journey: Journey, diverted: Journey) {
+// Turns everyone who is on this journey toward another site.
+pub fn Roll.divert(edit self, journey: Journey, to: Site, now: Quarter, arrives: Quarter) {
+  diverted = Journey { ..journey, to, arrives, turn: @next_turn(journey, now) }
   for edit person in @people {
     if person.place == :moving(journey) { person.place = :moving(diverted) }
+  }
+}
+
+fn Roll.next_turn(self, journey: Journey, now: Quarter) -> Turn {
+  var number = 1
+  for person in @people {
+    if person.place is :moving(other) and other.turn is some(turn) {
+      number = max(number, turn.number + 1)
+    }
+  }
+
+  here = journey.position(in_years(now))
+  Turn {
+    number,
+    when: now,
+    latitude: here.latitude().round().to_int_clamped(-90, 90),
+    longitude: here.longitude().round().to_int_clamped(-180, 180),
   }
 }
 

@@ -7,6 +7,10 @@ pub fn Vector.at(latitude: F64, longitude: F64) -> Vector {
   Vector { x: north.cos() * east.cos(), y: north.cos() * east.sin(), z: north.sin() }
 }
 
+pub fn Vector.latitude(self) -> F64 { @z.atan2(@x.hypot(@y)).to_degrees() }
+
+pub fn Vector.longitude(self) -> F64 { @y.atan2(@x).to_degrees() }
+
 pub fn Vector.dot(self, other: Vector) -> F64 { @x * other.x + @y * other.y + @z * other.z }
 
 // The angle between two unit vectors, in radians.

@@ -1,5 +1,5 @@
 import test_tabs { BrowserTab, TestColor, css, wait }
-import ../playing { left_alone, open_game, rich_landing, selected_site, with_ice }
+import ../playing { diversion, left_alone, open_game, rich_landing, selected_site, with_ice }
 import ../rules/history { History }
 
 with test_tabs
@@ -117,6 +117,20 @@ test "a convoy is drawn as far along as its journey is" {
   // Halfway from pole to pole is on the equator, 15° west of Adriana.
   tab = face_adriana(from: history)
   expect color(tab, -0.259, 0.0) == TestColor { r: 255, g: 255, b: 255, a: 255 }
+}
+
+test "a diverted convoy is drawn on the way from where it turned to its new site" {
+  var history = rich_landing()
+  for site in [Site.calphurnia, :helena] { history.carry_out(:build(:habitat, site)) }
+  history.carry_out(:move(:gertrude, :calphurnia, 9))
+  for _ in 0..3 { history.pass_quarter() }
+  history.carry_out(diversion(history.colony, :calphurnia, :helena))
+  for _ in 0..2 { history.pass_quarter() }
+
+  // It turned at the equator, and has gone half of the 75° to Helena, so it's 22.5° east of
+  // Adriana.
+  tab = face_adriana(from: history)
+  expect color(tab, 0.383, 0.0) == TestColor { r: 255, g: 255, b: 255, a: 255 }
 }
 
 test "a field in the night is blue, and a cold dome is red" {
