@@ -5,7 +5,7 @@ import ../playing { rich_landing, with_ice }
 import ./advice { Advice, Urgency, advise }
 import ./colony { Colony }
 import ./equipment { Kind }
-import ./forecast { census_after_arrivals, forecast, warmth_on_arrival }
+import ./forecast { census_after_arrivals, forecast, warmth_if_diverted, warmth_on_arrival }
 import ./history { History }
 import ./orders { Order }
 import ./sites { Site }
@@ -48,6 +48,7 @@ table Start   | percent: Int {
 fn give(edit history: History, order: Order) {
   if history.colony.refusal(order) is not none { return }
   if order is :move(from, to, party) { _ = warmth_on_arrival(history.colony, from, to, party) }
+  if order is :divert(journey, to) { _ = warmth_if_diverted(history.colony, journey, to) }
   history.carry_out(order)
 }
 

@@ -1,4 +1,4 @@
-import ../playing { landing_with }
+import ../playing { convoy_game, landing_with }
 import ./equipment { Kind }
 import ./steward { played_for }
 
@@ -81,4 +81,41 @@ test "the forecast's income halves and stops when the game's does, from any quar
     while colony.now < 4 * outlook.year { colony.pass_quarter() }
     expect outlook.yearly_income == colony.survey().day().yearly_income()
   }
+}
+
+test "the forecast follows a diverted convoy" {
+  var colony = convoy_game(quarters: 4).colony
+  journey = colony.roll.convoys()[0].journey
+  expect forecast(colony)[0].warmths == only_at(:katherine, 0)
+  (to, warmth) = each((Site.imogen, Percent(100)), (Site.valeria, Percent(0)))
+  expect warmth_if_diverted(colony, journey, to) == warmth
+  colony.carry_out(:divert(journey, to))
+  expect forecast(colony)[0].warmths == only_at(to, warmth)
+}
+
+test "a diversion's quote counts the power that the convoy won't use at its old destination" {
+  var colony = left_alone(13)
+  for site in [Site.ursula, :imogen] {
+    colony.carry_out(:build(:habitat, site))
+    colony.carry_out(:lay_cable(:gertrude, site))
+  }
+
+  colony.carry_out(:salvage(:solar_field, :gertrude))
+  colony.carry_out(:move(:gertrude, :ursula, 40))
+
+  // Those who stay use 180 of 260 kW. The cable passes 67 of the rest, and the convoy needs 80.
+  expect warmth_if_diverted(colony, colony.roll.convoys()[0].journey, :imogen) == 83
+}
+
+test "a diversion's quote is for the light on the day that the convoy arrives" {
+  (first_choice, quarters) = each((Site.calphurnia, 6), (Site.ursula, 4))
+  var colony = left_alone(27)
+  for kind in [Kind.habitat, :solar_field] { colony.carry_out(:build(kind, :katherine)) }
+  colony.carry_out(:build(:habitat, first_choice))
+  colony.carry_out(:move(:gertrude, first_choice, 30))
+  journey = colony.roll.convoys()[0].journey
+  quote = warmth_if_diverted(colony, journey, :katherine)
+  colony.carry_out(:divert(journey, :katherine))
+  for _ in 0..quarters { colony.pass_quarter() }
+  expect 0 < quote < 100 and quote == colony.survey().day().at(:katherine).warmth
 }
