@@ -74,7 +74,7 @@ pub fn draw_cables(pen: Pen, scene: Scene) {
 }
 
 pub fn draw_plan(pen: Pen, scene: Scene) {
-  trace_route(pen, scene.lens, scene.selected.zenith(), scene.aimed_at else return)
+  trace_route(pen, scene.lens, scene.aimed_from, scene.aimed_at else return)
   stroke(pen, "rgb(8 14 26 / 0.5)", 5.0)
   stroke(pen, "#fff", 2.0, dashes: [6.0, 7.0], offset: -scene.pulse)
 }

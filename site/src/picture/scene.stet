@@ -16,7 +16,8 @@ pub data Scene {
   convoys: [Convoy],
   selected: Site,
   hovered: Site?,
-  // The far end of a cable or a move that's being planned.
+  // The two ends of a cable, a move or a diversion that's being planned.
+  aimed_from: Vector,
   aimed_at: Site?,
   // How far the sparks have run along the cables, in pixels.
   pulse: F64,

@@ -10,7 +10,7 @@ pub live all = [
   Command { id: Action.fast, label: "Play fast", keys: "f" },
   Command { id: Action.skip, label: "Skip a year", keys: "y" },
   Command { id: Action.undo, label: "Undo an order", keys: "mod+z" },
-  Command { id: Action.cancel, label: "Cancel a cable or a move", keys: "escape" },
+  Command { id: Action.cancel, label: "Cancel a cable, a move or a diversion", keys: "escape" },
   Command { id: Action.help, label: "Show this help", keys: "?" },
 ]
 

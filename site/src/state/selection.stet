@@ -1,11 +1,12 @@
-// Which site the player is looking at, and any cable or move that they're planning from it.
+// Which site the player is looking at, and any cable, move or diversion that they're planning.
 import widgets/dialog
+import ../rules/colonist { Journey }
 import ../rules/colony { landing_site }
 import ../rules/sites { Site }
 import ./camera
 import ./game
 
-pub type Purpose = cable | move
+pub type Purpose = cable | move | divert(Journey)
 
 pub data Plan { purpose: Purpose, to: Site? = none }
 
@@ -23,7 +24,7 @@ pub var plan: Plan? = none
 // While there's a plan, a pick chooses its far end.
 pub fn pick(picked: Site) {
   if edit @plan is some(plan) {
-    if picked != @site { plan.to = picked }
+    if picked != @site or plan.purpose is :divert(_) { plan.to = picked }
   } else {
     (@site, @tab) = (picked, :site)
   }
@@ -47,6 +48,13 @@ pub fn begin_plan(purpose: Purpose) {
 }
 
 pub fn drop_plan() { @plan = none }
+
+// A convoy can arrive, or its order be undone, while the player is still deciding where to send it.
+task drop_plan_without_convoy {
+  run while @plan?.purpose is some(:divert(journey)) and game.colony.roll.travelers(journey) == 0
+
+  drop_plan()
+}
 
 pub action ask_to_start_over() {
   skip if running

@@ -1,11 +1,13 @@
-// The whole colony at a glance: where its power goes, and each site that it has built on.
+// The whole colony at a glance: its convoys, where its power goes, and each site it has built on.
 import fields
 import extra/data_table { column }
 import ../rules/colonist { warm_enough_for_children }
 import ../rules/sites { Site }
+import ../state/camera
 import ../state/game
 import ../state/selection
 import ../words { kilowatts, money }
+import ./convoys { Convoys }
 
 data SiteRow { site: Site, people: Int, made: Int, warmth: Int, income: Int, ice: Int }
 
@@ -36,11 +38,18 @@ pub view ColonyPanel() {
   live table = data_table.table(@rows, row => row.site.name, @columns, default_sort: "-people")
 
   <div class="stack">
+    <Convoys/>
     <PowerBudget/>
     <data_table.Table table={@table} label="Sites" cards={false}>
       view cell(row, field) {
         match field {
-          "site" => <button class="link" on.click={selection.go_to(row.site)}>
+          "site" => <button
+            class="link"
+            on.click={
+              selection.pick(row.site)
+              camera.look_at(row.site)
+            }
+          >
             {row.site.title}
           </button>
           "warmth" if row.people == 0 => "–"

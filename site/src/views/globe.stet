@@ -18,6 +18,11 @@ import ../state/selection
 var pointers = gestures.Pointers.new()
 var hovered: Site? = none
 
+live aimed_from = match selection.plan?.purpose {
+  some(:divert(journey)) => journey.position(game.exact_year)
+  else => selection.site.zenith()
+}
+
 live aimed_at: Site? = match selection.plan {
   none => none
   some(plan) if plan.to is none => @hovered
@@ -53,6 +58,7 @@ fn draw(pen: Pen, edit moon: Moon, pulse: F64) {
     convoys: game.convoys,
     selected: selection.site,
     hovered: @hovered,
+    aimed_from: @aimed_from,
     aimed_at: @aimed_at,
     pulse,
   }

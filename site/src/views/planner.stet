@@ -1,10 +1,11 @@
-// The forms for the two orders that need a second site: a cable, and a move.
+// The forms for the orders that need a site to be picked: a cable, a move and a diversion.
 import icons { Icon }
-import ../rules/colonist { warm_enough_for_children }
-import ../rules/forecast { warmth_on_arrival }
+import ../rules/colonist { Journey, warm_enough_for_children }
+import ../rules/forecast { warmth_if_diverted, warmth_on_arrival }
 import ../rules/network { share_after }
 import ../rules/orders { Order, Party, fare, journey_quarters }
 import ../rules/sites { Site, distance }
+import ../rules/sky { Percent }
 import ../state/game
 import ../state/selection { Plan }
 import ../words { money }
@@ -27,8 +28,13 @@ pub view Planner(from: Site) {
   }
 }
 
-view PlanForm(from: Site, plan: Plan) {
-  live title = if plan.purpose == :cable { "Cable" } else { "Move" }
+// For a diversion, `from` is where the convoy is bound now.
+pub view PlanForm(from: Site, plan: Plan) {
+  live title = match plan.purpose {
+    :cable => "Cable"
+    :move => "Move"
+    :divert(_) => "Divert"
+  }
 
   <section id="plan" aria-label="Plan" tabindex="-1" autofocus>
     if plan.to is some(to) {
@@ -36,6 +42,7 @@ view PlanForm(from: Site, plan: Plan) {
       match plan.purpose {
         :cable => <CableQuote from={from} to={to}/>
         :move => <MoveQuote key={to} from={from} to={to}/>
+        :divert(journey) => <DiversionQuote journey={journey} to={to}/>
       }
     } else {
       <h3>"{@title} from {from.title} to…"</h3>
@@ -63,12 +70,31 @@ view MoveQuote(from: Site, to: Site) {
       "It costs {money(fare(from, to))} each, and takes {3 * journey_quarters(from, to)} months."
     </p>
     if @party is some(people) and game.colony.refusal(:move(from, to, people)) is none {
-      warmth = warmth_on_arrival(game.colony, from, to, people)
-      <p class.danger={warmth < warm_enough_for_children}>
-        "Homes there would get {warmth}% of their power."
-      </p>
+      <Warmth warmth={warmth_on_arrival(game.colony, from, to, people)}/>
     }
   </Confirmation>
+}
+
+view DiversionQuote(journey: Journey, to: Site) {
+  live fares = game.colony.roll.travelers(journey).with_noun("fare", "fares")
+  live months = 3 * (game.colony.arrival_if_diverted(journey, to) - game.colony.now)
+
+  <Confirmation order={some(Order.divert(journey, to))} verb="Divert">
+    if to != journey.to {
+      <p>
+        "It costs {@fares} of {money(fare(journey.to, to))}, and they'd arrive in {@months} months."
+      </p>
+    }
+    if game.colony.refusal(:divert(journey, to)) is none {
+      <Warmth warmth={warmth_if_diverted(game.colony, journey, to)}/>
+    }
+  </Confirmation>
+}
+
+view Warmth(warmth: Percent) {
+  <p class.danger={warmth < warm_enough_for_children}>
+    "Homes there would get {warmth}% of their power."
+  </p>
 }
 
 view Confirmation(order: Order?, verb: Str, children: view()) {
@@ -86,7 +112,11 @@ view Confirmation(order: Order?, verb: Str, children: view()) {
     <div class="pair">
       <button type="button" on.click={selection.drop_plan()}>"Cancel"</button>
       <button class="primary" disabled={order is none or @refusal is not none}>
-        if order is some(given) { "{verb} for {money(game.colony.price(given))}" } else { {verb} }
+        if order is some(given) and @refusal is not some(:already_bound) {
+          "{verb} for {money(game.colony.price(given))}"
+        } else {
+          {verb}
+        }
       </button>
     </div>
   </form>

@@ -1,0 +1,147 @@
+import test_tabs { BrowserTab, css }
+import ../playing { convoy_game, diversion, open_game, saved_game, selected_site, text_of }
+import ../rules/history { History }
+
+with test_tabs
+
+fn listed(tab: BrowserTab) -> Text { text_of(tab, "#convoys li :is(span, small)") }
+
+fn on_map(site: Str) -> Text { css(".map [aria-label={site}]") }
+
+fn plan_diversion(history: History, to: Str) -> BrowserTab {
+  tab = open_game(from: history)
+  for target in ["Colony", "Divert…", on_map(to)] { tab.click(target) }
+  tab
+}
+
+test "with nobody on the road, there's nothing to divert" {
+  tab = open_game()
+  tab.click("Colony")
+  expect tab.is_visible("Nobody is on the road.") and tab.count(css("#convoys button")) == 0
+}
+
+test "a convoy is listed, diverted at its quoted price, and put back by undo" {
+  tab = plan_diversion(convoy_game(), "Valeria")
+  to_katherine = "20 people from Gertrude, bound for Katherine | 15 months left"
+  expect listed(tab) == to_katherine
+  expect text_of(tab, "#plan h3") == "Divert from Katherine to Valeria"
+  expect text_of(tab, "#plan p")
+    == "It costs 20 fares of ¢98, and they'd arrive in 15 months. | Homes there would get 0% of their power."
+  tab.click("Divert for ¢1,960")
+  expect text_of(tab, "#credits") == "¢10,173" and tab.count(css("#plan")) == 0
+  expect listed(tab) == "20 people from Gertrude, bound for Valeria | 15 months left"
+  tab.click("Undo")
+  expect text_of(tab, "#credits") == "¢12,133" and listed(tab) == to_katherine
+  expect saved_game(tab) == convoy_game()
+}
+
+test "the advice, the People tab and the save follow the new destination" {
+  history = convoy_game(quarters: 4)
+  tab = plan_diversion(history, "Imogen")
+  expect listed(tab) == "20 people from Gertrude, bound for Katherine | 3 months left"
+  expect text_of(tab, "#plan p")
+    == "It costs 20 fares of ¢156, and they'd arrive in 18 months. | Homes there would get 100% of their power."
+  expect tab.has_text(css(".notes"), "Katherine")
+  tab.click("Divert for ¢3,120")
+  expect text_of(tab, "#credits") == "¢10,741" and not tab.has_text(css(".notes"), "Katherine")
+  tab.reload()
+  tab.click("People")
+  tab.type("Find a colonist", "To Imogen")
+  expect tab.count(css("td", text: "To Imogen")) == 20
+
+  party = history.colony.roll.people.filter(it => it.bed() == :katherine).map(it => it.id)
+  var saved = saved_game(tab) else panic("nothing was saved")
+  for _ in 0..5 { saved.pass_quarter() }
+  expect saved.colony.roll.residents(:imogen) == 0
+  saved.pass_quarter()
+  expect saved.colony.roll.people.filter(it => it.lives_at(:imogen)).map(it => it.id) == party
+}
+
+test "a convoy is diverted again, but not to where it's bound or where it's from" {
+  tab = plan_diversion(convoy_game(quarters: 4), "Imogen")
+  for target in [
+    "Divert for ¢3,120", "Divert…", on_map("Katherine"), "Divert for ¢3,120", "Divert…",
+  ] {
+    tab.click(target)
+  }
+
+  expect listed(tab) == "20 people from Gertrude, bound for Katherine | 18 months left"
+  for (site, reason) in [
+    ("Katherine", "The convoy is already bound there."),
+    ("Gertrude", "A convoy can't go back to the site that it left."),
+  ] {
+    tab.click(on_map(site))
+    expect text_of(tab, "#plan p[role=status]") == reason
+    expect tab.is_disabled(css("#plan .primary")) and text_of(tab, "#credits") == "¢7,621"
+  }
+}
+
+test "convoys are listed soonest first, and each button diverts its own" {
+  var history = convoy_game(quarters: 4)
+  history.carry_out(:move(:gertrude, :imogen, 21))
+  tab = open_game(from: history)
+  for target in ["Colony", css("#convoys li:first-child button"), on_map("Imogen")] {
+    tab.click(target)
+  }
+
+  expect text_of(tab, "#plan p[role=status]")
+    == "That site has 19 free beds. Build a habitat there."
+  for target in [css("#convoys li:last-child button"), on_map("Valeria"), css("#plan .primary")] {
+    tab.click(target)
+  }
+
+  expect text_of(tab, "#convoys small") == "3 months left | 12 months left"
+  for target in [css("#convoys li:first-child button"), on_map("Imogen"), css("#plan .primary")] {
+    tab.click(target)
+  }
+
+  expect listed(tab)
+    == "21 people from Gertrude, bound for Valeria | 12 months left | 20 people from Gertrude, bound for Imogen | 18 months left"
+}
+
+test "of two convoys on just the same course, only the chosen one turns" {
+  var history = convoy_game()
+  history.carry_out(diversion(history.colony, :katherine, :valeria))
+  history.carry_out(:move(:gertrude, :katherine, 5))
+  history.carry_out(diversion(history.colony, :katherine, :valeria))
+  tab = open_game(from: history)
+  for target in [
+    "Colony",
+    css("#convoys li:last-child button"),
+    on_map("Katherine"),
+    "Divert for ¢490",
+  ] {
+    tab.click(target)
+  }
+
+  expect listed(tab)
+    == "20 people from Gertrude, bound for Valeria | 15 months left | 5 people from Gertrude, bound for Katherine | 15 months left"
+}
+
+test "a diversion's form goes when it's canceled, or its convoy arrives or is undone" {
+  set_time_limit(120s)
+  tab = plan_diversion(convoy_game(quarters: 4), "Valeria")
+  for target in ["Divert for ¢1,960", "Divert…"] { tab.click(target) }
+  expect tab.count(css("#plan")) == 1
+  tab.click(each("Cancel", "+1 year", "Undo"))
+  expect tab.count(css("#plan")) == 0
+  tab.click("Viola")
+  expect selected_site(tab) == "Viola"
+}
+
+test "a site's name in the table picks it too, and doesn't drop the form" {
+  tab = plan_diversion(convoy_game(), "Valeria")
+  tab.click(css("tbody button", text: "Imogen"))
+  expect text_of(tab, "#plan h3") == "Divert from Katherine to Imogen"
+}
+
+test "two tabs can't both pay for one diversion" {
+  set_time_limit(120s)
+  (first, second) = (plan_diversion(convoy_game(), "Valeria"), open_game())
+  for target in ["Colony", "Divert…", on_map("Imogen"), "Divert for ¢3,120"] {
+    second.click(target)
+  }
+
+  expect first.count(css("#plan")) == 0 and text_of(first, "#credits") == "¢9,013"
+  expect listed(first) == "20 people from Gertrude, bound for Imogen | 18 months left"
+}
