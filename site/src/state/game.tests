@@ -1,6 +1,8 @@
 import json
 import test_tabs { css, wait }
-import ../playing { left_alone, open_game, save_key, save_with_ice, saved_game, text_of }
+import ../playing {
+  convoy_game, diversion, left_alone, open_game, save_key, save_with_ice, saved_game, text_of,
+}
 import ../rules/ice { Ice }
 
 with test_tabs
@@ -104,4 +106,22 @@ test "an earlier save opens as it was, with every deposit full" {
   full_ice = `,"ice":` + json.encode(Ice())
   expect saved_again.contains(full_ice)
   expect saved_again.replace(full_ice, "") == save_before_ice.trim()
+}
+
+// The page saved this before convoys could be diverted, with one three months from Katherine.
+const save_before_diverting: Str = embed "save_before_diverting.json"
+
+test "an earlier save opens with its convoy, which can be diverted" {
+  tab = open_game()
+  tab.store(:local, save_key, save_before_diverting)
+  tab.reload()
+  for target in ["Colony", "Divert…", css(".map [aria-label=Imogen]"), "Divert for ¢3,120"] {
+    tab.click(target)
+  }
+
+  var expected = convoy_game(quarters: 4)
+  expected.carry_out(diversion(expected.colony, :katherine, :imogen))
+  expect saved_game(tab) == expected
+  tab.click("Undo")
+  expect tab.stored(:local, save_key) == save_before_diverting.trim()
 }
