@@ -1,5 +1,6 @@
 import test_tabs { css, wait }
-import ./playing { left_alone, open_game, text_of }
+import ./playing { left_alone, open_game, rich_landing, text_of }
+import ./rules/sites { Site }
 import ./rules/steward { played_for }
 
 with test_tabs
@@ -35,6 +36,12 @@ test "the help explains the ice" {
   expect tab.has_text(css(".help"), "1,600 tonnes for each percent of its richness")
 }
 
+test "the help explains diverting" {
+  tab = open_game()
+  tab.click("Help")
+  expect tab.has_text(css(".help"), "pays the fare from the old destination to the new")
+}
+
 test "every tab fits a phone" {
   tab = open_game()
   tab.resize(360, 740)
@@ -55,6 +62,23 @@ test "a large colony's cables and table fit a phone, with nothing to scroll side
   (table, panel) = (tab.bounding_box(css("table")), tab.bounding_box(css("[role=tabpanel]")))
   expect tab.has_text(css("table"), "Calphurnia") and table.width <= panel.width
   expect not tab.overflows_horizontally(css("html"))
+}
+
+test "a large convoy and the form that diverts it fit a phone" {
+  var history = rich_landing()
+  for _ in 0..2 { history.carry_out(:build(:habitat, :gertrude)) }
+  for _ in 0..7 { history.carry_out(:build(:solar_field, :gertrude)) }
+  for _ in 0..28 * 4 { history.pass_quarter() }
+  for _ in 0..5 {
+    for site in [Site.calphurnia, :beatrice] { history.carry_out(:build(:habitat, site)) }
+  }
+
+  history.carry_out(:move(:gertrude, :calphurnia, 190))
+  tab = open_game(from: history)
+  tab.resize(320, 740)
+  for target in ["Colony", "Divert…", css(".map [aria-label=Beatrice]")] { tab.click(target) }
+  expect text_of(tab, "#plan .primary") == "Divert for ¢25,840"
+  expect not tab.overflows_horizontally(css("html, #convoys, #plan, #plan .pair"))
 }
 
 test "random clicking breaks nothing" {

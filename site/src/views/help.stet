@@ -42,6 +42,12 @@ pub view Help() {
         "Then salvage buildings and take up cables for half their value, unless homes need their power."
       </section>
       <section>
+        <h3>"Diverting"</h3>
+        "The Colony tab can divert a whole convoy to any site with beds for it, except the one that it left. "
+        "Each traveler pays the fare from the old destination to the new, with no refund. "
+        "They arrive when a move between those two would, or when they were due, whichever is later."
+      </section>
+      <section>
         <h3>"Age"</h3>
         "Equipment loses a point of condition a year, until you refit it. Fields and mines make less, and "
         "habitats and cables waste more. The forecast assumes today's people and no refits, and uses up the ice."
