@@ -6,8 +6,8 @@ import ./equipment { Building, Cable, Kind, cable_price, habitat_beds }
 import ./ice { Ice }
 import ./orders { Order, Party, Refusal, fare, journey_quarters }
 import ./roll {
-  Roll, accounts_for_everyone, counts_deaths_fairly, founders, loses_no_traveler,
-  spares_the_young_and_warm,
+  Roll, accounts_for_everyone, counts_deaths_fairly, founders, loses_no_traveler, moves_its_beds,
+  spares_the_young_and_warm, turns_together,
 }
 import ./sites { Site }
 import ./survey { Day, Reading, Survey, take_census }
@@ -207,18 +207,10 @@ spec fn is_departure(
 
 // The whole convoy is bound for the new site, no sooner than it was due, and nobody else changes.
 spec fn is_diversion(before: Roll, after: Roll, journey: Journey, to: Site, now: Quarter) -> Bool {
+  arrives = max(journey.arrives, now + journey_quarters(journey.to, to))
   (after.died_old, after.froze) == (before.died_old, before.froze)
-    and after.people.size == before.people.size
-    and every i, person in before.people {
-      if person.place == :moving(journey) {
-        after.people[i].place is :moving(diverted)
-          and after.people[i] == Colonist { ..person, place: :moving(diverted) }
-          and (diverted.from, diverted.to, diverted.left) == (journey.from, to, journey.left)
-          and diverted.arrives == max(journey.arrives, now + journey_quarters(journey.to, to))
-      } else {
-        after.people[i] == person
-      }
-    }
+    and turns_together(before.people, after.people, journey, to, arrives)
+    and moves_its_beds(before.people, after.people, journey, to)
 }
 
 pub fn Colony.carry_out(edit self, order: Order) {

@@ -96,15 +96,69 @@ pub fn Roll.travelers(self, journey: Journey) -> Size {
   @people.count(person => person.place == :moving(journey))
 }
 
-// Turns everyone who is on this journey toward another site.
-pub fn Roll.divert(edit self, journey: Journey, to: Site, now: Quarter, arrives: Quarter) {
-  diverted = Journey { ..journey, to, arrives, turn: @next_turn(journey, now) }
-  for edit person in @people {
-    if person.place == :moving(journey) { person.place = :moving(diverted) }
+// Each traveler on the journey is now bound for `to`, and nobody else has changed. The convoy has
+// neither split nor joined another.
+pub spec fn turns_together(
+  before: [Colonist],
+  after: [Colonist],
+  journey: Journey,
+  to: Site,
+  arrives: Int,
+) -> Bool {
+  after.size == before.size and every i, person in before {
+    if person.place == :moving(journey) {
+      after[i].place is :moving(diverted)
+        and after[i] == Colonist { ..person, place: :moving(diverted) }
+        and (diverted.from, diverted.to, diverted.left) == (journey.from, to, journey.left)
+        and diverted.arrives == arrives
+        and every j, other in before {
+          (after[j].place == after[i].place) == (other.place == person.place)
+        }
+    } else {
+      after[i] == person
+    }
   }
 }
 
+// Each traveler's bed is freed at the old destination, and one is kept at the new.
+pub spec fn moves_its_beds(
+  before: [Colonist],
+  after: [Colonist],
+  journey: Journey,
+  to: Site,
+) -> Bool {
+  party = before.count(person => person.place == :moving(journey))
+  every site: Site {
+    beds_at(after, site)
+      == beds_at(before, site)
+        + (if site == to { party } else if site == journey.to { -party } else { 0 })
+  }
+}
+
+// Turns everyone who is on this journey toward another site.
+pub fn Roll.divert(edit self, journey: Journey, to: Site, now: Quarter, arrives: Quarter) {
+  proved require to != journey.from and to != journey.to and arrives >= journey.arrives
+  claim identical(self, Roll { ..old self, people: @people })
+  claim turns_together(old @people, @people, journey, to, arrives)
+  claim moves_its_beds(old @people, @people, journey, to)
+
+  diverted = Journey { ..journey, to, arrives, turn: @next_turn(journey, now) }
+  var people = List<Colonist>()
+  for at, person in @people {
+    invariant moves_its_beds(@people[..at], people, journey, to)
+
+    is_in_convoy = person.place == :moving(journey)
+    people.push(if is_in_convoy { Colonist { ..person, place: :moving(diverted) } } else { person })
+  }
+
+  @people = people
+}
+
 fn Roll.next_turn(self, journey: Journey, now: Quarter) -> Turn {
+  claim every person in @people {
+    if person.place is :moving(other) and other.turn is some(turn) { turn.number < result.number }
+  }
+
   var number = 1
   for person in @people {
     if person.place is :moving(other) and other.turn is some(turn) {
