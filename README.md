@@ -15,7 +15,7 @@ It's a web page that draws on a 2D canvas, written in Stet. Stet's pages are exp
 
 ## How to play
 
-- Drag the globe, and pick a site on it or on the flat map. Buy solar fields, ice mines and habitats there, lay cable to another site or take it up, or move people.
+- Drag the globe, and pick a site on it or on the flat map. Buy solar fields, ice mines and habitats there, lay cable to another site or take it up, move people, or divert them on the road.
 - Mines earn credits, if adults live there to work them, until the ice runs out. Children are born where homes are warm and beds are free.
 - The chart shows the light on each latitude through both orbits. Your bands of prosperity are drawn over it, thicker where more people live. Under it is a forecast. Point at a year to see its light on the globe.
 - The clock stops by itself when the cold is ten years off at any settlement, and again when it turns deadly there, whether time or an order brought it. The last 50 orders can be undone until time moves on.
@@ -38,13 +38,13 @@ Each site starts with 1,600 tonnes for each percent of its richness, from 88,000
 
 ## Diverting a convoy
 
-Those who leave one site for another in the same quarter are a convoy. The Colony tab lists each, soonest first. Press its "Divert…", and pick the new site on the globe or the map. Before you confirm, you see the price, the months left, and how warm the homes would be on arrival.
+Those who leave one site for another in the same quarter are a convoy. The Colony tab lists each, soonest first. Press its "Divert…", and pick the new site on the globe, the map or the table. Before you confirm, you see the price, the months left, and how warm the homes would be on arrival.
 
 - **The price.** The whole convoy turns. Each traveler pays the fare from the old destination to the new one, with no refund. Nobody else changes, nor anything built, nor any ice.
 - **The time.** It arrives when a move between those two sites would if ordered now, or when it was already due, whichever is later.
 - **The beds.** Those at the old destination are freed at once, and the new ones are kept for it.
 - **Refusals.** It can't be sent where it's already bound, or back to the site that it left. It needs a free bed for each traveler, the credits, and time to arrive by the end of the game.
-- **Afterward.** The globe, the People tab, the forecast and the advice follow the new destination. Each diversion is saved, goes in the chronicle and can be undone, and the convoy can be diverted again. So can one in an earlier save.
+- **Afterward.** The globe, the People tab, the forecast and the advice follow the new destination. Each diversion is saved, goes in the chronicle and can be undone, and the convoy can be diverted again. So can one in an earlier save. On the globe it goes on from where it turned, and it stays a convoy of its own, even beside another on the same course. If it arrives while you're still choosing, or its order is undone, the form closes.
 
 ## The rules, and how they're checked
 
@@ -58,6 +58,7 @@ Those who leave one site for another in the same quarter are a convoy. The Colon
 | The ice runs out | A new game's deposits are full, and no site ever has less than none or more than its deposit. Each quarter a site earns as the table above says, and loses just a tonne for each credit, so credits and tonnes add up to what they did. No ice goes from a site with no adults or no mines, no order changes any, and it never rises. A worked-out site's mines ask for no power, and a new one is refused. | Each site's richness, the years until its next stage, and that earlier saves open with full deposits. |
 | Colonists are counted individually | Everyone who ever lived is on the roll once, or is counted among the dead. A census counts each of the living once. Everyone has a bed, and one waits for each traveler. Anyone new is a newborn, in a home that had at least 90% of its power, where an adult who was due a child still lives. | That children are born, how many, and when each adult is due. |
 | Whoever moves leaves one settlement and arrives at exactly one other | A move takes just the number asked for from its site, bound for the different site that was named. Each quarter, every traveler is still on the way or has settled there, on time, and nobody is on the road when the game ends. Passing time changes nobody else's home. | Fares, journey times, and who is picked to go. |
+| A convoy can be diverted | A diversion costs just what it's quoted at, and changes nobody outside that convoy, nothing built and no ice. All of the convoy is then bound for the site that was named, which is never the one that it left, and is due at the later of the two times. It neither splits nor joins another. Each traveler's bed is freed at the old destination, and one is kept at the new. | The price and the warmth that are quoted, the list of convoys, where one is drawn, and that those in earlier saves can be diverted. |
 | The cold | Anyone under 76 whose own home gets at least 70% of its power lives through the quarter, however cold other homes are. No more are counted as frozen than had a home under 70%, or as dying old than were 76 or over. | That people do die below 70%, how quickly, and each person's lifespan. |
 | Orders are fair | An order costs what it's quoted at, and delivers what was ordered at the site that was named. All else that's built stays as it was, and so does the population. Salvage takes the most worn building, for at most half its price, and a refit bills just the wear that it mends. Taking up a cable removes just one between the two sites, for half of its price times its condition. An order is refused only if the game is over, it makes no sense, or the money, room, ice, people, beds or time are lacking, and then nothing changes. | The prices, and each site's limits. |
 | The record | There's one record for each year that has ended, and no order or quarter changes an earlier one. Its bands count each colonist who's settled at that new year once, at their own latitude. A band is recorded as freezing just when someone's home there gets under 70% of its power that day, and as better than chilly just when everyone's gets at least 90%. | Whether a warm band is poor, steady or thriving. |
@@ -88,4 +89,4 @@ Those who leave one site for another in the same quarter are a convoy. The Colon
 
 In site/src, rules/ has the game and its claims, with no vars or views, and rules/proofs/ has the longer lemmas. state/ has the vars, picture/ draws on the canvases, and views/ has the markup and styles.
 
-It uses Stet's look, icons, dialog, toasts, tabs, tooltips, shortcuts, data_table, gestures and undo. It leaves out extra/zoomable, which pans a flat picture with edges. A globe has none, so extra/gestures turns it.
+It uses Stet's look, icons, dialog, toasts, tabs, tooltips, shortcuts, data_table, gestures and undo. It leaves out extra/zoomable, which pans a flat picture with edges. A globe has none, so extra/gestures turns it. The convoys are in the look's list and not a data_table, since they have one fixed order and nothing to search.
