@@ -60,7 +60,7 @@ Those who leave one site for another in the same quarter are a convoy. The Colon
 | Whoever moves leaves one settlement and arrives at exactly one other | A move takes just the number asked for from its site, bound for the different site that was named. Each quarter, every traveler is still on the way or has settled there, on time, and nobody is on the road when the game ends. Passing time changes nobody else's home. | Fares, journey times, and who is picked to go. |
 | A convoy can be diverted | A diversion costs just what it's quoted at, and changes nobody outside that convoy, nothing built and no ice. All of the convoy is then bound for the site that was named, which is never the one that it left, and is due at the later of the two times. It neither splits nor joins another. Each traveler's bed is freed at the old destination, and one is kept at the new. | The price and the warmth that are quoted, the list of convoys, where one is drawn, and that those in earlier saves can be diverted. |
 | The cold | Anyone under 76 whose own home gets at least 70% of its power lives through the quarter, however cold other homes are. No more are counted as frozen than had a home under 70%, or as dying old than were 76 or over. | That people do die below 70%, how quickly, and each person's lifespan. |
-| Orders are fair | An order costs what it's quoted at, and delivers what was ordered at the site that was named. All else that's built stays as it was, and so does the population. Salvage takes the most worn building, for at most half its price, and a refit bills just the wear that it mends. Taking up a cable removes just one between the two sites, for half of its price times its condition. An order is refused only if the game is over, it makes no sense, or the money, room, ice, people, beds or time are lacking, and then nothing changes. | The prices, and each site's limits. |
+| Orders are fair | An order costs what it's quoted at, and delivers what was ordered at the site that was named. All else that's built stays as it was, and so does the population. Salvage takes the most worn building, for at most half its price, and a refit bills just the wear that it mends. Taking up a cable removes just one between the two sites, for half of its price times its condition. An order is refused only if the game is over, it makes no sense, it would send a convoy back where it came from, or the money, room, ice, people, beds or time are lacking, and then nothing changes. | The prices, and each site's limits. |
 | The record | There's one record for each year that has ended, and no order or quarter changes an earlier one. Its bands count each colonist who's settled at that new year once, at their own latitude. A band is recorded as freezing just when someone's home there gets under 70% of its power that day, and as better than chilly just when everyone's gets at least 90%. | Whether a warm band is poor, steady or thriving. |
 | The goal | The game is won just when two orbits have passed with more than the 100 who landed. It ends sooner only if nobody is left. | That it can be won: a scripted player who follows the ice ends with over 1,000, and nobody frozen. |
 
