@@ -48,23 +48,27 @@ Those who leave one site for another in the same quarter are a convoy. The Colon
 
 ## The rules, and how they're checked
 
+Two sites are *joined* if a chain of cables runs between them. A *day* is the twelve times at which power is shared out.
+
 | Rule | Proved | Only tested |
 |-|-|-|
 | Panels need the sun | A site makes no power while the sun's height there is zero or less. A field makes some once the sun is a degree up. If every field that's joined to a settlement is dark all day, it gets no warmth and no income. | Where the sun is at each time of day, its height at a site, and just how much a lit field makes. |
-| Homes come before industry | Whenever power is shared out, no mine gets any while a home that's joined to it is short. Over a day, no working mine gets a greater share of its need than a joined home does. Nothing is short while a joined field has power to spare. A day's warmth and income follow from those shares, for just the people, buildings and ice that are there. | Which of several other sites a field serves first. |
-| Power keeps to the cables | Two sites are joined just when a chain of cables runs between them, and power passes between no others. A site with no cable lives on its own fields alone, and no cable leaves its homes colder than that. | Which cables the sparks are drawn on. |
+| Homes come before industry | Whenever power is shared out, no mine gets any while a home that's joined to it is short. Over a day, no working mine gets a greater share of its need than a joined home does. Nothing is short while a joined field has power to spare. A site's warmth and income follow from the power that it gets, and from its own people, buildings and ice. | Which of several other sites a field serves first. |
+| Power keeps to the cables | Power passes only between joined sites. A site with no cable lives on its own fields alone. With cables, its homes are never colder than its own fields would keep them. | Which cables the sparks are drawn on. |
 | Cables lose power | A site gets just what's left of all that's sent to it, after the losses of the best chain of cables. At least 9% is lost on the way to any other site, and a longer way never delivers a greater share. | The distances, the rate of loss, and how much wear adds to it. |
-| Equipment ages | Condition never rises with age, and passing time changes nothing that's built but its age. | How quickly it falls. |
-| The ice runs out | A new game's deposits are full, and no site ever has less than none or more than its deposit. Each quarter a site earns as the table above says, and loses just a tonne for each credit, so credits and tonnes add up to what they did. No ice goes from a site with no adults or no mines, no order changes any, and it never rises. A worked-out site's mines ask for no power, and a new one is refused. | Each site's richness, the years until its next stage, and that earlier saves open with full deposits. |
-| Colonists are counted individually | Everyone who ever lived is on the roll once, or is counted among the dead. A census counts each of the living once. Everyone has a bed, and one waits for each traveler. Anyone new is a newborn, in a home that had at least 90% of its power, where an adult who was due a child still lives. | That children are born, how many, and when each adult is due. |
-| Whoever moves leaves one settlement and arrives at exactly one other | A move takes just the number asked for from its site, bound for the different site that was named. Each quarter, every traveler is still on the way or has settled there, on time, and nobody is on the road when the game ends. Passing time changes nobody else's home. | Fares, journey times, and who is picked to go. |
-| A convoy can be diverted | A diversion costs just what it's quoted at, and changes nobody outside that convoy, nothing built and no ice. All of the convoy is then bound for the site that was named, which is never the one that it left, and is due at the later of the two times. It neither splits nor joins another. Each traveler's bed is freed at the old destination, and one is kept at the new. | The price and the warmth that are quoted, the list of convoys, where one is drawn, and that those in earlier saves can be diverted. |
+| Equipment ages | Condition never rises with age, and passing time changes nothing that's built but its age. | That condition falls at all, and how quickly. |
+| The ice runs out | A new game's deposits are full, and no site ever has less than none or more than its deposit. Each quarter a site earns as the table under "The ice" says, and loses just a tonne for each credit. No ice goes from a site with no adults or no mines, no order changes any, and it never rises. A worked-out site's mines ask for no power, and a new one is refused. | Each site's richness, the years until its next stage, and that earlier saves open with full deposits. |
+| Colonists are counted individually | Everyone who ever lived is listed once among the living, or is counted among the dead. A census counts each of the living once. Everyone has a bed, and one waits for each traveler. Anyone new is a newborn, in a home that had at least 90% of its power, where an adult who was due a child still lives. | That children are born, how many, and when each adult is due. |
+| Whoever moves leaves one settlement and arrives at exactly one other | A move takes just the number asked for from its site, bound for the different site that was named. Each quarter, every traveler is still on the way or has settled there, on time, and nobody is on the road when the game ends. Passing time changes nobody else's home. | Journey times, and who is picked to go. |
+| A convoy can be diverted | A diversion costs just its price, and changes nobody outside that convoy, nothing built and no ice. All of the convoy is then bound for the site that was named, which is never the one that it left, and arrives when it was already due or when a move from its old destination would, whichever is later. It neither splits nor joins another. Each traveler's bed is freed at the old destination, and one is kept at the new. | The warmth that's quoted, the list of convoys, where one is drawn, and that those in earlier saves can be diverted. |
 | The cold | Anyone under 76 whose own home gets at least 70% of its power lives through the quarter, however cold other homes are. No more are counted as frozen than had a home under 70%, or as dying old than were 76 or over. | That people do die below 70%, how quickly, and each person's lifespan. |
-| Orders are fair | An order costs what it's quoted at, and delivers what was ordered at the site that was named. All else that's built stays as it was, and so does the population. Salvage takes the most worn building, for at most half its price, and a refit bills just the wear that it mends. Taking up a cable removes just one between the two sites, for half of its price times its condition. An order is refused only if the game is over, it makes no sense, it would send a convoy back where it came from, or the money, room, ice, people, beds or time are lacking, and then nothing changes. | The prices, and each site's limits. |
+| Orders are fair | An order costs just its price, and delivers what was ordered at the site that was named. All else that's built stays as it was, and so does the population. Salvage takes the most worn building, a refit renews all that's worn in its area, and taking up a cable removes just that one. A refused order changes nothing. One is refused only if the game is over, there's nothing for it to do, it would send a convoy back where it came from, or the money, room, ice, people, beds or time are lacking. | That salvage pays at most half of a building's price, that a refit bills just the wear, and that a cable returns half of its price times its condition. Those sums are proved, but not that the order uses them. Also each site's limits. |
 | The record | There's one record for each year that has ended, and no order or quarter changes an earlier one. Its bands count each colonist who's settled at that new year once, at their own latitude. A band is recorded as freezing just when someone's home there gets under 70% of its power that day, and as better than chilly just when everyone's gets at least 90%. | Whether a warm band is poor, steady or thriving. |
-| The goal | The game is won just when two orbits have passed with more than the 100 who landed. It ends sooner only if nobody is left. | That it can be won: a scripted player who follows the ice ends with over 1,000, and nobody frozen. |
+| The goal | The game is won just when two orbits have passed with more than the 100 who landed. It's lost before then only if nobody is left. | That time and orders go on until it's won or lost, and stop then. That it can be won: a scripted player who follows the ice ends with over 1,000, and nobody frozen. |
 
-**Where the proofs stop.** The claims about orders, time and the record reach up to `History.carry_out` and `History.pass_quarter`, which are how the page plays a game. The compiler checks that the page starts over only through the action that asks the player first. That the page calls these as it should is only tested, and so are that question, the clock's stops, undo, saving, the forecast, the advice, the chronicle, the power budget and all that's drawn.
+**Where the proofs stop.** An order's price is whatever `Colony.price` says. That each price and fare is the right one, and that the page shows it, is only tested.
+
+The proofs cover giving an order and passing a quarter (`History.carry_out` and `History.pass_quarter`). That the page calls those as it should is only tested. So are the clock's stops, undo, saving, the forecast, the advice, the chronicle, the power budget and all that's drawn. The compiler checks that every button that starts a new colony goes through one action, and a test checks that this action asks the player first.
 
 **Checked at run time.** A claim covers the calls that return. Ranges and indexes that the compiler couldn't prove are guarded as the game runs, and generated games test that none fails. A save is checked as it's read, and is refused if it has people unaccounted for, too few beds, an overdue convoy, an impossible amount of ice or the wrong number of years. The page then says so and starts a new colony, and the old text is kept in the browser under `forty-years-of-daylight.unread`. What a save says of past years is taken on trust.
 
