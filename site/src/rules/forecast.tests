@@ -119,3 +119,47 @@ test "a diversion's quote is for the light on the day that the convoy arrives" {
   for _ in 0..quarters { colony.pass_quarter() }
   expect 0 < quote < 100 and quote == colony.survey().day().at(:katherine).warmth
 }
+
+fn Colony.warmth_in(edit self, site: Site, months: Int) -> Percent {
+  for _ in 0..months / 3 { @pass_quarter() }
+  @survey().day().at(site).warmth
+}
+
+// Gertrude has beds to spare, so its people grow in number.
+fn growing_for(years: Int) -> Colony {
+  var colony = Colony()
+  for _ in 0..2 { colony.carry_out(:build(:habitat, :gertrude)) }
+  for _ in 0..years * 4 { colony.pass_quarter() }
+  colony
+}
+
+test "a diversion's quote counts the children who are born while it's on the road" {
+  var colony = growing_for(17)
+  for site in [Site.valeria, :katherine] { colony.carry_out(:build(:habitat, site)) }
+  colony.carry_out(:lay_cable(:gertrude, :valeria))
+  colony.carry_out(:move(:gertrude, :katherine, 1))
+  journey = colony.roll.convoys()[0].journey
+  expect warmth_if_diverted(colony, journey, :valeria) == 0
+  colony.carry_out(:divert(journey, :valeria))
+  expect colony.warmth_in(:valeria, 15) == 0 and colony.roll.residents(:valeria) == 1
+}
+
+test "a move's quote counts the children who are born while it's on the road" {
+  var colony = growing_for(16)
+  colony.carry_out(:build(:habitat, :katherine))
+  colony.carry_out(:lay_cable(:gertrude, :katherine))
+  expect warmth_on_arrival(colony, :gertrude, :katherine, 5) == 70
+  colony.carry_out(:move(:gertrude, :katherine, 5))
+  expect colony.warmth_in(:katherine, 15) == 70 and colony.roll.residents(:katherine) == 5
+}
+
+test "a move's quote leaves out a convoy that will arrive after it" {
+  var colony = left_alone(15)
+  for kind in [Kind.habitat, :habitat, :solar_field] { colony.carry_out(:build(kind, :ursula)) }
+  colony.carry_out(:build(:habitat, :katherine))
+  colony.carry_out(:move(:gertrude, :katherine, 40))
+  colony.carry_out(:divert(colony.roll.convoys()[0].journey, :ursula))
+  expect warmth_on_arrival(colony, :gertrude, :ursula, 40) == 100
+  colony.carry_out(:move(:gertrude, :ursula, 40))
+  expect colony.warmth_in(:ursula, 3) == 100 and colony.roll.residents(:ursula) == 40
+}
