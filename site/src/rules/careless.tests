@@ -9,6 +9,7 @@ import ./forecast { census_after_arrivals, forecast, warmth_if_diverted, warmth_
 import ./history { History }
 import ./orders { Order }
 import ./sites { Site }
+import ./sky { Percent }
 import ./survey { Survey }
 
 // With so few sites, an order often follows on from an earlier one.
@@ -47,9 +48,26 @@ table Start   | percent: Int {
 
 fn give(edit history: History, order: Order) {
   if history.colony.refusal(order) is not none { return }
-  if order is :move(from, to, party) { _ = warmth_on_arrival(history.colony, from, to, party) }
-  if order is :divert(journey, to) { _ = warmth_if_diverted(history.colony, journey, to) }
+  before = copy history.colony
   history.carry_out(order)
+  if order is :move(from, to, party) {
+    expect warmth_on_arrival(before, from, to, party) == warmth_found(before, history)
+  }
+
+  if order is :divert(journey, to) {
+    expect warmth_if_diverted(before, journey, to) == warmth_found(before, history)
+  }
+}
+
+// Follows someone whom the last order sent or turned until they settle, and reads their new home.
+fn warmth_found(before: Colony, take history: History) -> Percent {
+  traveler = copy history.colony.roll.people.first_where(it => not before.roll.people.has(it))
+    else panic("the order moved nobody")
+  while history.colony.roll.people.any(it => it.id == traveler.id and it.place is :moving(_)) {
+    history.pass_quarter()
+  }
+
+  history.colony.survey().day().at(traveler.bed()).warmth
 }
 
 fn play(edit history: History, step: Step) {
@@ -170,4 +188,24 @@ test "in any game, the chronicle, the budget and the alarms are right, and the s
     expect_an_alarm_for_each_cold_site(colony, advice)
     expect_advice_for_each_scarce_site(colony, advice)
   }
+}
+
+// Few careless games send anyone to homes that are only partly warm, where each birth, death and
+// arrival on the grid changes the figure. These all do.
+test "a party arrives to the warmth that was quoted, on a grid that's short of power" (
+  quarters: Amount,
+  steps: Steps,
+) {
+  set_time_limit(120s)
+  var history = rich_landing()
+  play(edit history, :build(:habitat, :home))
+  for town in Town.all {
+    play(edit history, :build(:habitat, town))
+    play(edit history, :lay_cable(:home, town))
+  }
+
+  play(edit history, :salvage(:solar_field, :home))
+  play(edit history, :wait(quarters))
+  for town in Town.all { play(edit history, :move(:home, town, 10)) }
+  for step in steps { play(edit history, step) }
 }
