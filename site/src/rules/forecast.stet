@@ -1,9 +1,10 @@
-// What the coming years would be like, with today's people and nothing new built or refitted.
+// What the coming years would be like, with today's people and nothing new built or refitted, and
+// the warmth that's quoted for an arrival.
 import ./calendar { Quarter, game_years, quarters_a_year, whole_years }
 import ./colonist { Journey }
 import ./colony { Colony }
 import ./ice { Ice }
-import ./orders { Party, journey_quarters }
+import ./orders { Order, Party, journey_quarters }
 import ./roll { Warmths }
 import ./sites { Site }
 import ./sky { Percent }
@@ -56,22 +57,20 @@ pub fn census_after_arrivals(colony: Colony) -> Census {
 pub fn warmth_on_arrival(colony: Colony, from: Site, to: Site, party: Party) -> Percent {
   require colony.refusal(:move(from, to, party)) is none
 
-  warmth_with_party(colony, from, to, party, colony.now + journey_quarters(from, to))
+  warmth_after(colony, :move(from, to, party), to, colony.now + journey_quarters(from, to))
 }
 
 // How warm the homes at `to` would be when a convoy that's diverted now got there.
 pub fn warmth_if_diverted(colony: Colony, journey: Journey, to: Site) -> Percent {
   require colony.refusal(:divert(journey, to)) is none
 
-  party = colony.roll.travelers(journey)
-  warmth_with_party(colony, journey.to, to, party, colony.arrival_if_diverted(journey, to))
+  warmth_after(colony, :divert(journey, to), to, colony.arrival_if_diverted(journey, to))
 }
 
-// The party gives up its beds at `from` for beds at `to`.
-fn warmth_with_party(colony: Colony, from: Site, to: Site, party: Size, when: Quarter) -> Percent {
-  // Homes come before mines, so it doesn't matter how many of the party are adults.
-  var census = census_after_arrivals(colony)
-  census[Int(from)].residents -= party
-  census[Int(to)].residents += party
-  Survey(colony.works, census, colony.ice, when).day().at(to).warmth
+// A quote is a promise, so unlike the forecast it plays the game forward, with every birth, death
+// and arrival. There are no dice, and no journey takes over seven quarters.
+fn warmth_after(take colony: Colony, order: Order, site: Site, when: Quarter) -> Percent {
+  colony.carry_out(order) catch _ { panic("only an order that would be carried out is quoted") }
+  for _ in colony.now..when { colony.pass_quarter() }
+  colony.survey().day().at(site).warmth
 }

@@ -1,6 +1,8 @@
 import json
 import test_tabs { BrowserTab, css }
-import ../playing { open_game, rich_landing, selected_site, skip_years, text_of }
+import ../playing {
+  left_alone, open_game, rich_landing, save_key, selected_site, skip_years, text_of,
+}
 import ../rules/history { History }
 
 with test_tabs
@@ -55,6 +57,21 @@ test "those who move leave at once, and arrive when the quote says" {
 
   expect text_of(tab, "#residents h3") == "12 adults (12 without work), 0 children"
   expect tab.count(css(".crowd .chilled")) == 12
+}
+
+test "the form quotes the warmth that the site's panel shows when the party has arrived" {
+  var history = left_alone(16, orders: [:build(:habitat, :gertrude), :build(:habitat, :gertrude)])
+  history.carry_out(:build(:habitat, :katherine))
+  history.carry_out(:lay_cable(:gertrude, :katherine))
+  tab = open_game(from: history)
+  for target in ["Move people…", "Katherine"] { tab.click(target) }
+  tab.type("How many", "5")
+  expect tab.is_visible("Homes there would get 70% of their power.")
+  history.carry_out(:move(:gertrude, :katherine, 5))
+  for _ in 0..5 { history.pass_quarter() }
+  tab.store(:local, save_key, json.encode(history))
+  for target in ["Cancel", "Katherine"] { tab.click(target) }
+  expect text_of(tab, ".habitat small") == "5/40 beds · 70% power"
 }
 
 test "a move needs a sensible number, the people, the beds and the money" {
