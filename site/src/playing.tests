@@ -32,6 +32,10 @@ pub fn saved_game(tab: BrowserTab) -> History? {
 
 pub fn text_of(tab: BrowserTab, selector: Str) -> Text { tab.texts(css(selector)).join(" | ") }
 
+pub fn last_toast(tab: BrowserTab) -> Text {
+  (tab.texts(css(".toast")).last() else "").replace(" ×", "")
+}
+
 pub fn selected_site(tab: BrowserTab) -> Text { tab.name_of(css(".map [aria-pressed=true]")) }
 
 pub fn skip_years(tab: BrowserTab, years: Int) {

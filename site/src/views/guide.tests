@@ -1,6 +1,7 @@
 import test_tabs { BrowserTab, becomes_true, css, wait }
 import ../playing {
-  landing_with, left_alone, open_game, saved_game, selected_site, text_of, with_ice,
+  landing_with, last_toast, left_alone, open_game, saved_game, selected_site, skip_years, text_of,
+  with_ice,
 }
 
 with test_tabs
@@ -123,4 +124,39 @@ test "a stop for ice doesn't swallow a warning of cold" {
   expect run_until_stopped(tab) == 69
   expect text_of(tab, ".toast").contains("Paused. Gertrude is thin")
   expect text_of(tab, ".toast").contains("Paused. Homes at Gertrude go cold by year 27.")
+}
+
+fn salvage_two_fields() -> BrowserTab {
+  tab = open_game(from: left_alone(5))
+  for _ in 0..2 { tab.click("Salvage solar field") }
+  tab
+}
+
+test "the clock stops at once for cold that was caused while it was paused, and then runs on" {
+  tab = salvage_two_fields()
+  expect run_until_stopped(tab) == 4 * 5
+  expect last_toast(tab) == "Paused. Homes at Gertrude get 57% of their power."
+  expect text_of(tab, "#population") == "117" and tab.is_enabled("Undo")
+  tab.click("Fast")
+  wait(1250ms)
+  expect text_of(tab, "#year") == "7 of 168"
+}
+
+test "cold that has been undone doesn't stop the clock" {
+  set_time_limit(120s)
+  tab = salvage_two_fields()
+  for _ in 0..2 { tab.click("Undo") }
+  expect run_until_stopped(tab) == 4 * 18
+  expect last_toast(tab) == "Paused. Homes at Gertrude go cold by year 28."
+}
+
+test "the clock stops at once for a warning that skipped years brought, even after a reload" {
+  set_time_limit(120s)
+  tab = open_game(from: left_alone(17))
+  skip_years(tab, 3)
+  if each(false, true) { tab.reload() }
+  expect run_until_stopped(tab) == 4 * 20
+  expect last_toast(tab) == "Paused. Homes at Gertrude go cold by year 28."
+  expect run_until_stopped(tab) / 4 == 29
+  expect last_toast(tab) == "Paused. Homes at Gertrude get 67% of their power."
 }
