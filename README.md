@@ -18,8 +18,16 @@ It's a web page that draws on a 2D canvas, written in Stet. Stet's pages are exp
 - Drag the globe, and pick a site on it or on the flat map. Buy solar fields, ice mines and habitats there, lay cable to another site or take it up, move people, or divert them on the road.
 - Mines earn credits, if adults live there to work them, until the ice runs out. Children are born where homes are warm and beds are free.
 - The chart shows the light on each latitude through both orbits. Your bands of prosperity are drawn over it, thicker where more people live. Under it is a forecast. Point at a year to see its light on the globe.
-- The clock stops by itself when the cold is ten years off at any settlement, and again when it turns deadly there, whether time or an order brought it. The last 50 orders can be undone until time moves on.
+- The clock stops by itself when the cold is ten years off at any settlement, and again when it turns deadly there, whatever brought it. The last 50 orders can be undone until time moves on, or the page is reloaded.
 - The colony is saved in the browser at each order, pause and new year. Press `?` for the help and the keys.
+
+## The clock and the cold
+
+- Before any quarter passes, the running clock stops for a warning of cold, or deadly cold, that it hasn't yet stopped for. So it stops as soon as it's started if an order, "+1 year" or a pause brought one, and Undo still works.
+- One stop covers all that stand then, and names the most urgent of those that are new. The next start runs on.
+- Cold that has been mended or undone stops nothing. If it comes back, even by Undo, it's new again. Deadly cold that eases to a warning isn't new.
+- Stops aren't saved. After a reload, or a change in another tab, the clock stops once more for any cold that stands.
+- "+1 year" always passes the whole year, and doesn't count as a stop.
 
 ## The ice
 

@@ -32,8 +32,9 @@ pub fn saved_game(tab: BrowserTab) -> History? {
 
 pub fn text_of(tab: BrowserTab, selector: Str) -> Text { tab.texts(css(selector)).join(" | ") }
 
+// The newest is at the top.
 pub fn last_toast(tab: BrowserTab) -> Text {
-  (tab.texts(css(".toast")).last() else "").replace(" ×", "")
+  (tab.texts(css(".toast")).first() else "").replace(" ×", "")
 }
 
 pub fn selected_site(tab: BrowserTab) -> Text { tab.name_of(css(".map [aria-pressed=true]")) }

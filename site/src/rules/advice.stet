@@ -29,6 +29,21 @@ pub fn new_alarm(advice: [Advice], told: [Advice]) -> Advice? {
   )
 }
 
+// What the player has been `told`, made no more urgent than today's advice about the same site.
+pub fn still_true(told: [Advice], advice: [Advice]) -> List<Advice> {
+  told.map(known => {
+    urgency = advice.first_where(it => it.site == known.site)?.urgency else :hint
+    if Int(urgency) < Int(known.urgency) { Advice { ..known, urgency } } else { known }
+  })
+}
+
+// Whatever was told before, deadly cold raises an alarm if its site has been safe in between.
+pub proof fn returning_cold_is_news(told: [Advice], between: [Advice], now: [Advice], site: Site) {
+  require every it in between { it.site != site or it.urgency != :danger }
+  require any it in now { it.site == site and it.urgency == :danger }
+  claim new_alarm(now, still_true(told, between)) is not none
+}
+
 // Each site that's cold, or soon will be, is named once. If there's none, the next to go cold is.
 fn cold(colony: Colony, day: Day, outlooks: [Outlook]) -> List<Advice> {
   var advice = cold_sites(day.warmths()).map(site => cold_now(colony, site, day.at(site).warmth))

@@ -63,6 +63,12 @@ test "an alarm is new if its own site has got worse" {
   expect new_alarm([about(:ursula, :warning), about(:iras, :hint)], told) is none
 }
 
+test "what was told of a site eases with its cold, and never grows" {
+  told = [about(:ursula, :danger), about(:gertrude, :warning), about(:viola, :danger)]
+  expect still_true(told, [about(:gertrude, :danger), about(:ursula, :warning)])
+    == [about(:ursula, :warning), about(:gertrude, :warning), about(:viola, :hint)]
+}
+
 // Gertrude's five habitats are full, and Ursula has one, with this many people.
 fn advice_on_beds(at_ursula: Size) -> (Site, Text)? {
   var roll = Roll(:gertrude)

@@ -2,7 +2,7 @@
 import storage
 import extra/undo
 import widgets/toasts
-import ../rules/advice { Advice, advise, new_alarm }
+import ../rules/advice { Advice, advise, new_alarm, still_true }
 import ../rules/calendar { in_years, quarters_a_year, whole_years }
 import ../rules/forecast { forecast }
 import ../rules/history { History, ice_news }
@@ -25,6 +25,9 @@ pub var outlooks = forecast(@history.colony)
 
 // How far the clock has gone toward the next quarter, from 0 to 1.
 var progress = 0.0
+
+// The advice at the clock's last stop for the cold, as far as it has been true ever since.
+var told = List<Advice>()
 
 // Orders can be taken back until time moves on.
 var undo_steps = undo.History<History>.new(max_steps: 50)
@@ -63,6 +66,7 @@ fn load(take loaded: History) {
   @outlooks = forecast(@colony)
   @speed = :paused
   @progress = 0.0
+  @told.clear()
   @undo_steps.clear()
 }
 
@@ -70,7 +74,11 @@ fn load(take loaded: History) {
 fn checkpoint() {
   @outlooks = forecast(@colony)
   @saved.set(@history)
+  forget_ended_cold()
 }
+
+// This follows each change to the colony or its forecast, so cold that comes back is news again.
+fn forget_ended_cold() { @told = still_true(@told, @advice) }
 
 pub fn set_speed(chosen: Speed) {
   if @colony.is_over() or chosen == @speed { return }
@@ -89,6 +97,7 @@ fn pass_quarter() {
   @undo_steps.clear()
   if @colony.is_over() { (@speed, @progress) = (:paused, 0.0) }
   if @colony.is_over() or @colony.now % quarters_a_year == 0 { checkpoint() }
+  forget_ended_cold()
 }
 
 fn stop_clock(reason: Str) {
@@ -98,17 +107,16 @@ fn stop_clock(reason: Str) {
   set_speed(:paused)
 }
 
-// Stops the clock if the advice about any site has become more urgent than what was last `told`,
-// whether time or the player made it so.
-fn heed_advice(edit told: List<Advice>) {
-  if new_alarm(@advice, told) is some(alarm) { stop_clock(alarm.headline) }
-  told = @advice
+// Stops the clock for any cold that it hasn't yet stopped for. One stop covers all that stands.
+fn heed_advice() {
+  alarm = new_alarm(@advice, @told) else return
+  stop_clock(alarm.headline)
+  @told = @advice
 }
 
 task run_clock {
   run while @speed != :paused
 
-  var told = copy @advice
   var last_frame = await Window.next_frame()
   loop {
     now = await Window.next_frame()
@@ -116,7 +124,7 @@ task run_clock {
     // A hidden tab gets no frames, and no years should pass behind the player's back.
     @progress += min(now - last_frame, 250.0) / 1000.0 * @speed.quarters_a_second
     last_frame = now
-    heed_advice(edit told)
+    heed_advice()
     while @progress >= 1.0 {
       @progress -= 1.0
       ice_before = copy @colony.ice
@@ -124,7 +132,7 @@ task run_clock {
       for news in ice_news(ice_before, @colony.ice) { stop_clock(news) }
 
       // This comes last, since a stop renews the forecast, which may bring a new warning of cold.
-      heed_advice(edit told)
+      heed_advice()
     }
   }
 }

@@ -35,6 +35,7 @@ test "the clock stops once when the cold is ten years off" {
 test "the clock stops again in the quarter that the cold turns deadly" {
   var history = left_alone(27)
   tab = open_game(from: history)
+  expect run_until_stopped(tab) == history.colony.now
   tab.click("Fast")
   wait(3s)
   while history.colony.survey().day().least_warmth() >= 70 { history.pass_quarter() }
@@ -48,6 +49,8 @@ test "the clock stops for a town's cold, even if an outpost is already freezing"
   history.carry_out(:move(:gertrude, :ursula, 10))
   history.pass_quarter()
   tab = open_game(from: history)
+  expect run_until_stopped(tab) == history.colony.now
+  expect last_toast(tab) == "Paused. Homes at Ursula get 0% of their power."
   tab.click("Fast")
   wait(2s)
   while history.colony.survey().day().at(:gertrude).warmth >= 70 { history.pass_quarter() }
@@ -110,6 +113,9 @@ test "the clock stops for the cold in the same quarters, with or without ice" {
   var history = landing_with(each(160_000, 1000))
   for _ in 0..4 * years { history.pass_quarter() }
   tab = open_game(from: history)
+
+  // The later save opens with a warning.
+  if years == 29 { expect run_until_stopped(tab) == 4 * years }
   expect run_until_stopped(tab) == stop
   expect tab.has_text(css(".toast"), "Paused. Homes at Gertrude")
 }
@@ -159,4 +165,28 @@ test "the clock stops at once for a warning that skipped years brought, even aft
   expect last_toast(tab) == "Paused. Homes at Gertrude go cold by year 28."
   expect run_until_stopped(tab) / 4 == 29
   expect last_toast(tab) == "Paused. Homes at Gertrude get 67% of their power."
+}
+
+test "the clock stops at once for a warning that a pause brought" {
+  var history = left_alone(12)
+  history.carry_out(:build(:habitat, :gertrude))
+  for _ in 0..5 * 4 { history.pass_quarter() }
+  tab = open_game(from: history)
+  tab.click("Play")
+  wait(750ms)
+  expect tab.count(css(".is-warning")) == 0
+  tab.click("Pause")
+  expect tab.count(css(".is-warning")) == 1 and run_until_stopped(tab) == 69
+  expect last_toast(tab) == "Paused. Homes at Gertrude go cold by year 27."
+}
+
+test "the clock stops again for deadly cold that was mended and has come back" {
+  set_time_limit(120s)
+  tab = salvage_two_fields()
+  expect run_until_stopped(tab) == 4 * 5
+  for target in each("Undo, Salvage solar field", "Build solar field, Undo").split_text(", ") {
+    tab.click(target)
+  }
+
+  expect run_until_stopped(tab) == 4 * 5
 }
