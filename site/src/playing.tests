@@ -16,10 +16,17 @@ pub fn left_alone(years: Int, orders: [Order] = []) -> History {
   history
 }
 
-// Shading the moon is slow, so the tests run at few frames a second.
-pub fn open_game(from: History? = none) -> BrowserTab {
+pub fn open_game(from: History? = none) -> BrowserTab { open_in(open_blank_tab(), 1280, from) }
+
+pub fn open_with_touch(width: Int, from: History? = none) -> BrowserTab {
   tab = open_blank_tab()
-  tab.resize(1280, 800)
+  tab.add_touch_screen()
+  open_in(tab, width, from)
+}
+
+// Shading the moon is slow, so the tests run at few frames a second.
+fn open_in(tab: BrowserTab, width: Int, from: History?) -> BrowserTab {
+  tab.resize(width, 800)
   tab.set_frame_rate(4)
   if from is some(history) { tab.store(:local, save_key, json.encode(history)) }
   tab.visit("/")

@@ -1,0 +1,35 @@
+// The page on a narrow touch screen.
+import test_tabs { BrowserTab, css, wait }
+import ./playing { left_alone, open_with_touch, text_of }
+
+with test_tabs
+
+// Scrolls the page until the top of the target is this far down the screen, or as near as it goes.
+fn scroll_to(tab: BrowserTab, target: Str, y: F64) {
+  tab.scroll_by(css(".map"), 0.0, tab.bounding_box(target).y - y)
+  wait(1s)
+}
+
+// This is a point on the screen, whatever has come to be there.
+fn tap_at(tab: BrowserTab, x: F64, y: F64) {
+  tab.finger_down(css("html"), x, y - tab.bounding_box(css("html")).y)
+  tab.finger_up()
+  wait(1s)
+}
+
+test "tapping the same spot again buys the same thing" {
+  set_time_limit(120s)
+  (button, taps, bought) = each(
+    ("Build solar field", 3, "¢29,769 | 6 solar fields | 3 ice mines | 3 habitats"),
+    ("Build ice mine", 4, "¢26,169 | 3 solar fields | 7 ice mines | 3 habitats"),
+  )
+  tab = open_with_touch(390, from: left_alone(20))
+  scroll_to(tab, "Build ice mine", 750.0)
+  expect tab.bounding_box(css(".advice:last-child")).y > 0.0
+  box = tab.bounding_box(button)
+  for _ in 0..taps {
+    tap_at(tab, box.x + box.width / 2.0, box.y + box.height / 2.0)
+  }
+
+  expect text_of(tab, "#credits, .site li b") == bought
+}
