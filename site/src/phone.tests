@@ -1,6 +1,9 @@
 // The page on a narrow touch screen.
+import json
 import test_tabs { BrowserTab, css, wait }
-import ./playing { left_alone, open_with_touch, text_of }
+import ./playing { left_alone, open_with_touch, save_key, text_of }
+import ./rules/history { History }
+import ./rules/sites { Site }
 
 with test_tabs
 
@@ -32,4 +35,34 @@ test "tapping the same spot again buys the same thing" {
   }
 
   expect text_of(tab, "#credits, .site li b") == bought
+}
+
+fn with_cold_outposts() -> History {
+  var history = left_alone(25)
+  for site in [Site.ursula, :imogen, :marina, :lucetta] {
+    history.carry_out(:build(:habitat, site))
+    history.carry_out(:move(:gertrude, site, 2))
+  }
+
+  history
+}
+
+// Nothing is built at Viola in any of these games, so its panel is the same size in each.
+test "no change in the advice moves any of the panel's buttons, however far the page is scrolled" {
+  set_time_limit(120s)
+  games = [left_alone(20), with_cold_outposts(), left_alone(1), History(), left_alone(60)]
+  saves = games.map(game => json.encode(game))
+  tab = open_with_touch(each(320, 390, 768, 1280), from: games[4])
+  tab.click("Viola")
+  for top in [2000.0, 200.0, 0.0, -40.0, -100.0, -160.0, -300.0, -2000.0] {
+    scroll_to(tab, css(".notes"), top)
+    buttons = tab.bounding_boxes(css("[role=tab], [role=tabpanel] button"))
+    for save in saves {
+      advice = text_of(tab, ".advice")
+      tab.store(:local, save_key, save)
+      wait(250ms)
+      expect text_of(tab, ".advice") != advice
+      expect tab.bounding_boxes(css("[role=tab], [role=tabpanel] button")) == buttons
+    }
+  }
 }
