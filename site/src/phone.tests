@@ -1,7 +1,7 @@
 // The page on a narrow touch screen.
 import json
 import test_tabs { BrowserTab, css, wait }
-import ./playing { left_alone, open_with_touch, save_key, text_of }
+import ./playing { left_alone, open_with_touch, save_key, selected_site, text_of }
 import ./rules/history { History }
 import ./rules/sites { Site }
 
@@ -50,9 +50,22 @@ fn with_cold_outposts() -> History {
 // Nothing is built at Viola in any of these games, so its panel is the same size in each.
 test "no change in the advice moves any of the panel's buttons, however far the page is scrolled" {
   set_time_limit(120s)
-  games = [left_alone(20), with_cold_outposts(), left_alone(1), History(), left_alone(60)]
+  all_at_work = left_alone(1, orders: [:build(:ice_mine, :gertrude), :build(:ice_mine, :gertrude)])
+  var with_a_field = left_alone(20)
+  with_a_field.carry_out(:build(:solar_field, :gertrude))
+
+  // The field comes first after each scroll. It clears one piece of advice, and the browser may try
+  // to follow the next as it moves up.
+  games = [
+    with_a_field,
+    with_cold_outposts(),
+    all_at_work,
+    History(),
+    left_alone(60),
+    left_alone(20),
+  ]
   saves = games.map(game => json.encode(game))
-  tab = open_with_touch(each(320, 390, 768, 1280), from: games[4])
+  tab = open_with_touch(each(320, 390, 768, 1280), from: left_alone(20))
   tab.click("Viola")
   for top in [2000.0, 200.0, 0.0, -40.0, -100.0, -160.0, -300.0, -2000.0] {
     scroll_to(tab, css(".notes"), top)
@@ -65,4 +78,16 @@ test "no change in the advice moves any of the panel's buttons, however far the 
       expect tab.bounding_boxes(css("[role=tab], [role=tabpanel] button")) == buttons
     }
   }
+}
+
+test "advice that doesn't fit its box can be scrolled to, and tapped" {
+  tab = open_with_touch(320, from: with_cold_outposts())
+  (notes, last) = (css(".notes"), css(".advice:last-child"))
+  expect not tab.bounding_box(last).overlaps(tab.bounding_box(notes))
+  tab.click("Viola")
+  tab.scroll_by(notes, 0.0, 2000.0)
+  wait(1s)
+  expect tab.bounding_box(last).overlaps(tab.bounding_box(notes))
+  tab.tap(last)
+  expect selected_site(tab) == "Gertrude"
 }

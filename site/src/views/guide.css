@@ -33,4 +33,8 @@ aside {
 
 @media (width < 1000px) {
   aside { padding: 0.5rem 1rem }
+
+  /* The panel is under the advice here, and its buttons have to stay under the player's finger. So
+     the advice scrolls in a box of one height, and the page doesn't scroll to follow a piece of it. */
+  .notes { align-content: start; height: 16rem; overflow-anchor: none }
 }
