@@ -258,3 +258,22 @@ test "a convoy goes on from where it was each time that it's diverted" {
     colony.pass(1)
   }
 }
+
+// The adults and the children who are on the road after these moves, in year 10.
+fn travelers_after(parties: [Party]) -> (Int, Int) {
+  var colony = Colony()
+  colony.pass(10 * 4)
+  colony.carry_out(:build(:habitat, :ursula))
+  for party in parties { colony.carry_out(:move(:gertrude, :ursula, party)) }
+  travelers = colony.roll.people.filter(person => person.place is :moving(_))
+  adults = travelers.count(person => person.age(colony.now) >= 18)
+  (adults, travelers.size - adults)
+}
+
+test "a party from 100 adults and 20 children has its share of each" {
+  expect travelers_after([1]) == (1, 0)
+  expect travelers_after(List.filled(10, Party(1))) == (10, 0)
+  expect travelers_after([3]) == (3, 0)
+  expect travelers_after([10]) == (8, 2)
+  expect travelers_after([20]) == (17, 3)
+}
