@@ -7,7 +7,7 @@ import ./ice { Ice }
 import ./orders { Order, Party, Refusal, fare, journey_quarters }
 import ./roll {
   Roll, accounts_for_everyone, counts_deaths_fairly, founders, loses_no_traveler, moves_its_beds,
-  spares_the_young_and_warm, turns_together,
+  sends_an_adult, spares_the_young_and_warm, takes_its_share_of_adults, turns_together,
 }
 import ./sites { Site }
 import ./survey { Day, Reading, Survey, take_census }
@@ -193,6 +193,8 @@ spec fn is_departure(
   now: Quarter,
 ) -> Bool {
   after.residents(from) == before.residents(from) - party
+    and takes_its_share_of_adults(before.people, after.people, from, party, now)
+    and sends_an_adult(before.people, after.people, from, now)
     and (after.died_old, after.froze) == (before.died_old, before.froze)
     and after.people.size == before.people.size
     and every i, person in before.people {

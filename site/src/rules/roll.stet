@@ -46,11 +46,45 @@ fn beds_at(people: [Colonist], site: Site) -> Size { people.count(person => pers
 
 pub fn Roll.beds_taken(self, site: Site) -> Size { beds_at(@people, site) }
 
+spec fn adults_at(people: [Colonist], site: Site, now: Quarter) -> Int {
+  people.count(person => person.lives_at(site) and now - person.born >= 18 * 4)
+}
+
+// The adults who have gone are within half a person of their share of the party, with a half
+// rounded up, or else one has gone where that would be none.
+pub spec fn takes_its_share_of_adults(
+  before: [Colonist],
+  after: [Colonist],
+  site: Site,
+  party: Size,
+  now: Quarter,
+) -> Bool {
+  (residents, adults) = (living_at(before, site), adults_at(before, site, now))
+  gone = adults - adults_at(after, site, now)
+  if 0 < 2 * party * adults < residents {
+    gone == 1
+  } else {
+    (2 * gone - 1) * residents <= 2 * party * adults < (2 * gone + 1) * residents
+  }
+}
+
+// Children never set out alone from a site where an adult lives.
+pub spec fn sends_an_adult(
+  before: [Colonist],
+  after: [Colonist],
+  site: Site,
+  now: Quarter,
+) -> Bool {
+  adults_at(before, site, now) == 0 or adults_at(after, site, now) < adults_at(before, site, now)
+}
+
 // Starts `count` people on a journey. They're picked at even steps along the roll, so that the
 // young and the old both go and stay.
 pub fn Roll.send(edit self, count: Size, journey: Journey) {
-  proved require count <= @residents(journey.from)
+  proved require 1 <= count <= @residents(journey.from)
   claim @residents(journey.from) == old @residents(journey.from) - count
+  claim takes_its_share_of_adults(old @people, @people, journey.from, count, journey.left)
+  claim sends_an_adult(old @people, @people, journey.from, journey.left)
   claim identical(self, Roll { ..old self, people: @people }) and @people.size == old @people.size
   claim every i, person in old @people {
     @people[i] == person
