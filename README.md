@@ -47,6 +47,7 @@ Each site starts with 1,600 tonnes for each percent of its richness, from 88,000
 
 ## Moving people
 
+- **Who goes.** A party has adults in the same proportion as the site's residents, to the nearest person, with a half rounded up. It has at least one adult if any lives there, and the rest are children. Each kind is picked at even steps along the roll. Convoys in earlier saves keep their people.
 - **The warmth that's quoted,** for a move or a diversion, is what the site's panel will show when the party has just arrived, if you give no more orders. It counts each birth, death and other arrival until then. The forecast doesn't, so the two can differ.
 
 ## Diverting a convoy
@@ -72,7 +73,7 @@ Two sites are *joined* if a chain of cables runs between them. A *day* is the tw
 | Equipment ages | Condition never rises with age, and passing time changes nothing that's built but its age. | That condition falls at all, and how quickly. |
 | The ice runs out | A new game's deposits are full, and no site ever has less than none or more than its deposit. Each quarter a site earns as the table under "The ice" says, and loses just a tonne for each credit. No ice goes from a site with no adults or no mines, no order changes any, and it never rises. A worked-out site's mines ask for no power, and a new one is refused. | Each site's richness, the years until its next stage, and that earlier saves open with full deposits. |
 | Colonists are counted individually | Everyone who ever lived is listed once among the living, or is counted among the dead. A census counts each of the living once. Everyone has a bed, and one waits for each traveler. Anyone new is a newborn, in a home that had at least 90% of its power, where an adult who was due a child still lives. | That children are born, how many, and when each adult is due. |
-| Whoever moves leaves one settlement and arrives at exactly one other | A move takes just the number asked for from its site, bound for the different site that was named. Each quarter, every traveler is still on the way or has settled there, on time, and nobody is on the road when the game ends. Passing time changes nobody else's home. | Journey times, who is picked to go, and that a party arrives to the warmth that was quoted. |
+| Whoever moves leaves one settlement and arrives at exactly one other | A move takes just the number asked for from its site, bound for the different site that was named. It takes its share of adults, and at least one if any lives there. Each quarter, every traveler is still on the way or has settled there, on time, and nobody is on the road when the game ends. Passing time changes nobody else's home. | Journey times, which adults and children are picked, and that a party arrives to the warmth that was quoted. |
 | A convoy can be diverted | A diversion costs just its price, and changes nobody outside that convoy, nothing built and no ice. All of the convoy is then bound for the site that was named, which is never the one that it left, and arrives when it was already due or when a move from its old destination would, whichever is later. It neither splits nor joins another. Each traveler's bed is freed at the old destination, and one is kept at the new. | The warmth that's quoted, the list of convoys, where one is drawn, and that those in earlier saves can be diverted. |
 | The cold | Anyone under 76 whose own home gets at least 70% of its power lives through the quarter, however cold other homes are. No more are counted as frozen than had a home under 70%, or as dying old than were 76 or over. | That people do die below 70%, how quickly, and each person's lifespan. |
 | Orders are fair | An order costs just its price, and delivers what was ordered at the site that was named. All else that's built stays as it was, and so does the population. Salvage takes the most worn building, a refit renews all that's worn in its area, and taking up a cable removes just that one. A refused order changes nothing. One is refused only if the game is over, there's nothing for it to do, it would send a convoy back where it came from, or the money, room, ice, people, beds or time are lacking. | That salvage pays at most half of a building's price, that a refit bills just the wear, and that a cable returns half of its price times its condition. Those sums are proved, but not that the order uses them. Also each site's limits. |
@@ -98,7 +99,7 @@ The proofs cover giving an order and passing a quarter (`History.carry_out` and 
 - Nothing stores power. It's shared out at twelve times of day, nearest first, and a home's *warmth* is the part of its need that it gets over the day. The globe turns far more slowly than the moon would, so that it can be watched.
 - Cable loses 3% of what's sent every 100 km, and more when worn, but always delivers a tenth. Condition stops falling at 30%.
 - A site has room for 10 fields, 8 mines and 5 habitats. Ice is richest at the poles. Salvage returns half of a building's remaining value.
-- A fare is about three to five years of the best miner's earnings. Convoys carry their own heat, and nobody dies on the road. A party is drawn evenly from young and old.
+- A fare is about three to five years of the best miner's earnings. Convoys carry their own heat, and nobody dies on the road.
 - A band's prosperity goes by its coldest homes, and by the average income of its people. Travelers are in no band.
 - There are no dice, so the same orders always give the same history.
 

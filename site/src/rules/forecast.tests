@@ -103,12 +103,11 @@ test "a diversion's quote counts the power that the convoy won't use at its old 
   colony.carry_out(:salvage(:solar_field, :gertrude))
   colony.carry_out(:move(:gertrude, :ursula, 40))
 
-  // Those who stay and one newborn use 183 of 260 kW. The cable passes 65 of the rest, and the
-  // convoy needs 80.
+  // Those who stay use 180 of 260 kW. The cable passes 67 of the rest, and the convoy needs 80.
   journey = colony.roll.convoys()[0].journey
-  expect warmth_if_diverted(colony, journey, :imogen) == 81
+  expect warmth_if_diverted(colony, journey, :imogen) == 83
   colony.carry_out(:divert(journey, :imogen))
-  expect colony.warmth_in(:imogen, 6) == 81 and colony.roll.residents(:gertrude) == 81
+  expect colony.warmth_in(:imogen, 6) == 83 and colony.roll.residents(:gertrude) == 80
 }
 
 test "a diversion's quote is for the light on the day that the convoy arrives" {

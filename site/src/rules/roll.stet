@@ -50,8 +50,6 @@ spec fn adults_at(people: [Colonist], site: Site, now: Quarter) -> Int {
   people.count(person => person.lives_at(site) and now - person.born >= 18 * 4)
 }
 
-// The adults who have gone are within half a person of their share of the party, with a half
-// rounded up, or else one has gone where that would be none.
 pub spec fn takes_its_share_of_adults(
   before: [Colonist],
   after: [Colonist],
@@ -59,8 +57,13 @@ pub spec fn takes_its_share_of_adults(
   party: Size,
   now: Quarter,
 ) -> Bool {
-  (residents, adults) = (living_at(before, site), adults_at(before, site, now))
-  gone = adults - adults_at(after, site, now)
+  adults = adults_at(before, site, now)
+  is_share(adults - adults_at(after, site, now), party, adults, living_at(before, site))
+}
+
+// Those who have gone are within half a person of the adults' share of the party, with a half
+// rounded up, or else one has gone where that would be none.
+spec fn is_share(gone: Int, party: Int, adults: Int, residents: Int) -> Bool {
   if 0 < 2 * party * adults < residents {
     gone == 1
   } else {
@@ -78,33 +81,89 @@ pub spec fn sends_an_adult(
   adults_at(before, site, now) == 0 or adults_at(after, site, now) < adults_at(before, site, now)
 }
 
-// Starts `count` people on a journey. They're picked at even steps along the roll, so that the
-// young and the old both go and stay.
+// Whoever has changed lived where the journey starts, and is now on it.
+spec fn only_sets_out(before: [Colonist], after: [Colonist], journey: Journey) -> Bool {
+  after.size == before.size and every i, person in before {
+    after[i] == person
+      or (person.lives_at(journey.from)
+        and after[i] == Colonist { ..person, place: :moving(journey) })
+  }
+}
+
+// Starts `count` people on a journey, with adults and children in the site's own proportion.
 pub fn Roll.send(edit self, count: Size, journey: Journey) {
   proved require 1 <= count <= @residents(journey.from)
   claim @residents(journey.from) == old @residents(journey.from) - count
   claim takes_its_share_of_adults(old @people, @people, journey.from, count, journey.left)
   claim sends_an_adult(old @people, @people, journey.from, journey.left)
-  claim identical(self, Roll { ..old self, people: @people }) and @people.size == old @people.size
-  claim every i, person in old @people {
-    @people[i] == person
-      or (person.lives_at(journey.from)
-        and @people[i] == Colonist { ..person, place: :moving(journey) })
-  }
-
+  claim identical(self, Roll { ..old self, people: @people })
+  claim only_sets_out(old @people, @people, journey)
   claim every site: Site {
     @beds_taken(site) <= old @beds_taken(site) + (if site == journey.to { count } else { 0 })
   }
 
-  residents = @residents(journey.from)
+  proof groups_add_up(@people, journey)
+  adults = adults_in_party(count, candidates(@people, journey, :adults), @residents(journey.from))
+  @send_evenly(adults, journey, :adults)
+  @send_evenly(count - adults, journey, :children)
+  proof groups_add_up(@people, journey)
+}
+
+// This is to the nearest person, with a half rounded up, and is at least one if there are any.
+fn adults_in_party(party: Size, adults: Size, residents: Size) -> Size {
+  proved require 1 <= party <= residents and adults <= residents
+  claim is_share(result, party, adults, residents)
+  claim result <= min(party, adults) and party - result <= residents - adults
+
+  max((2 * party * adults + residents) / (2 * residents), min(adults, 1))
+}
+
+type AgeGroup = adults | children
+
+fn is_candidate(person: Colonist, journey: Journey, group: AgeGroup) -> Bool {
+  person.lives_at(journey.from) and person.is_adult(journey.left) == (group == :adults)
+}
+
+// How many of the group could set out on the journey.
+fn candidates(people: [Colonist], journey: Journey, group: AgeGroup) -> Size {
+  people.count(person => is_candidate(person, journey, group))
+}
+
+proof fn groups_add_up(people: [Colonist], journey: Journey) {
+  spec adults = candidates(people, journey, :adults)
+  claim adults + candidates(people, journey, :children) == living_at(people, journey.from)
+  claim adults == adults_at(people, journey.from, journey.left)
+
+  if people.size > 0 { groups_add_up(people[1..], journey) }
+}
+
+// They're picked at even steps along the roll, so that the older and the younger both go and stay.
+fn Roll.send_evenly(edit self, count: Size, journey: Journey, group: AgeGroup) {
+  proved require count <= candidates(@people, journey, group)
+  claim every kind: AgeGroup {
+    candidates(@people, journey, kind)
+      == candidates(old @people, journey, kind) - (if kind == group { count } else { 0 })
+  }
+
+  claim identical(self, Roll { ..old self, people: @people })
+  claim only_sets_out(old @people, @people, journey)
+  claim every site: Site {
+    @beds_taken(site) <= old @beds_taken(site) + (if site == journey.to { count } else { 0 })
+  }
+
+  total = candidates(@people, journey, group)
   var people = List<Colonist>(), seen = 0, picked = 0
   for at, person in @people {
-    invariant seen == living_at(@people[..at], journey.from)
-    invariant living_at(people, journey.from) == seen - picked
+    invariant seen == candidates(@people[..at], journey, group)
+    invariant every kind: AgeGroup {
+      candidates(people, journey, kind)
+        == candidates(@people[..at], journey, kind) - (if kind == group { picked } else { 0 })
+    }
+
     invariant if seen == 0 {
       picked == 0
     } else {
-      picked * residents <= seen * count < (picked + 1) * residents
+      picked * total <= seen * count < (picked + 1) * total
     }
 
     invariant every site: Site {
@@ -112,8 +171,9 @@ pub fn Roll.send(edit self, count: Size, journey: Journey) {
         <= beds_at(@people[..at], site) + (if site == journey.to { picked } else { 0 })
     }
 
-    if person.lives_at(journey.from) { seen += 1 }
-    if person.lives_at(journey.from) and (picked + 1) * residents <= seen * count {
+    could_go = is_candidate(person, journey, group)
+    if could_go { seen += 1 }
+    if could_go and (picked + 1) * total <= seen * count {
       people.push(Colonist { ..person, place: :moving(journey) })
       picked += 1
     } else {
@@ -121,7 +181,7 @@ pub fn Roll.send(edit self, count: Size, journey: Journey) {
     }
   }
 
-  prove seen == residents
+  prove seen == total
   prove picked == count
   @people = people
 }

@@ -1,8 +1,7 @@
 import json
 import test_tabs { css, wait }
-import ../playing {
-  convoy_game, diversion, left_alone, open_game, save_key, save_with_ice, saved_game, text_of,
-}
+import ../playing { diversion, left_alone, open_game, save_key, save_with_ice, saved_game, text_of }
+import ../rules/history { History }
 import ../rules/ice { Ice }
 
 with test_tabs
@@ -119,7 +118,10 @@ test "an earlier save opens with its convoy, which can be diverted" {
     tab.click(target)
   }
 
-  var expected = convoy_game(quarters: 4)
+  // The convoy is still every sixth person, as that build picked them.
+  var expected = json.decode<History>(save_before_diverting)
+  travelers = expected.colony.roll.people.filter(person => person.place is :moving(_))
+  expect travelers.map(person => Int(person.id)) == List.filled_by(20, i => 6 * i + 5)
   expected.carry_out(diversion(expected.colony, :katherine, :imogen))
   expect saved_game(tab) == expected
   tab.click("Undo")
