@@ -1,6 +1,6 @@
 // The page on a narrow touch screen.
 import json
-import test_tabs { BrowserTab, css, wait }
+import test_tabs { BoundingBox, BrowserTab, css, wait }
 import ./playing { left_alone, open_with_touch, save_key, selected_site, text_of }
 import ./rules/history { History }
 import ./rules/sites { Site }
@@ -90,4 +90,31 @@ test "advice that doesn't fit its box can be scrolled to, and tapped" {
   expect tab.bounding_box(last).overlaps(tab.bounding_box(notes))
   tab.tap(last)
   expect selected_site(tab) == "Gertrude"
+}
+
+fn is_within(inner: BoundingBox, outer: BoundingBox) -> Bool {
+  outer.x <= inner.x
+    and inner.x + inner.width <= outer.x + outer.width
+    and outer.y <= inner.y
+    and inner.y + inner.height <= outer.y + outer.height
+}
+
+// The look makes a button 44 pixels high on a touch screen, or 38 in a group that's 44 high.
+fn expect_whole_bar_and_legend(tab: BrowserTab) {
+  buttons = tab.bounding_boxes(css("main > header button"))
+  bar = tab.bounding_box(css("main > header"))
+  expect buttons.size == 7 and buttons.all(it => is_within(it, bar))
+  expect buttons.all(it => it.width >= 38.0 and it.height >= 38.0)
+  names = tab.bounding_boxes(css("section > header li"))
+  heading = tab.bounding_box(css("section > header"))
+  expect names.size == 5 and names.all(it => is_within(it, heading))
+}
+
+test "a small phone shows all of the top bar and the legend, with nothing to scroll sideways" {
+  set_time_limit(120s)
+  tab = open_with_touch(each(320, 360, 375))
+  expect not tab.overflows_horizontally(css("html"))
+  expect_whole_bar_and_legend(tab)
+  tab.tap("Help")
+  expect tab.is_visible("Follow the light")
 }
