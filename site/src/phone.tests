@@ -4,6 +4,7 @@ import test_tabs { BoundingBox, BrowserTab, css, wait }
 import ./playing { left_alone, open_with_touch, save_key, selected_site, text_of }
 import ./rules/history { History }
 import ./rules/sites { Site }
+import ./rules/steward { played_for }
 
 with test_tabs
 
@@ -117,4 +118,39 @@ test "a small phone shows all of the top bar and the legend, with nothing to scr
   expect_whole_bar_and_legend(tab)
   tab.tap("Help")
   expect tab.is_visible("Follow the light")
+}
+
+// These are the page, each box in it that can scroll or is cut off, and the forms in those.
+const boxes = "html, header, aside, dialog, .notes, .topics, .site, #plan, .data-table, .toast"
+
+fn expect_a_fit_at_each_width(tab: BrowserTab) {
+  for width in [320, 340, 360, 375, 400, 600, 700, 999, 1000, 1100] {
+    tab.resize(width, 800)
+    expect not tab.overflows_horizontally(css(boxes))
+    expect_whole_bar_and_legend(tab)
+  }
+
+  tab.resize(320, 800)
+}
+
+test "no screen scrolls sideways or cuts off the top bar or the legend, from 320 pixels up" {
+  set_time_limit(240s)
+  var history = if each(false, true) { played_for(150) } else { left_alone(15) }
+  from = Site.all.max_by(site => history.colony.roll.residents(site)) else panic("no sites")
+  for site in [Site.valeria, :calphurnia] { history.carry_out(:build(:habitat, site)) }
+  history.carry_out(:move(from, :calphurnia, 30))
+  tab = open_with_touch(320, from: history)
+  (here, there) = (css(".map [aria-label={from.title}]"), css(".map [aria-label=Valeria]"))
+  for target in [
+    here, "Lay cable…", there, "Cancel", "Move people…", there, "Colony",
+    css("#convoys li:first-child button"), there, "Chronicle", "Help", "Back to the colony",
+    "People",
+  ] {
+    tab.tap(target)
+    expect_a_fit_at_each_width(tab)
+  }
+
+  tab.type("Find a colonist", "To Calphurnia")
+  tab.tap("New colony")
+  expect_a_fit_at_each_width(tab)
 }
