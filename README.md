@@ -20,7 +20,7 @@ It's a web page that draws on a 2D canvas, written in Stet. Stet's pages are exp
 - The chart shows the light on each latitude through both orbits. Your bands of prosperity are drawn over it, thicker where more people live. Under it is a forecast. Point at a year to see its light on the globe.
 - The clock stops by itself when the cold is ten years off at any settlement, and again when it turns deadly there, whatever brought it. The last 50 orders can be undone until time moves on, or the page is reloaded.
 - The colony is saved in the browser at each order, pause and new year. Press `?` for the help and the keys.
-- On a narrow screen the advice scrolls in a box of one height, most urgent first, so a change in it never moves the panel's buttons.
+- The page fits any screen from 320 pixels wide, with nothing to scroll sideways. On a narrow one the advice scrolls in a box of one height, most urgent first, so a change in it never moves the panel's buttons.
 
 ## The clock and the cold
 

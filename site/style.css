@@ -42,3 +42,7 @@
     height: auto;
   }
 }
+
+@media (width < 400px) {
+  .pair > button { padding-inline: 0.25rem; font-size: 0.875rem }
+}

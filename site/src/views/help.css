@@ -5,6 +5,6 @@ h3 { margin: 0 0 0.2rem; color: var(--ice); font-size: 0.9rem }
 
 .topics {
   display: grid;
-  grid-template-columns: repeat(auto-fit, minmax(15rem, 1fr));
+  grid-template-columns: repeat(auto-fit, minmax(min(15rem, 100%), 1fr));
   gap: 1rem 1.5rem;
 }

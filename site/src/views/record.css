@@ -35,3 +35,7 @@ canvas { display: block; width: 100%; height: 164px; cursor: crosshair; touch-ac
 @media (width < 1100px) {
   header { height: 3.5rem }
 }
+
+@media (width < 400px) {
+  ul { flex: 1; justify-content: space-between; gap: 0.2rem; padding: 0 }
+}

@@ -19,7 +19,11 @@ dt { color: var(--muted-foreground); font-size: 0.72rem }
 dd { margin: 0; font-size: 1.1rem; font-weight: 600; white-space: nowrap }
 dd small { font-size: 0.72rem; font-weight: 400 }
 
-.controls { display: flex; align-items: center; gap: 0.4rem }
+.controls, .tools { display: flex; align-items: center; gap: 0.4rem }
+
+/* Where a finger's buttons need more than one row, the tools go under the clock, at full size. */
+.controls { flex-wrap: wrap }
+
 button[aria-pressed="true"] { color: var(--sunlight) }
 
 @media (width < 700px) {

@@ -34,31 +34,33 @@ pub view TopBar() {
     </dl>
     <div class="controls">
       <TimeControls/>
-      <button
-        class="ghost icon"
-        aria-label="Undo"
-        data-tip="Undo an order"
-        disabled={not game.can_undo}
-        on.click={game.take_back()}
-      >
-        <Icon name={icons.undo_2}/>
-      </button>
-      <button
-        class="ghost icon"
-        aria-label="New colony"
-        data-tip="New colony"
-        on.click={selection.ask_to_start_over()}
-      >
-        <Icon name={icons.rocket}/>
-      </button>
-      <button
-        class="ghost icon"
-        aria-label="Help"
-        data-tip="How to play"
-        on.click={commands.open_help()}
-      >
-        <Icon name={icons.circle_question_mark}/>
-      </button>
+      <div class="tools">
+        <button
+          class="ghost icon"
+          aria-label="Undo"
+          data-tip="Undo an order"
+          disabled={not game.can_undo}
+          on.click={game.take_back()}
+        >
+          <Icon name={icons.undo_2}/>
+        </button>
+        <button
+          class="ghost icon"
+          aria-label="New colony"
+          data-tip="New colony"
+          on.click={selection.ask_to_start_over()}
+        >
+          <Icon name={icons.rocket}/>
+        </button>
+        <button
+          class="ghost icon"
+          aria-label="Help"
+          data-tip="How to play"
+          on.click={commands.open_help()}
+        >
+          <Icon name={icons.circle_question_mark}/>
+        </button>
+      </div>
     </div>
   </header>
 }
