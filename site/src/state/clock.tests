@@ -1,4 +1,5 @@
 // Plays generated games on the page, beside a model of when the clock has to stop for the cold.
+import random
 import test_tabs { BrowserTab, wait }
 import ../playing { last_toast, left_alone, open_game, saved_game }
 import ../rules/advice { Advice, Urgency, advise }
@@ -14,15 +15,13 @@ table Town | site: Site {
   outpost  | :ursula
 }
 
-table Start | year: Int {
-  summer    | 10
-  autumn    | 17
-  dusk      | 26
-}
-
 type Step = salvage(Town) | build(Town) | undo | skip_a_year | reload | run
 
-type Steps = List<Step> where 10 <= it.size <= 14
+// The outpost has one field, so these often bring on the cold and end it between two runs.
+const likely_steps: List<Step> = [
+  :salvage(:home), :salvage(:outpost), :salvage(:outpost), :build(:home), :build(:outpost), :undo,
+  :undo, :skip_a_year, :reload, :run, :run, :run,
+]
 
 // `stopped_for` has each site's warning and danger, from when the clock stops until they end.
 type Model {
@@ -85,22 +84,22 @@ fn Model.run(edit self, tab: BrowserTab) {
   @stopped_for = @standing()
 }
 
-test "the clock stops once for each cold, whatever brought it, before a quarter passes" (
-  start: Start,
-  steps: Steps,
-) {
+// Each step takes a real browser, so it's a few long games, and not the usual hundreds of inputs.
+test "the clock stops once for each cold, whatever brought it, before a quarter passes" {
   set_time_limit(120s)
+  year = each(8, 11, 14, 17, 20, 23, 26, 28)
+  var dice = random.new(u64(year))
   var model = Model {
-    history: left_alone(start.year, orders: [
+    history: left_alone(year, orders: [
       :build(:habitat, :ursula), :build(:solar_field, :ursula), :move(:gertrude, :ursula, 10),
     ]),
   }
 
   tab = open_game(from: model.history)
-  for step in steps + [Step.run] {
+  for _ in 0..40 {
     if model.history.colony.is_over() { return }
     model.look()
-    match step {
+    match likely_steps[dice.below(likely_steps.size)] {
       :salvage(it) => model.give(tab, it, "Salvage solar field", :salvage(:solar_field, it.site))
       :build(it) => model.give(tab, it, "Build solar field", :build(:solar_field, it.site))
       :undo => if model.earlier.pop() is some(history) {
