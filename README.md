@@ -9,18 +9,14 @@ It's a web page that draws on a 2D canvas, written in Stet. Stet's pages are exp
     stet test           # runs the tests, of which the page's need Chromium
     stet release        # writes the site to site/dist
 
-## Questions for the owner
-
-1. **May a convoy be diverted back to the site that it left?** The ticket says "any site" with the beds, but the brief says that everyone who moves "leaves one settlement and arrives at exactly one other". The brief's rule is kept, so that one pick is refused, with the reason. To get home, people have to arrive somewhere else and move again.
-
 ## How to play
 
-- Drag the globe, and pick a site on it or on the flat map. Buy solar fields, ice mines and habitats there, lay cable to another site or take it up, move people, or divert them on the road.
+- Drag the globe, and pick a site by its dot there or on the flat map. Buy solar fields, ice mines and habitats there, lay cable to another site or take it up, move people, or divert them on the road.
 - Mines earn credits, if adults live there to work them, until the ice runs out. Children are born where homes are warm and beds are free.
-- The chart shows the light on each latitude through both orbits. Your bands of prosperity are drawn over it, thicker where more people live. Under it is a forecast. Point at a year to see its light on the globe.
+- The chart shows the light on each latitude through both orbits. Your bands of prosperity are drawn over it, thicker where more people live. Under it is a forecast. With a mouse, point at a year to see its light on the globe.
 - The clock stops by itself when the cold is ten years off at any settlement, and again when it turns deadly there, whatever brought it. The last 50 orders can be undone until time moves on, or the page is reloaded.
 - The colony is saved in the browser at each order, pause and new year. Press `?` for the help and the keys.
-- The page fits any screen from 320 pixels wide, with nothing to scroll sideways. On a narrow one the advice scrolls in a box of one height, most urgent first, so a change in it never moves the panel's buttons.
+- At the usual font size, the page fits any screen from 320 pixels wide, with nothing to scroll sideways. On a narrow one the advice scrolls in a box of one height, most urgent first, so a change in it never moves the panel's buttons.
 
 ## The clock and the cold
 
@@ -40,7 +36,7 @@ Each site starts with 1,600 tonnes for each percent of its richness, from 88,000
 | A quarter or less | *thin* | Earn half, rounded down, with the same miners and power. |
 | None | *worked out* | Employ nobody and draw no power. They still age, and can be refitted or salvaged, but a new one is refused. People can still live and move there. |
 
-- **Seeing it coming.** A site's panel gives its tonnes, and the years until its next stage at today's income. The Colony table has the tonnes too, and the flat map has a bar for each site, all to one scale. Thin and worked-out sites have a sign on the map, and a tag on the globe, which the picture's edge never cuts off. The forecast uses up the ice a quarter at a time, with the power of each new year's day. Pointing at another year shows today's ice on the globe.
+- **Seeing it coming.** A site's panel gives its tonnes, and the years until its next stage at today's income. The Colony table has the tonnes too, and the flat map has a bar for each site, all to one scale. Thin and worked-out sites have a sign on the map and a tag on the globe, though see the known limits. The edge of the globe's picture never cuts off a tag. The forecast uses up the ice a quarter at a time, with the power of each new year's day. Pointing at another year shows today's ice on the globe.
 - **Warnings.** After any warnings of cold, the advice names each site with adults that's thin, worked out or within ten years of thin. When a site turns thin, and when it's worked out, the chronicle says so and the running clock stops. As with the cold, "+1 year" always passes the whole year. Nothing suggests a mine at a thin or worked-out site, or a sixth habitat.
 - **Leaving.** A cable can be taken up from either end, for half of its price times its condition, rounded down. Like salvage, that can be undone, and is allowed even if homes go cold. The cable can be laid again.
 - **Saves.** One from before the ice could run out opens with every deposit full. One with less than none at a site, or more than its deposit, is refused.
@@ -58,7 +54,7 @@ Those who leave one site for another in the same quarter are a convoy. The Colon
 - **The time.** It arrives when a move between those two sites would if ordered now, or when it was already due, whichever is later.
 - **The beds.** Those at the old destination are freed at once, and the new ones are kept for it.
 - **Refusals.** It can't be sent where it's already bound, or back to the site that it left. It needs a free bed for each traveler, the credits, and time to arrive by the end of the game.
-- **Afterward.** The globe, the People tab, the forecast and the advice follow the new destination. Each diversion is saved, goes in the chronicle and can be undone, and the convoy can be diverted again. So can one in an earlier save. On the globe it goes on from where it turned, and it stays a convoy of its own, even beside another on the same course. If it arrives while you're still choosing, or its order is undone, the form closes.
+- **Afterward.** The People tab, the forecast and the advice follow the new destination. Each diversion is saved, goes in the chronicle and can be undone, and the convoy can be diverted again. So can one in an earlier save. It stays a convoy of its own, even beside another on the same course. If it arrives while you're still choosing, or its order is undone, the form closes.
 
 ## The rules, and how they're checked
 
@@ -82,7 +78,7 @@ Two sites are *joined* if a chain of cables runs between them. A *day* is the tw
 
 **Where the proofs stop.** An order's price is whatever `Colony.price` says. That each price and fare is the right one, and that the page shows it, is only tested.
 
-The proofs cover giving an order and passing a quarter (`History.carry_out` and `History.pass_quarter`). That the page calls those as it should is only tested. So are the clock's stops, undo, saving, the forecast, the advice, the chronicle, the power budget and all that's drawn. The compiler checks that every button that starts a new colony goes through one action, and a test checks that this action asks the player first.
+The proofs cover giving an order and passing a quarter (`History.carry_out` and `History.pass_quarter`). That the page calls those as it should is only tested. So are the clock's stops, undo, saving, the forecast, the advice, the chronicle, the power budget and all that's drawn. The clock's stops are compared with a model in generated games. The compiler checks that every button that starts a new colony goes through one action, and a test checks that this action asks the player first.
 
 **Checked at run time.** A claim covers the calls that return. Ranges and indexes that the compiler couldn't prove are guarded as the game runs, and generated games test that none fails. A save is checked as it's read, and is refused if it has people unaccounted for, too few beds, an overdue convoy, an impossible amount of ice or the wrong number of years. The page then says so and starts a new colony, and the old text is kept in the browser under `forty-years-of-daylight.unread`. What a save says of past years is taken on trust.
 
@@ -93,6 +89,26 @@ The proofs cover giving an order and passing a quarter (`History.carry_out` and 
 3. The nearest homes are served first, so joined homes don't share a shortage.
 4. A band's level goes by its coldest homes on new year's day.
 5. A yearly income is a rate, four times the coming quarter's, however little ice is left.
+6. A convoy may not turn back to the site that it left.
+7. A convoy may be diverted any number of times, since each turn is paid for.
+8. A reload ends Undo.
+9. A save's past years are taken on trust.
+
+## Known limits
+
+The owner has chosen to leave these. REVIEWS.md has the details.
+
+- A convoy that's diverted between quarters jumps across the globe, and leaves the line that the form drew.
+- A diverted convoy and its track can be drawn off the moon, in space.
+- The flat map cuts off Octavia's sign when it's thin or worked out.
+- On a phone, a neighbor's fields can cover part of a site's tag on the globe.
+- A site's name on the globe often can't be picked.
+- Ending with exactly 100 colonists is a loss, but is called "fewer".
+- The advice can say both to leave a worked-out site and to build or refit there, and that refit bills for its idle mines.
+- On a touch screen, salvage shows no price before it sells.
+- On a phone, a tap on the record leaves no year's reading, and the globe is too far away to watch.
+- Holding Y down skips a year at each repeat of the key, which can't be undone.
+- Large fonts can squeeze out the globe. The flat map still shows every site.
 
 ## Where the brief was silent
 
