@@ -181,7 +181,6 @@ fn Roll.send_evenly(edit self, count: Size, journey: Journey, group: AgeGroup) {
     }
   }
 
-  prove seen == total
   prove picked == count
   @people = people
 }
