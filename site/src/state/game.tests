@@ -127,3 +127,16 @@ test "an earlier save opens with its convoy, which can be diverted" {
   tab.click("Undo")
   expect tab.stored(:local, save_key) == save_before_diverting.trim()
 }
+
+test "only the last 50 orders can be undone" {
+  set_time_limit(120s)
+  tab = open_game(from: left_alone(20))
+  tab.click("Viola")
+  for _ in 0..26 {
+    for target in ["Build solar field", "Salvage solar field"] { tab.click(target) }
+  }
+
+  expect text_of(tab, "#credits") == "¢17,769"
+  for _ in 0..50 { tab.click("Undo") }
+  expect text_of(tab, "#credits") == "¢32,769" and tab.is_disabled("Undo")
+}

@@ -1,5 +1,7 @@
 import test_tabs { BrowserTab, css }
-import ../playing { convoy_game, diversion, open_game, saved_game, selected_site, text_of }
+import ../playing {
+  convoy_game, diversion, left_alone, open_game, saved_game, selected_site, text_of,
+}
 import ../rules/history { History }
 
 with test_tabs
@@ -18,6 +20,21 @@ test "with nobody on the road, there's nothing to divert" {
   tab = open_game()
   tab.click("Colony")
   expect tab.is_visible("Nobody is on the road.") and tab.count(css("#convoys button")) == 0
+}
+
+test "single moves take every adult before any child, and make one convoy" {
+  var history = left_alone(10)
+  for _ in 0..3 { history.carry_out(:build(:habitat, :ursula)) }
+  for _ in 0..100 { history.carry_out(:move(:gertrude, :ursula, 1)) }
+  tab = open_game(from: history)
+  expect text_of(tab, "#residents h3") == "0 adults (0 without work), 20 children"
+  for target in ["Move people…", "Ursula"] { tab.click(target) }
+  tab.type("How many", "1")
+  tab.click("Send for ¢90")
+  expect text_of(tab, "#residents h3") == "0 adults (0 without work), 19 children"
+  tab.click("Colony")
+  expect text_of(tab, "#credits, #convoys li span")
+    == "¢7,111 | 101 people from Gertrude, bound for Ursula"
 }
 
 test "a convoy is listed, diverted at its quoted price, and put back by undo" {
@@ -74,6 +91,18 @@ test "a convoy is diverted again, but not to where it's bound or where it's from
     expect text_of(tab, "#plan p[role=status]") == reason
     expect tab.is_disabled(css("#plan .primary")) and text_of(tab, "#credits") == "¢7,621"
   }
+}
+
+test "a diversion has no price to where it's bound, but has one to the site that it left" {
+  var history = left_alone(10)
+  history.carry_out(:build(:habitat, :katherine))
+  history.carry_out(:move(:gertrude, :katherine, 20))
+  tab = plan_diversion(history, "Katherine")
+  expect text_of(tab, "#plan p, #plan .primary") == "The convoy is already bound there. | Divert"
+  tab.click(on_map("Gertrude"))
+  expect text_of(tab, "#plan p")
+    == "It costs 20 fares of ¢152, and they'd arrive in 15 months. | A convoy can't go back to the site that it left."
+  expect tab.is_disabled("Divert for ¢3,040")
 }
 
 test "convoys are listed soonest first, and each button diverts its own" {

@@ -22,6 +22,16 @@ test "the first screen says what to do, and its advice follows each order" {
   expect text_of(tab, "#year") == "1 of 168"
 }
 
+test "the advice follows a salvage, and its undo" {
+  dim_mines = "Mines at Gertrude get 3% of their power."
+  tab = open_game(from: left_alone(10))
+  tab.click("Salvage solar field")
+  expect tab.texts(css(".advice b"))[..2] == ["Homes at Gertrude go cold by year 17.", dim_mines]
+  tab.click("Undo")
+  expect tab.texts(css(".advice b"))[0] == "Homes at Gertrude go cold by year 28."
+  expect not tab.is_visible(dim_mines)
+}
+
 test "the clock stops once when the cold is ten years off" {
   tab = open_game(from: left_alone(16))
   tab.click("Fast")

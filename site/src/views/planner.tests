@@ -32,6 +32,18 @@ test "a plan that's dropped costs nothing, and picks select again" {
   expect selected_site(tab) == "Viola" and text_of(tab, "#credits") == "¢6,000"
 }
 
+test "a plan pauses the clock, keeps its site's panel, and is dropped by following advice" {
+  tab = open_game(from: left_alone(17))
+  tab.click("Play")
+  expect tab.attribute("Play", "aria-pressed") == some("true")
+  tab.click("Lay cable…")
+  expect tab.attribute("Pause", "aria-pressed") == some("true")
+  tab.click("Viola")
+  expect text_of(tab, ".site h2, #plan h3") == "Gertrude | Cable from Gertrude to Viola"
+  tab.click(css(".advice:first-child"))
+  expect tab.count(css("#plan")) == 0
+}
+
 fn plan_move_south() -> BrowserTab {
   tab = open_game()
   for target in ["Katherine", "Build habitat", "Gertrude", "Move people…", "Katherine"] {

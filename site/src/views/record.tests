@@ -44,6 +44,28 @@ test "the forecast shows the cold to come, and changes with what's built" {
   expect text_of(tab, "#reading") == "Year 40: forecast warmth 3%, income ¢0"
 }
 
+test "with everyone on the road, nobody is at home, and the forecast is for where they're bound" {
+  tab = open_game(from: left_alone(15))
+  for target in [
+    "Calphurnia", "Build habitat", "Build habitat", "Build habitat", "Gertrude", "Move people…",
+    "Calphurnia",
+  ] {
+    tab.click(target)
+  }
+
+  tab.type("How many", "120")
+  for target in ["Send for ¢20,040", "+1 year"] { tab.click(target) }
+  expect text_of(tab, "#population, #credits, #warmth") == "120 | ¢2,085 | –"
+  for (year, reading) in [
+    (16, "Year 16: nobody at home"),
+    (58, "Year 58: forecast warmth 0%, income ¢0"),
+    (59, "Year 59: beyond the forecast"),
+  ] {
+    tab.point_at(css("#record"), x_of(tab, year), 30.0)
+    expect text_of(tab, "#reading") == reading
+  }
+}
+
 test "the light is behind the bands, and the keys read the years too" {
   tab = open_game()
   wait(250ms)

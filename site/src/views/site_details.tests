@@ -23,3 +23,14 @@ test "a cable can be taken up though homes go cold, and the clock stops while Un
   tab.click("Undo")
   expect text_of(tab, "#warmth") == "100%"
 }
+
+test "a cable mends a site's unused fields, but not its lack of miners" {
+  no_cable = "No cable reaches these fields, so nobody can use their power."
+  tab = open_game()
+  for target in ["Ursula", "Build solar field", "Build ice mine"] { tab.click(target) }
+  expect text_of(tab, ".ice_mine small") == "No adults live here to work"
+  expect tab.is_visible(no_cable)
+  for target in ["Lay cable…", "Gertrude", "Lay for ¢798"] { tab.click(target) }
+  expect text_of(tab, "#credits, .ice_mine small") == "¢2,202 | No adults live here to work"
+  expect not tab.is_visible(no_cable)
+}

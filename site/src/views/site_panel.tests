@@ -1,5 +1,5 @@
 import test_tabs { css }
-import ../playing { landing_with, left_alone, open_game, skip_years, text_of }
+import ../playing { landing_with, last_toast, left_alone, open_game, skip_years, text_of }
 
 with test_tabs
 
@@ -41,6 +41,15 @@ test "an order that's too dear says so, and changes nothing" {
   for _ in 0..4 { tab.click("Build ice mine") }
   expect tab.has_text(css(".toast"), "You're ¢1,200 short.")
   expect text_of(tab, "#credits, .ice_mine b") == "¢600 | 6 ice mines"
+}
+
+test "a needless refit, or the salvage of needed beds, says why not and leaves nothing to undo" {
+  tab = open_game()
+  tab.click("Salvage habitat")
+  expect last_toast(tab) == "Its beds are needed."
+  tab.click(css("#refit-all"))
+  expect last_toast(tab) == "Nothing is worn yet."
+  expect text_of(tab, "#credits") == "¢6,000" and tab.is_disabled("Undo")
 }
 
 test "a refit costs what its button says, and can't be paid for twice" {
