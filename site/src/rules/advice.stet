@@ -1,13 +1,11 @@
 // Notices what most needs the player's attention.
-import ./calendar { in_years, whole_years }
-import ./colonist { warm_enough_for_children, warm_enough_to_live }
+import ./calendar { in_years }
+import ./cold { Cold, Severity }
 import ./colony { Colony }
 import ./equipment { Kind, condition, mine_crew }
-import ./forecast { Outlook }
 import ./ice { Deposit }
-import ./roll { Warmths }
 import ./sites { Site }
-import ./sky { Percent, sun_latitude }
+import ./sky { sun_latitude }
 import ./survey { Day, Survey }
 
 pub type Urgency = hint | warning | danger
@@ -15,54 +13,26 @@ pub type Urgency = hint | warning | danger
 pub data Advice { urgency: Urgency, key headline: Text, remedy: Text, site: Site }
 
 // The most urgent comes first.
-pub fn advise(colony: Colony, survey: Survey, day: Day, outlooks: [Outlook]) -> List<Advice> {
+pub fn advise(colony: Colony, survey: Survey, day: Day, colds: [Cold]) -> List<Advice> {
   if colony.is_over() { return [] }
+  on_cold = colds.map(cold => cold_advice(colony, cold))
   hints = [dim_mines(day), idle_hands(survey), full_beds(colony), wear(colony)]
-  cold(colony, day, outlooks) + scarce_ice(survey, day) + hints.filter_map(it => it)
+  on_cold + scarce_ice(survey, day) + hints.filter_map(it => it)
 }
 
-// The first warning or danger that's worse than all that the player has been `told` of its site.
-pub fn new_alarm(advice: [Advice], told: [Advice]) -> Advice? {
-  advice.first_where(
-    it => it.urgency != :hint
-      and not told.any(known => known.site == it.site and Int(known.urgency) >= Int(it.urgency))
-  )
+table urgency_of(severity: Severity) -> Urgency {
+  :safe    => :hint
+  :warning => :warning
+  :deadly  => :danger
 }
 
-// What the player has been `told`, made no more urgent than today's advice about the same site.
-pub fn still_true(told: [Advice], advice: [Advice]) -> List<Advice> {
-  told.map(known => {
-    urgency = advice.first_where(it => it.site == known.site)?.urgency else :hint
-    if Int(urgency) < Int(known.urgency) { Advice { ..known, urgency } } else { known }
-  })
-}
-
-// Whatever was told before, deadly cold raises an alarm if its site has been safe in between.
-pub proof fn returning_cold_is_news(told: [Advice], between: [Advice], now: [Advice], site: Site) {
-  require every it in between { it.site != site or it.urgency != :danger }
-  require any it in now { it.site == site and it.urgency == :danger }
-  claim new_alarm(now, still_true(told, between)) is not none
-}
-
-// Each site that's cold, or soon will be, is named once. If there's none, the next to go cold is.
-fn cold(colony: Colony, day: Day, outlooks: [Outlook]) -> List<Advice> {
-  var advice = cold_sites(day.warmths()).map(site => cold_now(colony, site, day.at(site).warmth))
-  for outlook in outlooks {
-    is_soon = outlook.year - whole_years(colony.now) <= 10
-    for site in cold_sites(outlook.warmths) {
-      if advice.is_empty() or (is_soon and advice.all(it => it.site != site)) {
-        advice.push(cold_ahead(site, outlook.year, if is_soon { :warning } else { :hint }))
-      }
-    }
+fn cold_advice(colony: Colony, cold: Cold) -> Advice {
+  remedy = match cold.onset {
+    :today(_) => where_the_light_is(in_years(colony.now), "is") + way_to_pay(colony)
+    :forecast(year) => where_the_light_is(F64(year), "will be")
   }
 
-  advice
-}
-
-// The coldest comes first.
-fn cold_sites(warmths: Warmths) -> List<Site> {
-  sites = Site.all.filter(site => warmths[Int(site)] < warm_enough_for_children)
-  sites.sorted_by(site => warmths[Int(site)])
+  Advice { urgency: urgency_of(cold.severity), headline: cold.headline(), remedy, site: cold.site }
 }
 
 fn where_the_light_is(year: F64, verb: Str) -> Text {
@@ -74,31 +44,11 @@ fn where_the_light_is(year: F64, verb: Str) -> Text {
   "The sun {verb} over the {if latitude > 0.0 { "north" } else { "south" }}. Build fields there, and lay cable or move people."
 }
 
-fn cold_now(colony: Colony, site: Site, warmth: Percent) -> Advice {
-  way_to_pay = if colony.credits < Kind.habitat.price {
-    " To pay, salvage dark fields and idle mines."
-  } else {
-    ""
-  }
-
-  Advice {
-    urgency: if warmth < warm_enough_to_live { :danger } else { :warning },
-    headline: "Homes at {site.title} get {warmth}% of their power.",
-    remedy: where_the_light_is(in_years(colony.now), "is") + way_to_pay,
-    site,
-  }
+fn way_to_pay(colony: Colony) -> Text {
+  if colony.credits >= Kind.habitat.price { return "" }
+  " To pay, salvage dark fields and idle mines."
 }
 
-fn cold_ahead(site: Site, year: Int, urgency: Urgency) -> Advice {
-  Advice {
-    urgency,
-    headline: "Homes at {site.title} go cold by year {year}.",
-    remedy: where_the_light_is(F64(year), "will be"),
-    site,
-  }
-}
-
-// These are only hints, so that the clock never takes one for a warning of cold that it has given.
 fn scarce_ice(survey: Survey, day: Day) -> List<Advice> {
   with_adults = Site.all.filter(site => survey.at(site).heads.adults > 0)
   with_adults.sorted_by(site => survey.at(site).ice.left).filter_map(site => some(Advice {

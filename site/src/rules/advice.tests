@@ -1,12 +1,19 @@
 import json
 import ../playing { landing_with, with_ice }
+import ./cold { find_colds }
 import ./equipment { Building }
-import ./forecast { forecast }
+import ./forecast { Outlook, forecast }
 import ./roll { Roll }
 import ./works { Works }
 
+pub fn advice_for(colony: Colony, outlooks: [Outlook]) -> List<Advice> {
+  survey = colony.survey()
+  day = survey.day()
+  advise(colony, survey, day, find_colds(colony, day, outlooks))
+}
+
 fn headlines(colony: Colony) -> List<Text> {
-  advise(colony, colony.survey(), colony.survey().day(), forecast(colony)).map(it => it.headline)
+  advice_for(colony, forecast(colony)).map(it => it.headline)
 }
 
 fn left_alone(years: Int) -> Colony {
@@ -34,39 +41,22 @@ expect where_the_light_is(55.0, "is").starts_with("The sun is over the south.")
 expect where_the_light_is(34.0, "will be").starts_with("The sun will be near the equator.")
 
 test "a colony that's cold and poor is told how to raise money" {
+  cold = Cold { site: :gertrude, severity: :deadly, onset: :today(0) }
   var colony = left_alone(34)
-  expect not cold_now(colony, :gertrude, 0).remedy.contains("salvage")
+  expect not cold_advice(colony, cold).remedy.contains("salvage")
   for site in Site.all {
     _ = colony.carry_out(:build(:habitat, site)) catch _ {}
   }
 
-  expect cold_now(colony, :gertrude, 0).remedy.contains("salvage")
+  expect cold_advice(colony, cold).remedy.contains("salvage")
 }
 
 test "homes that are too cold for children are a warning, and deadly ones a danger" {
   var colony = left_alone(25)
   for (limit, urgency) in [(90, Urgency.warning), (70, Urgency.danger)] {
     while colony.survey().day().least_warmth() >= limit { colony.pass_quarter() }
-    expect advise(colony, colony.survey(), colony.survey().day(), [])[0].urgency == urgency
+    expect advice_for(colony, [])[0].urgency == urgency
   }
-}
-
-fn about(site: Site, urgency: Urgency) -> Advice {
-  Advice { urgency, headline: "", remedy: "", site }
-}
-
-test "an alarm is new if its own site has got worse" {
-  told = [about(:ursula, :danger), about(:gertrude, :warning), about(:viola, :hint)]
-  news = each(about(:gertrude, :danger), about(:viola, :warning), about(:iras, :warning))
-  expect new_alarm([about(:ursula, :danger), news], told) == news
-  expect new_alarm(told, told) is none
-  expect new_alarm([about(:ursula, :warning), about(:iras, :hint)], told) is none
-}
-
-test "what was told of a site eases with its cold, and never grows" {
-  told = [about(:ursula, :danger), about(:gertrude, :warning), about(:viola, :danger)]
-  expect still_true(told, [about(:gertrude, :danger), about(:ursula, :warning)])
-    == [about(:ursula, :warning), about(:gertrude, :warning), about(:viola, :hint)]
 }
 
 // Gertrude's five habitats are full, and Ursula has one, with this many people.

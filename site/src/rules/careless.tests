@@ -2,7 +2,7 @@
 // through all that the page calls, and checks the things that aren't proved.
 import json
 import ../playing { rich_landing, with_ice }
-import ./advice { Advice, Urgency, advise }
+import ./advice { Advice, Urgency, advice_for }
 import ./colony { Colony }
 import ./equipment { Kind }
 import ./forecast { census_after_arrivals, forecast, warmth_if_diverted, warmth_on_arrival }
@@ -180,7 +180,7 @@ test "in any game, the chronicle, the budget and the alarms are right, and the s
 
   expect json.try_decode<History>(json.encode(history)) == history
   (colony, survey) = (history.colony, history.colony.survey())
-  advice = advise(colony, survey, survey.day(), forecast(colony))
+  advice = advice_for(colony, forecast(colony))
   is_deadly = not colony.is_over() and survey.day().readings.any(reading => reading.warmth < 70)
   expect (advice.first()?.urgency == some(:danger)) == is_deadly
   expect_each_stage_told_once(start, history)

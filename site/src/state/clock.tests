@@ -2,7 +2,7 @@
 import random
 import test_tabs { BrowserTab, wait }
 import ../playing { last_toast, left_alone, open_game, saved_game }
-import ../rules/advice { Advice, Urgency, advise }
+import ../rules/advice { Advice, Urgency, advice_for }
 import ../rules/forecast { Outlook, forecast }
 import ../rules/history { History }
 import ../rules/orders { Order }
@@ -32,8 +32,7 @@ type Model {
 }
 
 fn Model.alarms(self) -> List<Advice> {
-  survey = @history.colony.survey()
-  advise(@history.colony, survey, survey.day(), @outlooks).filter(it => it.urgency != :hint)
+  advice_for(@history.colony, @outlooks).filter(it => it.urgency != :hint)
 }
 
 // Deadly cold is a warning too, so it's no news when it eases to one.

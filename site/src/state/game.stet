@@ -2,11 +2,13 @@
 import storage
 import extra/undo
 import widgets/toasts
-import ../rules/advice { Advice, advise, new_alarm, still_true }
+import ../rules/advice { advise }
 import ../rules/calendar { in_years, quarters_a_year, whole_years }
+import ../rules/cold { find_colds }
 import ../rules/forecast { forecast }
 import ../rules/history { History, ice_news }
 import ../rules/orders { Order }
+import ../rules/stops { Told }
 
 pub table Speed | title: Str | quarters_a_second: F64 {
   paused        | "Pause"    | 0.0
@@ -26,8 +28,7 @@ pub var outlooks = forecast(@history.colony)
 // How far the clock has gone toward the next quarter, from 0 to 1.
 var progress = 0.0
 
-// The advice at the clock's last stop for the cold, as far as it has been true ever since.
-var told = List<Advice>()
+var told = Told([])
 
 // Orders can be taken back until time moves on.
 var undo_steps = undo.History<History>.new(max_steps: 50)
@@ -37,7 +38,8 @@ pub live can_undo = @undo_steps.can_undo()
 pub live colony = @history.colony
 pub live survey = @colony.survey()
 pub live day = @survey.day()
-pub live advice = advise(@colony, @survey, @day, @outlooks)
+pub live colds = find_colds(@colony, @day, @outlooks)
+pub live advice = advise(@colony, @survey, @day, @colds)
 pub live convoys = @colony.roll.convoys()
 pub live year = whole_years(@colony.now)
 pub live exact_year = in_years(@colony.now) + @progress / F64(quarters_a_year)
@@ -66,7 +68,7 @@ fn load(take loaded: History) {
   @outlooks = forecast(@colony)
   @speed = :paused
   @progress = 0.0
-  @told.clear()
+  @told = Told([])
   @undo_steps.clear()
 }
 
@@ -78,7 +80,7 @@ fn checkpoint() {
 }
 
 // This follows each change to the colony or its forecast, so cold that comes back is news again.
-fn forget_ended_cold() { @told = still_true(@told, @advice) }
+fn forget_ended_cold() { @told = @told.eased_to(@colds) }
 
 pub fn set_speed(chosen: Speed) {
   if @colony.is_over() or chosen == @speed { return }
@@ -109,9 +111,9 @@ fn stop_clock(reason: Str) {
 
 // Stops the clock for any cold that it hasn't yet stopped for. One stop covers all that stands.
 fn heed_advice() {
-  alarm = new_alarm(@advice, @told) else return
-  stop_clock(alarm.headline)
-  @told = @advice
+  cold = @told.news(@colds) else return
+  stop_clock(cold.headline())
+  @told = Told(@colds)
 }
 
 task run_clock {
