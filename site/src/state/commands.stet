@@ -1,5 +1,6 @@
 // The keyboard's shortcuts.
 import widgets/shortcuts { Command }
+import ./clock
 import ./game
 import ./selection
 
@@ -19,9 +20,9 @@ var listener = shortcuts.Listener()
 
 pub fn press(key: KeyEvent) {
   match @listener.press(key, @all) else return {
-    :play => game.set_speed(if game.speed == :paused { :normal } else { :paused })
-    :fast => game.set_speed(:fast)
-    :skip => game.skip_a_year()
+    :play => clock.set_speed(if clock.speed == :paused { :normal } else { :paused })
+    :fast => clock.set_speed(:fast)
+    :skip => clock.skip_a_year()
     :undo => game.take_back()
     :cancel => selection.drop_plan()
     :help => open_help()
@@ -29,7 +30,7 @@ pub fn press(key: KeyEvent) {
 }
 
 pub fn open_help() {
-  game.set_speed(:paused)
+  clock.set_speed(:paused)
   @shows_help = true
 }
 

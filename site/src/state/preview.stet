@@ -2,11 +2,12 @@
 import ../rules/calendar { game_years, quarters_a_year }
 import ../rules/forecast { census_after_arrivals }
 import ../rules/survey { Survey }
+import ./clock
 import ./game
 
 pub var year: Int? = none
 
-pub live exact_year = if @year is some(year) { F64(year) } else { game.exact_year }
+pub live exact_year = if @year is some(year) { F64(year) } else { clock.exact_year }
 
 pub live survey = match @year {
   some(other) => Survey(

@@ -4,6 +4,7 @@ import ../rules/colonist { Journey }
 import ../rules/colony { landing_site }
 import ../rules/sites { Site }
 import ./camera
+import ./clock
 import ./game
 
 pub type Purpose = cable | move | divert(Journey)
@@ -43,7 +44,7 @@ pub fn go_to(chosen: Site) {
 
 // The clock stops, so that the globe and the figures hold still while the player decides.
 pub fn begin_plan(purpose: Purpose) {
-  game.set_speed(:paused)
+  clock.set_speed(:paused)
   @plan = Plan { purpose }
 }
 
@@ -59,7 +60,7 @@ task drop_plan_without_convoy {
 pub action ask_to_start_over() {
   skip if running
 
-  game.set_speed(:paused)
+  clock.set_speed(:paused)
   if await dialog.confirm(
     "Abandon this colony?",
     detail: "Its record will be lost.",

@@ -11,6 +11,7 @@ import ../picture/space { draw_space }
 import ../rules/sites { Site }
 import ../rules/sky { sun_at }
 import ../state/camera
+import ../state/clock
 import ../state/game
 import ../state/preview
 import ../state/selection
@@ -19,7 +20,7 @@ var pointers = gestures.Pointers.new()
 var hovered: Site? = none
 
 live aimed_from = match selection.plan?.purpose {
-  some(:divert(journey)) => journey.position(game.exact_year)
+  some(:divert(journey)) => journey.position(clock.exact_year)
   else => selection.site.zenith()
 }
 
@@ -37,7 +38,7 @@ fn animate(canvas: HTMLCanvasElement) {
     seconds = min(now - last_frame, 250.0) / 1000.0
     last_frame = now
     is_calm = Window.matches_media("(prefers-reduced-motion: reduce)")
-    if game.speed != :paused {
+    if clock.speed != :paused {
       camera.spin(seconds, holds_ground: is_calm or @pointers.count() > 0)
     }
 
@@ -51,7 +52,7 @@ fn draw(pen: Pen, edit moon: Moon, pulse: F64) {
   scene = Scene {
     lens: Lens(camera.viewpoint, width, height),
     sun: sun_at(preview.exact_year, camera.turn),
-    year: game.exact_year,
+    year: clock.exact_year,
     survey: preview.survey,
     day: preview.day,
     cables: game.colony.works.cables,

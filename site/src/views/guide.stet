@@ -1,6 +1,7 @@
 // The column beside the globe: what needs attention, and the map of sites.
 import icons { Icon }
 import ../rules/roll { founders }
+import ../state/clock
 import ../state/game
 import ../state/selection
 import ./ending { Ending }
@@ -36,7 +37,7 @@ view Welcome() {
     <p>
       "Then it won't rise for forty years. Bring Titania's {founders} settlers through two orbits, and end with more than you began."
     </p>
-    <button class="primary" on.click={game.set_speed(:normal)}>
+    <button class="primary" on.click={clock.set_speed(:normal)}>
       <Icon name={icons.play}/>"Let the years pass"
     </button>
   </section>

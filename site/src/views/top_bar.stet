@@ -3,8 +3,9 @@ import icons { Icon }
 import ../rules/calendar { game_years, in_years }
 import ../rules/colonist { warm_enough_for_children }
 import ../rules/sky { sun_latitude }
+import ../state/clock { Speed }
 import ../state/commands
-import ../state/game { Speed }
+import ../state/game
 import ../state/selection
 import ../words { latitude_text, money }
 
@@ -71,9 +72,9 @@ view TimeControls() {
       <button
         aria-label={speed.title}
         data-tip={speed.title}
-        aria-pressed={game.speed == speed}
+        aria-pressed={clock.speed == speed}
         disabled={game.colony.is_over()}
-        on.click={game.set_speed(speed)}
+        on.click={clock.set_speed(speed)}
       >
         match speed {
           :paused => <Icon name={icons.pause}/>
@@ -83,5 +84,5 @@ view TimeControls() {
       </button>
     }
   </div>
-  <button disabled={game.colony.is_over()} on.click={game.skip_a_year()}>"+1 year"</button>
+  <button disabled={game.colony.is_over()} on.click={clock.skip_a_year()}>"+1 year"</button>
 }
