@@ -1,5 +1,6 @@
 import test_tabs { css, wait }
-import ./playing { left_alone, open_game, rich_landing, text_of }
+import ./playing { open_game, text_of }
+import ./rules/games { left_alone, pass_time, rich_landing }
 import ./rules/sites { Site }
 import ./rules/steward { played_for }
 
@@ -68,7 +69,7 @@ test "a large convoy and the form that diverts it fit a phone" {
   var history = rich_landing()
   for _ in 0..2 { history.carry_out(:build(:habitat, :gertrude)) }
   for _ in 0..7 { history.carry_out(:build(:solar_field, :gertrude)) }
-  for _ in 0..28 * 4 { history.pass_quarter() }
+  pass_time(edit history, years: 28)
   for _ in 0..5 {
     for site in [Site.calphurnia, :beatrice] { history.carry_out(:build(:habitat, site)) }
   }

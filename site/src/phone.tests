@@ -1,7 +1,8 @@
 // The page on a narrow touch screen.
 import json
 import test_tabs { BoundingBox, BrowserTab, css, wait }
-import ./playing { left_alone, open_with_touch, save_key, selected_site, text_of }
+import ./playing { open_with_touch, save_key, selected_site, text_of }
+import ./rules/games { left_alone }
 import ./rules/history { History }
 import ./rules/sites { Site }
 import ./rules/steward { played_for }

@@ -1,8 +1,8 @@
 import json
-import ../playing { landing_with, with_ice }
 import ./cold { find_colds }
 import ./equipment { Building }
 import ./forecast { Outlook, forecast }
+import ./games { landing_with, left_alone, with_ice }
 import ./roll { Roll }
 import ./works { Works }
 
@@ -16,12 +16,6 @@ fn headlines(colony: Colony) -> List<Text> {
   advice_for(colony, forecast(colony)).map(it => it.headline)
 }
 
-fn left_alone(years: Int) -> Colony {
-  var colony = Colony()
-  for _ in 0..years * 4 { colony.pass_quarter() }
-  colony
-}
-
 test "advice goes away once it's followed" {
   var colony = Colony()
   expect headlines(colony)
@@ -31,9 +25,9 @@ test "advice goes away once it's followed" {
 }
 
 test "a neglected colony hears about its beds, its wear and at last the cold" {
-  expect headlines(left_alone(10)).has("Gertrude has no beds for children.")
-  expect headlines(left_alone(25)).has("Some equipment at Gertrude is worn to 75%.")
-  expect headlines(left_alone(36))[0] == "Homes at Gertrude get 0% of their power."
+  expect headlines(left_alone(10).colony).has("Gertrude has no beds for children.")
+  expect headlines(left_alone(25).colony).has("Some equipment at Gertrude is worn to 75%.")
+  expect headlines(left_alone(36).colony)[0] == "Homes at Gertrude get 0% of their power."
 }
 
 expect where_the_light_is(13.0, "is").starts_with("The sun is over the north.")
@@ -42,7 +36,7 @@ expect where_the_light_is(34.0, "will be").starts_with("The sun will be near the
 
 test "a colony that's cold and poor is told how to raise money" {
   cold = Cold { site: :gertrude, severity: :deadly, onset: :today(0) }
-  var colony = left_alone(34)
+  var colony = left_alone(34).colony
   expect not cold_advice(colony, cold).remedy.contains("salvage")
   for site in Site.all {
     _ = colony.carry_out(:build(:habitat, site)) catch _ {}
@@ -52,7 +46,7 @@ test "a colony that's cold and poor is told how to raise money" {
 }
 
 test "homes that are too cold for children are a warning, and deadly ones a danger" {
-  var colony = left_alone(25)
+  var colony = left_alone(25).colony
   for (limit, urgency) in [(90, Urgency.warning), (70, Urgency.danger)] {
     while colony.survey().day().least_warmth() >= limit { colony.pass_quarter() }
     expect advice_for(colony, [])[0].urgency == urgency

@@ -1,11 +1,11 @@
 // A careless player. Claims say nothing of a call that panics, so this plays generated games
 // through all that the page calls, and checks the things that aren't proved.
 import json
-import ../playing { rich_landing, with_ice }
 import ./advice { Advice, Urgency, advice_for }
 import ./colony { Colony }
 import ./equipment { Kind }
 import ./forecast { census_after_arrivals, forecast, warmth_if_diverted, warmth_on_arrival }
+import ./games { pass_time, rich_landing, warmth_at, with_ice }
 import ./history { History }
 import ./orders { Order }
 import ./sites { Site }
@@ -67,7 +67,7 @@ fn warmth_found(before: Colony, take history: History) -> Percent {
     history.pass_quarter()
   }
 
-  history.colony.survey().day().at(traveler.bed()).warmth
+  warmth_at(history.colony, traveler.bed())
 }
 
 fn play(edit history: History, step: Step) {
@@ -83,13 +83,13 @@ fn play(edit history: History, step: Step) {
     }
     :move(from, to, people) => give(edit history, :move(from.site, to.site, people))
     :divert(convoy, to, after) => {
-      for _ in 0..after { history.pass_quarter() }
+      pass_time(edit history, quarters: after)
       convoys = history.colony.roll.convoys()
       if convoys.is_empty() { return }
       give(edit history, :build(:habitat, to.site))
       give(edit history, :divert(convoys[convoy % convoys.size].journey, to.site))
     }
-    :wait(quarters) => for _ in 0..quarters { history.pass_quarter() }
+    :wait(quarters) => pass_time(edit history, quarters: quarters)
   }
 }
 

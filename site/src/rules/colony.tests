@@ -1,8 +1,4 @@
-import ../playing { convoy_game, diversion }
-
-fn Colony.pass(edit self, quarters: Int) {
-  for _ in 0..quarters { @pass_quarter() }
-}
+import ./games { convoy_game, diversion, left_alone, pass_time }
 
 fn Colony.residents(self, site: Site) -> Size { @roll.residents(site) }
 
@@ -13,10 +9,9 @@ test "three full mines earn 480 credits in the first quarter" {
 }
 
 test "a colony that does nothing fills its beds, and dies in the first night" {
-  var colony = Colony()
-  colony.pass(10 * 4)
+  var colony = left_alone(10).colony
   expect colony.population() == 120
-  colony.pass(last_quarter)
+  pass_time(edit colony, quarters: last_quarter)
   expect colony.outcome() == some(:died_out)
   expect 34 * 4 < colony.now < 40 * 4
   expect colony.carry_out(:build(:solar_field, :ursula)) fails Refusal.game_over
@@ -29,7 +24,7 @@ test "a move is paid for at once, and holds its beds until it ends" {
   expect colony.credits == 6000 - 2400 - 30 * fare(:gertrude, :ursula)
   expect (colony.residents(:gertrude), colony.residents(:ursula)) == (70, 0)
   expect colony.carry_out(:move(:gertrude, :ursula, 11)) fails Refusal.too_few_beds(10, true)
-  colony.pass(journey_quarters(:gertrude, :ursula))
+  pass_time(edit colony, quarters: journey_quarters(:gertrude, :ursula))
   expect colony.residents(:ursula) == 30
 }
 
@@ -57,7 +52,7 @@ test "a site fills up, and nobody sets out who couldn't arrive" {
   expect colony.carry_out(:move(:gertrude, :calphurnia, 1)) fails Refusal.too_late
   colony.now -= 1
   colony.carry_out(:move(:gertrude, :calphurnia, 1))
-  colony.pass(6)
+  pass_time(edit colony, quarters: 6)
   expect colony.is_over() and colony.residents(:calphurnia) == 1
 }
 
@@ -84,7 +79,7 @@ test "after any orders, the colony can be saved and read back" (orders: List<Ord
     _ = colony.carry_out(order) catch _ {}
   }
 
-  colony.pass(2)
+  pass_time(edit colony, quarters: 2)
   expect json.try_decode<Colony>(json.encode(colony)) == colony
 }
 
@@ -220,14 +215,14 @@ test "a diverted convoy may arrive as the game ends, but no later" {
   colony.carry_out(:move(:gertrude, :katherine, 20))
   expect colony.divert(:katherine, :imogen) fails Refusal.too_late
   colony.divert(:katherine, :valeria)
-  colony.pass(5)
+  pass_time(edit colony, quarters: 5)
   expect colony.now == last_quarter and colony.residents(:valeria) == 20
 }
 
 test "an order for a convoy that has since turned, or arrived, is refused" {
   var colony = convoy_game().colony
   order = diversion(colony, :katherine, :valeria)
-  if each(true, false) { colony.carry_out(order) } else { colony.pass(5) }
+  if each(true, false) { colony.carry_out(order) } else { pass_time(edit colony, quarters: 5) }
   expect colony.carry_out(order) fails Refusal.no_convoy
 }
 
@@ -255,14 +250,13 @@ test "a convoy goes on from where it was each time that it's diverted" {
     end = after.position(F64(after.arrives) / 4.0)
     expect end.latitude().is_near(F64(to.band.latitude), 0.01)
     expect end.longitude().is_near(F64(to.longitude), 0.01)
-    colony.pass(1)
+    pass_time(edit colony, quarters: 1)
   }
 }
 
 // The adults and the children who are on the road after these moves, in year 10.
 fn travelers_after(parties: [Party]) -> (Int, Int) {
-  var colony = Colony()
-  colony.pass(10 * 4)
+  var colony = left_alone(10).colony
   colony.carry_out(:build(:habitat, :ursula))
   for party in parties { colony.carry_out(:move(:gertrude, :ursula, party)) }
   travelers = colony.roll.people.filter(person => person.place is :moving(_))

@@ -1,12 +1,6 @@
-import ../playing { convoy_game, landing_with }
 import ./equipment { Kind }
+import ./games { convoy_game, landing_with, left_alone, pass_time, warmth_at }
 import ./steward { played_for }
-
-fn left_alone(years: Int) -> Colony {
-  var colony = Colony()
-  for _ in 0..years * 4 { colony.pass_quarter() }
-  colony
-}
 
 // A site where nobody lives lacks nothing.
 fn only_at(home: Site, warmth: Percent) -> Warmths {
@@ -31,12 +25,13 @@ test "a cold destination is forecast before anyone reaches it" {
 }
 
 test "the forecast doesn't put children to work, or run past the end of the game" {
-  expect census_after_arrivals(left_alone(10))[0] == Headcount { residents: 120, adults: 100 }
+  expect census_after_arrivals(left_alone(10).colony)[0]
+    == Headcount { residents: 120, adults: 100 }
   expect forecast(played_for(166).colony).map(outlook => outlook.year) == [167, 168]
 }
 
 test "a move's quote counts those who are already on their way" {
-  var colony = left_alone(13)
+  var colony = left_alone(13).colony
   for kind in [Kind.habitat, :habitat, :solar_field] { colony.carry_out(:build(kind, :ursula)) }
   colony.carry_out(:move(:gertrude, :ursula, 40))
 
@@ -45,7 +40,7 @@ test "a move's quote counts those who are already on their way" {
 }
 
 test "a move's quote counts the power that the party stops using at home" {
-  var colony = left_alone(13)
+  var colony = left_alone(13).colony
   colony.carry_out(:build(:habitat, :ursula))
   colony.carry_out(:lay_cable(:gertrude, :ursula))
   colony.carry_out(:salvage(:solar_field, :gertrude))
@@ -55,12 +50,12 @@ test "a move's quote counts the power that the party stops using at home" {
 }
 
 test "a move's quote is for the light on the day that the party arrives" {
-  var colony = left_alone(27)
+  var colony = left_alone(27).colony
   for kind in [Kind.habitat, :solar_field] { colony.carry_out(:build(kind, :katherine)) }
   quote = warmth_on_arrival(colony, :gertrude, :katherine, 30)
   colony.carry_out(:move(:gertrude, :katherine, 30))
-  for _ in 0..5 { colony.pass_quarter() }
-  expect 0 < quote < 100 and quote == colony.survey().day().at(:katherine).warmth
+  pass_time(edit colony, quarters: 5)
+  expect 0 < quote < 100 and quote == warmth_at(colony, :katherine)
 }
 
 test "the forecast's income stops with the ice, and its warmth doesn't" {
@@ -75,7 +70,7 @@ test "the forecast's income stops with the ice, and its warmth doesn't" {
 // exact.
 test "the forecast's income halves and stops when the game's does, from any quarter of the year" {
   var colony = landing_with(each(100, 960, 961, 2000, 41_920, 41_921, 44_000)).colony
-  for _ in 0..each(0..4) { colony.pass_quarter() }
+  pass_time(edit colony, quarters: each(0..4))
   outlooks = forecast(colony)
   for outlook in outlooks[..3] {
     while colony.now < 4 * outlook.year { colony.pass_quarter() }
@@ -94,7 +89,7 @@ test "the forecast follows a diverted convoy" {
 }
 
 test "a diversion's quote counts the power that the convoy won't use at its old destination" {
-  var colony = left_alone(13)
+  var colony = left_alone(13).colony
   for site in [Site.ursula, :imogen] {
     colony.carry_out(:build(:habitat, site))
     colony.carry_out(:lay_cable(:gertrude, site))
@@ -107,62 +102,56 @@ test "a diversion's quote counts the power that the convoy won't use at its old 
   journey = colony.roll.convoys()[0].journey
   expect warmth_if_diverted(colony, journey, :imogen) == 83
   colony.carry_out(:divert(journey, :imogen))
-  expect colony.warmth_in(:imogen, 6) == 83 and colony.roll.residents(:gertrude) == 80
+  pass_time(edit colony, quarters: 2)
+  expect warmth_at(colony, :imogen) == 83 and colony.roll.residents(:gertrude) == 80
 }
 
 test "a diversion's quote is for the light on the day that the convoy arrives" {
   (first_choice, quarters) = each((Site.calphurnia, 6), (Site.ursula, 4))
-  var colony = left_alone(27)
+  var colony = left_alone(27).colony
   for kind in [Kind.habitat, :solar_field] { colony.carry_out(:build(kind, :katherine)) }
   colony.carry_out(:build(:habitat, first_choice))
   colony.carry_out(:move(:gertrude, first_choice, 30))
   journey = colony.roll.convoys()[0].journey
   quote = warmth_if_diverted(colony, journey, :katherine)
   colony.carry_out(:divert(journey, :katherine))
-  for _ in 0..quarters { colony.pass_quarter() }
-  expect 0 < quote < 100 and quote == colony.survey().day().at(:katherine).warmth
+  pass_time(edit colony, quarters: quarters)
+  expect 0 < quote < 100 and quote == warmth_at(colony, :katherine)
 }
 
-fn Colony.warmth_in(edit self, site: Site, months: Int) -> Percent {
-  for _ in 0..months / 3 { @pass_quarter() }
-  @survey().day().at(site).warmth
-}
-
-// Gertrude has beds to spare, so its people grow in number.
-fn growing_for(years: Int) -> Colony {
-  var colony = Colony()
-  for _ in 0..2 { colony.carry_out(:build(:habitat, :gertrude)) }
-  for _ in 0..years * 4 { colony.pass_quarter() }
-  colony
-}
+// Gertrude then has beds to spare, so its people grow in number.
+const spare_beds: List<Order> = [:build(:habitat, :gertrude), :build(:habitat, :gertrude)]
 
 test "a diversion's quote counts the children who are born while it's on the road" {
-  var colony = growing_for(17)
+  var colony = left_alone(17, orders: spare_beds).colony
   for site in [Site.valeria, :katherine] { colony.carry_out(:build(:habitat, site)) }
   colony.carry_out(:lay_cable(:gertrude, :valeria))
   colony.carry_out(:move(:gertrude, :katherine, 1))
   journey = colony.roll.convoys()[0].journey
   expect warmth_if_diverted(colony, journey, :valeria) == 0
   colony.carry_out(:divert(journey, :valeria))
-  expect colony.warmth_in(:valeria, 15) == 0 and colony.roll.residents(:valeria) == 1
+  pass_time(edit colony, quarters: 5)
+  expect warmth_at(colony, :valeria) == 0 and colony.roll.residents(:valeria) == 1
 }
 
 test "a move's quote counts the children who are born while it's on the road" {
-  var colony = growing_for(16)
+  var colony = left_alone(16, orders: spare_beds).colony
   colony.carry_out(:build(:habitat, :katherine))
   colony.carry_out(:lay_cable(:gertrude, :katherine))
   expect warmth_on_arrival(colony, :gertrude, :katherine, 5) == 70
   colony.carry_out(:move(:gertrude, :katherine, 5))
-  expect colony.warmth_in(:katherine, 15) == 70 and colony.roll.residents(:katherine) == 5
+  pass_time(edit colony, quarters: 5)
+  expect warmth_at(colony, :katherine) == 70 and colony.roll.residents(:katherine) == 5
 }
 
 test "a move's quote leaves out a convoy that will arrive after it" {
-  var colony = left_alone(15)
+  var colony = left_alone(15).colony
   for kind in [Kind.habitat, :habitat, :solar_field] { colony.carry_out(:build(kind, :ursula)) }
   colony.carry_out(:build(:habitat, :katherine))
   colony.carry_out(:move(:gertrude, :katherine, 40))
   colony.carry_out(:divert(colony.roll.convoys()[0].journey, :ursula))
   expect warmth_on_arrival(colony, :gertrude, :ursula, 40) == 100
   colony.carry_out(:move(:gertrude, :ursula, 40))
-  expect colony.warmth_in(:ursula, 3) == 100 and colony.roll.residents(:ursula) == 40
+  pass_time(edit colony, quarters: 1)
+  expect warmth_at(colony, :ursula) == 100 and colony.roll.residents(:ursula) == 40
 }

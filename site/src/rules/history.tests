@@ -1,4 +1,4 @@
-import ../playing { convoy_game, diversion }
+import ./games { convoy_game, diversion, left_alone, pass_time }
 import ./prosperity { Prosperity, prosperity }
 
 expect prosperity(69, 99) == :freezing and prosperity(70, 99) == :chilly
@@ -9,10 +9,7 @@ expect prosperity(90, 5) == :poor
   and prosperity(100, 14) == :thriving
 
 test "a year's record has a band for each latitude that people live at" {
-  var history = History()
-  history.carry_out(:build(:habitat, :ursula))
-  history.carry_out(:move(:gertrude, :ursula, 1))
-  for _ in 0..4 { history.pass_quarter() }
+  history = left_alone(1, orders: [:build(:habitat, :ursula), :move(:gertrude, :ursula, 1)])
 
   // Four children are born at the pole, and nothing powers Ursula.
   expect history.years == [
@@ -30,8 +27,7 @@ test "a year's record has a band for each latitude that people live at" {
 }
 
 test "the chronicle of a colony that stays at the pole accounts for all who froze" {
-  var history = History()
-  for _ in 0..200 { history.pass_quarter() }
+  history = left_alone(50)
   expect history.years.size == history.colony.now / 4
   expect history.chronicle.has(Entry { when: 142, text: "The long night falls on the north pole." })
   expect history.chronicle.count(entry => entry.text.contains("the first child")) == 1
@@ -43,10 +39,8 @@ test "the chronicle of a colony that stays at the pole accounts for all who froz
 }
 
 test "those who are on the road at the new year are in no band" {
-  var history = History()
-  history.carry_out(:build(:habitat, :calphurnia))
-  history.carry_out(:move(:gertrude, :calphurnia, 10))
-  for _ in 0..4 { history.pass_quarter() }
+  history =
+    left_alone(1, orders: [:build(:habitat, :calphurnia), :move(:gertrude, :calphurnia, 10)])
   expect history.years[0].map(record => (record.band, record.people))
     == [(Band.north_pole, history.colony.population() - 10)]
 }
@@ -58,16 +52,13 @@ test "a save that has a record for a year that hasn't ended isn't believed" {
 }
 
 test "the chronicle tells of sunrise only where something has been built" {
-  var history = History()
-  history.carry_out(:build(:solar_field, :calphurnia))
-  for _ in 0..33 * 4 { history.pass_quarter() }
+  history = left_alone(33, orders: [:build(:solar_field, :calphurnia)])
   sunrises = history.chronicle.filter(entry => entry.text.starts_with("The sun"))
   expect sunrises == [Entry { when: 131, text: "The sun comes back to the south pole." }]
 }
 
 test "a band in which people are freezing to death is recorded as freezing" {
-  var history = History()
-  for _ in 0..10 * 4 { history.pass_quarter() }
+  var history = left_alone(10)
   history.carry_out(:build(:solar_field, :ursula))
   for (site, party) in [(Site.ursula, 40), (Site.imogen, 4)] {
     history.carry_out(:build(:habitat, site))
@@ -75,7 +66,7 @@ test "a band in which people are freezing to death is recorded as freezing" {
   }
 
   // Both sites are in the far north, and nothing powers Imogen.
-  for _ in 0..3 * 4 { history.pass_quarter() }
+  pass_time(edit history, years: 3)
   expect history.colony.roll.froze > 0 and history.colony.roll.residents(:imogen) > 0
   expect history.years[12][1].band == :far_north
   expect history.years[12][1].prosperity == :freezing
@@ -84,7 +75,7 @@ test "a band in which people are freezing to death is recorded as freezing" {
 test "a diverted convoy has one departure, one diversion and one arrival" {
   var history = convoy_game(quarters: 4)
   history.carry_out(diversion(history.colony, :katherine, :imogen))
-  for _ in 0..8 { history.pass_quarter() }
+  pass_time(edit history, years: 2)
   expect history.chronicle.filter(entry => entry.text.contains("convoy")) == [
     Entry { when: 40, text: "A convoy leaves Gertrude for Katherine with 20 colonists." },
     Entry {

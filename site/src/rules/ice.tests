@@ -1,5 +1,5 @@
-import ../playing { landing_with, left_alone, with_ice }
 import ./colony { Colony }
+import ./games { landing_with, left_alone, pass_time, with_ice }
 import ./history { Entry, History }
 import ./orders { Refusal }
 
@@ -13,11 +13,6 @@ test "a site is thin with a quarter of its ice or less, and worked out with none
   expect stages == [Stage.plentiful, :thin, :thin, :worked_out]
 }
 
-fn later(take history: History, quarters: Int) -> History {
-  for _ in 0..quarters { history.pass_quarter() }
-  history
-}
-
 fn credits_and_ice(history: History) -> (Int, Int) {
   (history.colony.credits, history.colony.ice.at(:gertrude).left)
 }
@@ -29,10 +24,10 @@ test "each credit takes a tonne from the site that earned it" {
 }
 
 test "a quarter's earnings go by the ice that's left as it begins" {
-  expect credits_and_ice(later(landing_with(40_001), 1)) == (6000 + 480, 39_521)
-  expect credits_and_ice(later(landing_with(40_001), 2)) == (6000 + 480 + 240, 39_281)
-  expect credits_and_ice(later(landing_with(40_000), 1)) == (6000 + 240, 39_760)
-  expect credits_and_ice(later(landing_with(100), each(1, 2))) == (6000 + 100, 0)
+  expect credits_and_ice(landing_with(40_001, quarters: 1)) == (6000 + 480, 39_521)
+  expect credits_and_ice(landing_with(40_001, quarters: 2)) == (6000 + 480 + 240, 39_281)
+  expect credits_and_ice(landing_with(40_000, quarters: 1)) == (6000 + 240, 39_760)
+  expect credits_and_ice(landing_with(100, quarters: each(1, 2))) == (6000 + 100, 0)
 }
 
 test "a thin site earns half, rounded down, with the same miners and power" {
@@ -43,13 +38,13 @@ test "a thin site earns half, rounded down, with the same miners and power" {
 }
 
 test "a worked-out site's mines employ nobody and draw no power" {
-  survey = later(landing_with(100), 1).colony.survey()
+  survey = landing_with(100, quarters: 1).colony.survey()
   expect survey.at(:gertrude).miners() == 0 and survey.at(:gertrude).idle_adults() == 100
   expect survey.day().budget.mines == 0 and survey.day().least_warmth() == 100
 }
 
 test "the record's prosperity goes by what the ice lets a site earn" {
-  levels = [160_000, 40_000, 100].map(it => later(landing_with(it), 4).years[0][0].prosperity)
+  levels = [160_000, 40_000, 100].map(it => landing_with(it, quarters: 4).years[0][0].prosperity)
   expect levels.map(level => level.name).join(" ") == "thriving steady poor"
 }
 
@@ -71,8 +66,9 @@ test "the chronicle tells of each stage once, at each site that reaches it" {
     :lay_cable(:gertrude, :ursula), :build(:habitat, :ursula), :build(:ice_mine, :ursula),
     :move(:gertrude, :ursula, 10),
   ])
-  running_out = with_ice(with_ice(history, :gertrude, 40_001), :ursula, 1)
-  expect later(running_out, 8).chronicle.filter(entry => entry.text.contains("mines")) == [
+  var running_out = with_ice(with_ice(history, :gertrude, 40_001), :ursula, 1)
+  pass_time(edit running_out, years: 2)
+  expect running_out.chronicle.filter(entry => entry.text.contains("mines")) == [
     Entry { when: 5, text: "Gertrude is thin, and its mines now earn half." },
     Entry { when: 5, text: "Ursula is worked out, and its mines have stopped." },
   ]

@@ -2,6 +2,7 @@
 import ./calendar { last_quarter }
 import ./equipment { Kind }
 import ./forecast { census_after_arrivals }
+import ./games { pass_time }
 import ./history { History }
 import ./orders { Order, Party }
 import ./sites { Site, distance }
@@ -106,7 +107,7 @@ pub fn played_for(years: Int) -> History {
     var is_safe = secure(edit history, 1, 60)
     for ahead in 1..=19 by 3 { is_safe = is_safe and secure(edit history, ahead, 0) }
     if is_safe { grow(edit history) }
-    for _ in 0..4 { history.pass_quarter() }
+    pass_time(edit history, years: 1)
   }
 
   history

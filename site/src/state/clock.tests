@@ -1,10 +1,9 @@
 import random
 import test_tabs { BrowserTab, becomes_true, css, wait }
-import ../playing {
-  landing_with, last_toast, left_alone, open_game, saved_game, skip_years, text_of, with_ice,
-}
+import ../playing { last_toast, open_game, saved_game, skip_years, text_of }
 import ../rules/advice { Advice, Urgency, advice_for }
 import ../rules/forecast { Outlook, forecast }
+import ../rules/games { landing_with, left_alone, pass_time, warmth_at, with_ice }
 import ../rules/history { History }
 import ../rules/orders { Order }
 import ../rules/sites { Site }
@@ -42,9 +41,9 @@ test "the clock stops for a town's cold, even if an outpost is already freezing"
   expect last_toast(tab) == "Paused. Homes at Ursula get 0% of their power."
   tab.click("Fast")
   wait(2s)
-  while history.colony.survey().day().at(:gertrude).warmth >= 70 { history.pass_quarter() }
+  while warmth_at(history.colony, :gertrude) >= 70 { history.pass_quarter() }
   expect tab.attribute("Pause", "aria-pressed") == some("true")
-  warmth = history.colony.survey().day().at(:gertrude).warmth
+  warmth = warmth_at(history.colony, :gertrude)
   expect text_of(tab, ".is-danger b")
     == "Homes at Ursula get 0% of their power. | Homes at Gertrude get {warmth}% of their power."
 }
@@ -99,9 +98,7 @@ test "the clock stops once when a site turns thin, and once when it's worked out
 test "the clock stops for the cold in the same quarters, with or without ice" {
   set_time_limit(120s)
   (years, stop) = each((17, 72), (29, 118))
-  var history = landing_with(each(160_000, 1000))
-  for _ in 0..4 * years { history.pass_quarter() }
-  tab = open_game(from: history)
+  tab = open_game(from: landing_with(each(160_000, 1000), quarters: 4 * years))
 
   // The later save opens with a warning.
   if years == 29 { expect run_until_stopped(tab) == 4 * years }
@@ -112,7 +109,7 @@ test "the clock stops for the cold in the same quarters, with or without ice" {
 test "a stop for ice doesn't swallow a warning of cold" {
   var history = left_alone(12)
   history.carry_out(:build(:habitat, :gertrude))
-  for _ in 0..5 * 4 { history.pass_quarter() }
+  pass_time(edit history, years: 5)
 
   // The next quarter's child brings the cold a year closer, which the stop's forecast finds.
   tab = open_game(from: with_ice(history, :gertrude, 40_001))
@@ -159,7 +156,7 @@ test "the clock stops at once for a warning that skipped years brought, even aft
 test "the clock stops at once for a warning that a pause brought" {
   var history = left_alone(12)
   history.carry_out(:build(:habitat, :gertrude))
-  for _ in 0..5 * 4 { history.pass_quarter() }
+  pass_time(edit history, years: 5)
   tab = open_game(from: history)
   tab.click("Play")
   wait(750ms)

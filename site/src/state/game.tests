@@ -1,6 +1,7 @@
 import json
 import test_tabs { css, wait }
-import ../playing { diversion, left_alone, open_game, save_key, save_with_ice, saved_game, text_of }
+import ../playing { open_game, save_key, saved_game, text_of }
+import ../rules/games { diversion, left_alone, pass_time, save_with_ice }
 import ../rules/history { History }
 import ../rules/ice { Ice }
 
@@ -66,7 +67,7 @@ test "the page saves just the game that its orders, its undo and its clock shoul
 
   // This year doesn't end at a new year, which is when the clock would save by itself.
   tab.click("+1 year")
-  for _ in 0..4 { expected.pass_quarter() }
+  pass_time(edit expected, years: 1)
   expect saved_game(tab) == expected
 }
 

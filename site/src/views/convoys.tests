@@ -1,7 +1,6 @@
 import test_tabs { BrowserTab, css }
-import ../playing {
-  convoy_game, diversion, left_alone, open_game, saved_game, selected_site, text_of,
-}
+import ../playing { open_game, saved_game, selected_site, text_of }
+import ../rules/games { convoy_game, diversion, left_alone, pass_time }
 import ../rules/history { History }
 
 with test_tabs
@@ -68,7 +67,7 @@ test "the advice, the People tab and the save follow the new destination" {
 
   party = history.colony.roll.people.filter(it => it.bed() == :katherine).map(it => it.id)
   var saved = saved_game(tab) else panic("nothing was saved")
-  for _ in 0..5 { saved.pass_quarter() }
+  pass_time(edit saved, quarters: 5)
   expect saved.colony.roll.residents(:imogen) == 0
   saved.pass_quarter()
   expect saved.colony.roll.people.filter(it => it.lives_at(:imogen)).map(it => it.id) == party

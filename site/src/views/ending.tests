@@ -1,5 +1,6 @@
 import test_tabs { css, wait }
-import ../playing { left_alone, open_game, text_of }
+import ../playing { open_game, text_of }
+import ../rules/games { left_alone }
 import ../rules/steward { played_for }
 
 with test_tabs

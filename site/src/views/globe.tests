@@ -1,5 +1,6 @@
 import test_tabs { BrowserTab, TestColor, css, wait }
-import ../playing { diversion, left_alone, open_game, rich_landing, selected_site, with_ice }
+import ../playing { open_game, selected_site }
+import ../rules/games { diversion, left_alone, pass_time, rich_landing, with_ice }
 import ../rules/history { History }
 
 with test_tabs
@@ -104,7 +105,7 @@ test "a cable is blue while it's idle, and gold once it carries power" {
   var history = left_alone(3, orders: [:lay_cable(:adriana, :helena), :build(:habitat, :helena)])
   history.carry_out(:build(:solar_field, :adriana))
   history.carry_out(:move(:gertrude, :helena, 10))
-  for _ in 0..4 { history.pass_quarter() }
+  pass_time(edit history, years: 1)
   later = face_adriana(from: history)
   expect color(later, 0.5, 0.0).r > color(later, 0.5, 0.0).b + 50
 }
@@ -112,7 +113,7 @@ test "a cable is blue while it's idle, and gold once it carries power" {
 test "a convoy is drawn as far along as its journey is" {
   var history =
     left_alone(0, orders: [:build(:habitat, :calphurnia), :move(:gertrude, :calphurnia, 9)])
-  for _ in 0..3 { history.pass_quarter() }
+  pass_time(edit history, quarters: 3)
 
   // Halfway from pole to pole is on the equator, 15° west of Adriana.
   tab = face_adriana(from: history)
@@ -123,9 +124,9 @@ test "a diverted convoy is drawn on the way from where it turned to its new site
   var history = rich_landing()
   for site in [Site.calphurnia, :helena] { history.carry_out(:build(:habitat, site)) }
   history.carry_out(:move(:gertrude, :calphurnia, 9))
-  for _ in 0..3 { history.pass_quarter() }
+  pass_time(edit history, quarters: 3)
   history.carry_out(diversion(history.colony, :calphurnia, :helena))
-  for _ in 0..2 { history.pass_quarter() }
+  pass_time(edit history, quarters: 2)
 
   // It turned at the equator, and has gone half of the 75° to Helena, so it's 22.5° east of
   // Adriana.
@@ -163,7 +164,7 @@ fn valeria_on_a_phone(tonnes: Int) -> BrowserTab {
   history.carry_out(:build(:habitat, :valeria))
   history.carry_out(:build(:ice_mine, :valeria))
   history.carry_out(:move(:gertrude, :valeria, 20))
-  for _ in 0..4 { history.pass_quarter() }
+  pass_time(edit history, years: 1)
   tab = open_game(from: with_ice(history, :valeria, tonnes))
   tab.resize(375, 760)
   wait(250ms)

@@ -1,8 +1,7 @@
 import json
 import test_tabs { BrowserTab, css }
-import ../playing {
-  left_alone, open_game, rich_landing, save_key, selected_site, skip_years, text_of,
-}
+import ../playing { open_game, save_key, selected_site, skip_years, text_of }
+import ../rules/games { left_alone, pass_time, rich_landing }
 import ../rules/history { History }
 
 with test_tabs
@@ -80,7 +79,7 @@ test "the form quotes the warmth that the site's panel shows when the party has 
   tab.type("How many", "5")
   expect tab.is_visible("Homes there would get 70% of their power.")
   history.carry_out(:move(:gertrude, :katherine, 5))
-  for _ in 0..5 { history.pass_quarter() }
+  pass_time(edit history, quarters: 5)
   tab.store(:local, save_key, json.encode(history))
   for target in ["Cancel", "Katherine"] { tab.click(target) }
   expect text_of(tab, ".habitat small") == "5/40 beds · 70% power"

@@ -1,5 +1,6 @@
 import test_tabs { BrowserTab, css, wait }
-import ../playing { left_alone, open_game, text_of }
+import ../playing { open_game, text_of }
+import ../rules/games { left_alone }
 
 with test_tabs
 

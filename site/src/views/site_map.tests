@@ -1,5 +1,6 @@
 import test_tabs { css }
-import ../playing { landing_with, left_alone, open_game, text_of, with_ice }
+import ../playing { open_game, text_of }
+import ../rules/games { landing_with, left_alone, with_ice }
 
 test "the map tells dark fields from working ones, and cold homes from warm" with test_tabs {
   tab = open_game(from: left_alone(1, orders: [

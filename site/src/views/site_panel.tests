@@ -1,5 +1,6 @@
 import test_tabs { css }
-import ../playing { landing_with, last_toast, left_alone, open_game, skip_years, text_of }
+import ../playing { last_toast, open_game, skip_years, text_of }
+import ../rules/games { landing_with, left_alone }
 
 with test_tabs
 
@@ -76,9 +77,7 @@ test "orders can be undone until time moves on" {
 }
 
 test "nothing suggests a mine at a worked-out site, where the old ones can still be salvaged" {
-  var history = landing_with(100)
-  history.pass_quarter()
-  tab = open_game(from: history)
+  tab = open_game(from: landing_with(100, quarters: 1))
   expect not text_of(tab, ".advice").contains("An ice mine there")
   tab.click("Build ice mine")
   expect tab.has_text(css(".toast"), "This site is worked out, so there's no ice to mine.")
