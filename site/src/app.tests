@@ -1,5 +1,5 @@
 import test_tabs { css, wait }
-import ./playing { open_game, text_of }
+import ./playing { click_each, has_speed, on_map, open_game, text_of }
 import ./rules/games { left_alone, pass_time, rich_landing }
 import ./rules/sites { Site }
 import ./rules/steward { played_for }
@@ -18,7 +18,7 @@ test "the keys do what the help says" {
   expect tab.count(css("#plan")) == 0
   for (key, speed) in [("p", "Play"), ("p", "Pause"), ("f", "Fast")] {
     tab.press(key)
-    expect tab.attribute(speed, "aria-pressed") == some("true")
+    expect has_speed(tab, speed)
   }
 }
 
@@ -77,7 +77,7 @@ test "a large convoy and the form that diverts it fit a phone" {
   history.carry_out(:move(:gertrude, :calphurnia, 190))
   tab = open_game(from: history)
   tab.resize(320, 740)
-  for target in ["Colony", "Divert…", css(".map [aria-label=Beatrice]")] { tab.click(target) }
+  click_each(tab, ["Colony", "Divert…", on_map("Beatrice")])
   expect text_of(tab, "#plan .primary") == "Divert for ¢25,840"
   expect not tab.overflows_horizontally(css("html, #convoys, #plan, #plan .pair"))
 }

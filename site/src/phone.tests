@@ -1,7 +1,7 @@
 // The page on a narrow touch screen.
 import json
 import test_tabs { BoundingBox, BrowserTab, css, wait }
-import ./playing { open_with_touch, save_key, selected_site, text_of }
+import ./playing { on_map, open_with_touch, selected_site, store_save, text_of }
 import ./rules/games { left_alone }
 import ./rules/history { History }
 import ./rules/sites { Site }
@@ -74,7 +74,7 @@ test "no change in the advice moves any of the panel's buttons, however far the 
     buttons = tab.bounding_boxes(css("[role=tab], [role=tabpanel] button"))
     for save in saves {
       advice = text_of(tab, ".advice")
-      tab.store(:local, save_key, save)
+      store_save(tab, save)
       wait(250ms)
       expect text_of(tab, ".advice") != advice
       expect tab.bounding_boxes(css("[role=tab], [role=tabpanel] button")) == buttons
@@ -141,7 +141,7 @@ test "no screen scrolls sideways or cuts off the top bar or the legend, from 320
   for site in [Site.valeria, :calphurnia] { history.carry_out(:build(:habitat, site)) }
   history.carry_out(:move(from, :calphurnia, 30))
   tab = open_with_touch(320, from: history)
-  (here, there) = (css(".map [aria-label={from.title}]"), css(".map [aria-label=Valeria]"))
+  (here, there) = (on_map(from.title), on_map("Valeria"))
   for target in [
     here, "Lay cable…", there, "Cancel", "Move people…", there, "Colony",
     css("#convoys li:first-child button"), there, "Chronicle", "Help", "Back to the colony",

@@ -1,6 +1,8 @@
 import random
 import test_tabs { BrowserTab, becomes_true, css, wait }
-import ../playing { last_toast, open_game, saved_game, skip_years, text_of }
+import ../playing {
+  click_each, has_speed, is_paused, last_toast, open_game, saved_game, skip_years, text_of,
+}
 import ../rules/advice { Advice, Urgency, advice_for }
 import ../rules/forecast { Outlook, forecast }
 import ../rules/games { landing_with, left_alone, pass_time, warmth_at, with_ice }
@@ -9,6 +11,13 @@ import ../rules/orders { Order }
 import ../rules/sites { Site }
 
 with test_tabs
+
+// Returns the quarter in which the clock stops by itself.
+fn run_until_stopped(tab: BrowserTab) -> Int {
+  tab.click("Fast")
+  expect becomes_true(15s, () => is_paused(tab))
+  saved_game(tab).colony.now
+}
 
 test "the clock stops once when the cold is ten years off" {
   tab = open_game(from: left_alone(16))
@@ -27,7 +36,7 @@ test "the clock stops again in the quarter that the cold turns deadly" {
   tab.click("Fast")
   wait(3s)
   while history.colony.survey().day().least_warmth() >= 70 { history.pass_quarter() }
-  expect tab.attribute("Pause", "aria-pressed") == some("true")
+  expect is_paused(tab)
   expect text_of(tab, "#warmth") == "{history.colony.survey().day().least_warmth()}%"
 }
 
@@ -42,7 +51,7 @@ test "the clock stops for a town's cold, even if an outpost is already freezing"
   tab.click("Fast")
   wait(2s)
   while warmth_at(history.colony, :gertrude) >= 70 { history.pass_quarter() }
-  expect tab.attribute("Pause", "aria-pressed") == some("true")
+  expect is_paused(tab)
   warmth = warmth_at(history.colony, :gertrude)
   expect text_of(tab, ".is-danger b")
     == "Homes at Ursula get 0% of their power. | Homes at Gertrude get {warmth}% of their power."
@@ -50,10 +59,10 @@ test "the clock stops for a town's cold, even if an outpost is already freezing"
 
 test "the clock stops if a salvage makes the cold deadly" {
   tab = open_game(from: left_alone(5))
-  for target in ["Play", "Salvage solar field", "Salvage solar field"] { tab.click(target) }
+  click_each(tab, ["Play", "Salvage solar field", "Salvage solar field"])
   wait(1s)
   expect tab.count(css(".is-danger")) == 1
-  expect tab.attribute("Pause", "aria-pressed") == some("true")
+  expect is_paused(tab)
 }
 
 test "whatever the player does to bring on the cold, the clock stops before any time passes" {
@@ -65,17 +74,10 @@ test "whatever the player does to bring on the cold, the clock stops before any 
     (5, "Ursula, Build habitat, Gertrude, Move people…, Ursula, Play, Send for ¢1,800"),
   )
   tab = open_game(from: left_alone(years))
-  for target in clicks.split_text(", ") { tab.click(target) }
+  click_each(tab, clicks.split_text(", "))
   wait(1s)
-  expect tab.attribute("Pause", "aria-pressed") == some("true") and not tab.is_disabled("Undo")
+  expect is_paused(tab) and not tab.is_disabled("Undo")
   expect tab.has_text(css(".toast"), "Paused. Homes at ")
-}
-
-// Returns the quarter in which the clock stops by itself.
-fn run_until_stopped(tab: BrowserTab) -> Int {
-  tab.click("Fast")
-  expect becomes_true(15s, () => tab.attribute("Pause", "aria-pressed") == some("true"))
-  (saved_game(tab) else panic("nothing was saved")).colony.now
 }
 
 test "the clock stops once when a site turns thin, and once when it's worked out" {
@@ -90,7 +92,7 @@ test "the clock stops once when a site turns thin, and once when it's worked out
   expect tab.texts(css(".advice b"))[1] == "{news.cut(',').0}."
   tab.click("Play")
   wait(2s)
-  expect tab.attribute("Play", "aria-pressed") == some("true")
+  expect has_speed(tab, "Play")
   tab.click("Chronicle")
   expect text_of(tab, "#year") == "1 of 168" and tab.count(css("#chronicle span", text: news)) == 1
 }
@@ -106,13 +108,16 @@ test "the clock stops for the cold in the same quarters, with or without ice" {
   expect tab.has_text(css(".toast"), "Paused. Homes at Gertrude")
 }
 
-test "a stop for ice doesn't swallow a warning of cold" {
+// The next quarter's child brings the cold a year closer, which only a new forecast finds.
+fn one_birth_from_a_warning() -> History {
   var history = left_alone(12)
   history.carry_out(:build(:habitat, :gertrude))
   pass_time(edit history, years: 5)
+  history
+}
 
-  // The next quarter's child brings the cold a year closer, which the stop's forecast finds.
-  tab = open_game(from: with_ice(history, :gertrude, 40_001))
+test "a stop for ice doesn't swallow a warning of cold" {
+  tab = open_game(from: with_ice(one_birth_from_a_warning(), :gertrude, 40_001))
   expect run_until_stopped(tab) == 69
   expect text_of(tab, ".toast").contains("Paused. Gertrude is thin")
   expect text_of(tab, ".toast").contains("Paused. Homes at Gertrude go cold by year 27.")
@@ -154,10 +159,7 @@ test "the clock stops at once for a warning that skipped years brought, even aft
 }
 
 test "the clock stops at once for a warning that a pause brought" {
-  var history = left_alone(12)
-  history.carry_out(:build(:habitat, :gertrude))
-  pass_time(edit history, years: 5)
-  tab = open_game(from: history)
+  tab = open_game(from: one_birth_from_a_warning())
   tab.click("Play")
   wait(750ms)
   expect tab.count(css(".is-warning")) == 0
@@ -170,9 +172,7 @@ test "the clock stops again for deadly cold that was mended and has come back" {
   set_time_limit(120s)
   tab = salvage_two_fields()
   expect run_until_stopped(tab) == 4 * 5
-  for target in each("Undo, Salvage solar field", "Build solar field, Undo").split_text(", ") {
-    tab.click(target)
-  }
+  click_each(tab, each("Undo, Salvage solar field", "Build solar field, Undo").split_text(", "))
 
   expect run_until_stopped(tab) == 4 * 5
 }
@@ -226,7 +226,7 @@ fn Model.pass_quarter(edit self) {
 
 fn Model.give(edit self, tab: BrowserTab, town: Town, button: Str, order: Order) {
   if @history.colony.refusal(order) is not none { return }
-  for target in [town.site.title, button] { tab.click(target) }
+  click_each(tab, [town.site.title, button])
   @earlier.push(@history)
   @history.carry_out(order)
 }
@@ -234,9 +234,9 @@ fn Model.give(edit self, tab: BrowserTab, town: Town, button: Str, order: Order)
 fn Model.run(edit self, tab: BrowserTab) {
   tab.click("Fast")
   wait(750ms)
-  has_stopped = tab.attribute("Pause", "aria-pressed") == some("true")
+  has_stopped = is_paused(tab)
   if not has_stopped { tab.click("Pause") }
-  end = (saved_game(tab) else panic("nothing was saved")).colony.now
+  end = saved_game(tab).colony.now
   while @history.colony.now < end {
     // No quarter passes, so nobody freezes, under cold that the clock hasn't stopped for.
     expect @news() is none

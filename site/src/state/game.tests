@@ -1,6 +1,8 @@
 import json
 import test_tabs { css, wait }
-import ../playing { open_game, save_key, saved_game, text_of }
+import ../playing {
+  click_each, is_paused, on_map, open_game, reload_from, save_key, saved_game, saved_text, text_of,
+}
 import ../rules/games { diversion, left_alone, pass_time, save_with_ice }
 import ../rules/history { History }
 import ../rules/ice { Ice }
@@ -30,16 +32,15 @@ test "two tabs spend from one purse, and neither can undo the other's order" {
   second.click("Fast")
   wait(1750ms)
   second.click("Pause")
-  expect first.attribute("Pause", "aria-pressed") == some("true")
+  expect is_paused(first)
   expect text_of(first, "header dd") == text_of(second, "header dd")
   expect text_of(first, "#year") == "3 of 168"
 }
 
 test "a save with people unaccounted for isn't believed" {
   tab = open_game(from: left_alone(1))
-  text = tab.stored(:local, save_key) else panic("nothing was saved")
-  tab.store(:local, save_key, text.replace(`"ever_lived":104`, `"ever_lived":105`))
-  tab.reload()
+  text = saved_text(tab)
+  reload_from(tab, text.replace(`"ever_lived":104`, `"ever_lived":105`))
   expect text_of(tab, "#year, #population") == "0 of 168 | 100"
   expect tab.has_text(css("main"), "Your saved colony couldn't be read.")
 }
@@ -61,7 +62,7 @@ test "the page saves just the game that its orders, its undo and its clock shoul
     left_alone(0, orders: [:build(:habitat, :katherine), :move(:gertrude, :katherine, 5)])
   expected.pass_quarter()
   tab = open_game(from: expected)
-  for target in ["Ursula", "Build solar field", "Build ice mine", "Undo"] { tab.click(target) }
+  click_each(tab, ["Ursula", "Build solar field", "Build ice mine", "Undo"])
   expected.carry_out(:build(:solar_field, :ursula))
   expect saved_game(tab) == expected
 
@@ -85,8 +86,7 @@ test "whatever is wrong with a save, the player is told, and its text is kept" {
   )
   tab = open_game(from: left_alone(1))
   expect tab.count(css("#unread")) == 0
-  tab.store(:local, save_key, damaged)
-  tab.reload()
+  reload_from(tab, damaged)
   expect tab.count(css("#unread")) == 1
   tab.click("Build habitat")
   expect tab.count(css("#unread")) == 0
@@ -98,11 +98,10 @@ const save_before_ice: Str = embed "save_before_ice.json"
 
 test "an earlier save opens as it was, with every deposit full" {
   tab = open_game()
-  tab.store(:local, save_key, save_before_ice)
-  tab.reload()
+  reload_from(tab, save_before_ice)
   expect text_of(tab, "#year, #population, #credits") == "10 of 168 | 120 | ¢23,401"
-  for target in ["Build habitat", "Undo"] { tab.click(target) }
-  saved_again = tab.stored(:local, save_key) else panic("nothing was saved")
+  click_each(tab, ["Build habitat", "Undo"])
+  saved_again = saved_text(tab)
   full_ice = `,"ice":` + json.encode(Ice())
   expect saved_again.contains(full_ice)
   expect saved_again.replace(full_ice, "") == save_before_ice.trim()
@@ -113,11 +112,8 @@ const save_before_diverting: Str = embed "save_before_diverting.json"
 
 test "an earlier save opens with its convoy, which can be diverted" {
   tab = open_game()
-  tab.store(:local, save_key, save_before_diverting)
-  tab.reload()
-  for target in ["Colony", "Divert…", css(".map [aria-label=Imogen]"), "Divert for ¢3,120"] {
-    tab.click(target)
-  }
+  reload_from(tab, save_before_diverting)
+  click_each(tab, ["Colony", "Divert…", on_map("Imogen"), "Divert for ¢3,120"])
 
   // The convoy is still every sixth person, as that build picked them.
   var expected = json.decode<History>(save_before_diverting)
@@ -126,7 +122,7 @@ test "an earlier save opens with its convoy, which can be diverted" {
   expected.carry_out(diversion(expected.colony, :katherine, :imogen))
   expect saved_game(tab) == expected
   tab.click("Undo")
-  expect tab.stored(:local, save_key) == save_before_diverting.trim()
+  expect saved_text(tab) == save_before_diverting.trim()
 }
 
 test "only the last 50 orders can be undone" {
@@ -134,7 +130,7 @@ test "only the last 50 orders can be undone" {
   tab = open_game(from: left_alone(20))
   tab.click("Viola")
   for _ in 0..26 {
-    for target in ["Build solar field", "Salvage solar field"] { tab.click(target) }
+    click_each(tab, ["Build solar field", "Salvage solar field"])
   }
 
   expect text_of(tab, "#credits") == "¢17,769"

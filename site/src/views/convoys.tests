@@ -1,5 +1,5 @@
 import test_tabs { BrowserTab, css }
-import ../playing { open_game, saved_game, selected_site, text_of }
+import ../playing { click_each, on_map, open_game, saved_game, selected_site, text_of }
 import ../rules/games { convoy_game, diversion, left_alone, pass_time }
 import ../rules/history { History }
 
@@ -7,11 +7,9 @@ with test_tabs
 
 fn listed(tab: BrowserTab) -> Text { text_of(tab, "#convoys li :is(span, small)") }
 
-fn on_map(site: Str) -> Text { css(".map [aria-label={site}]") }
-
 fn plan_diversion(history: History, to: Str) -> BrowserTab {
   tab = open_game(from: history)
-  for target in ["Colony", "Divert…", on_map(to)] { tab.click(target) }
+  click_each(tab, ["Colony", "Divert…", on_map(to)])
   tab
 }
 
@@ -27,7 +25,7 @@ test "single moves take every adult before any child, and make one convoy" {
   for _ in 0..100 { history.carry_out(:move(:gertrude, :ursula, 1)) }
   tab = open_game(from: history)
   expect text_of(tab, "#residents h3") == "0 adults (0 without work), 20 children"
-  for target in ["Move people…", "Ursula"] { tab.click(target) }
+  click_each(tab, ["Move people…", "Ursula"])
   tab.type("How many", "1")
   tab.click("Send for ¢90")
   expect text_of(tab, "#residents h3") == "0 adults (0 without work), 19 children"
@@ -66,7 +64,7 @@ test "the advice, the People tab and the save follow the new destination" {
   expect tab.count(css("td", text: "To Imogen")) == 20
 
   party = history.colony.roll.people.filter(it => it.bed() == :katherine).map(it => it.id)
-  var saved = saved_game(tab) else panic("nothing was saved")
+  var saved = saved_game(tab)
   pass_time(edit saved, quarters: 5)
   expect saved.colony.roll.residents(:imogen) == 0
   saved.pass_quarter()
@@ -75,11 +73,9 @@ test "the advice, the People tab and the save follow the new destination" {
 
 test "a convoy is diverted again, but not to where it's bound or where it's from" {
   tab = plan_diversion(convoy_game(quarters: 4), "Imogen")
-  for target in [
+  click_each(tab, [
     "Divert for ¢3,120", "Divert…", on_map("Katherine"), "Divert for ¢3,120", "Divert…",
-  ] {
-    tab.click(target)
-  }
+  ])
 
   expect listed(tab) == "20 people from Gertrude, bound for Katherine | 18 months left"
   for (site, reason) in [
@@ -108,20 +104,14 @@ test "convoys are listed soonest first, and each button diverts its own" {
   var history = convoy_game(quarters: 4)
   history.carry_out(:move(:gertrude, :imogen, 21))
   tab = open_game(from: history)
-  for target in ["Colony", css("#convoys li:first-child button"), on_map("Imogen")] {
-    tab.click(target)
-  }
+  click_each(tab, ["Colony", css("#convoys li:first-child button"), on_map("Imogen")])
 
   expect text_of(tab, "#plan p[role=status]")
     == "That site has 19 free beds. Build a habitat there."
-  for target in [css("#convoys li:last-child button"), on_map("Valeria"), css("#plan .primary")] {
-    tab.click(target)
-  }
+  click_each(tab, [css("#convoys li:last-child button"), on_map("Valeria"), css("#plan .primary")])
 
   expect text_of(tab, "#convoys small") == "3 months left | 12 months left"
-  for target in [css("#convoys li:first-child button"), on_map("Imogen"), css("#plan .primary")] {
-    tab.click(target)
-  }
+  click_each(tab, [css("#convoys li:first-child button"), on_map("Imogen"), css("#plan .primary")])
 
   expect listed(tab)
     == "21 people from Gertrude, bound for Valeria | 12 months left | 20 people from Gertrude, bound for Imogen | 18 months left"
@@ -133,14 +123,12 @@ test "of two convoys on just the same course, only the chosen one turns" {
   history.carry_out(:move(:gertrude, :katherine, 5))
   history.carry_out(diversion(history.colony, :katherine, :valeria))
   tab = open_game(from: history)
-  for target in [
+  click_each(tab, [
     "Colony",
     css("#convoys li:last-child button"),
     on_map("Katherine"),
     "Divert for ¢490",
-  ] {
-    tab.click(target)
-  }
+  ])
 
   expect listed(tab)
     == "20 people from Gertrude, bound for Valeria | 15 months left | 5 people from Gertrude, bound for Katherine | 15 months left"
@@ -149,7 +137,7 @@ test "of two convoys on just the same course, only the chosen one turns" {
 test "a diversion's form goes when it's canceled, or its convoy arrives or is undone" {
   set_time_limit(120s)
   tab = plan_diversion(convoy_game(quarters: 4), "Valeria")
-  for target in ["Divert for ¢1,960", "Divert…"] { tab.click(target) }
+  click_each(tab, ["Divert for ¢1,960", "Divert…"])
   expect tab.count(css("#plan")) == 1
   tab.click(each("Cancel", "+1 year", "Undo"))
   expect tab.count(css("#plan")) == 0
@@ -166,9 +154,7 @@ test "a site's name in the table picks it too, and doesn't drop the form" {
 test "two tabs can't both pay for one diversion" {
   set_time_limit(120s)
   (first, second) = (plan_diversion(convoy_game(), "Valeria"), open_game())
-  for target in ["Colony", "Divert…", on_map("Imogen"), "Divert for ¢3,120"] {
-    second.click(target)
-  }
+  click_each(second, ["Colony", "Divert…", on_map("Imogen"), "Divert for ¢3,120"])
 
   expect first.count(css("#plan")) == 0 and text_of(first, "#credits") == "¢9,013"
   expect listed(first) == "20 people from Gertrude, bound for Imogen | 18 months left"

@@ -1,5 +1,5 @@
 import test_tabs { css, role }
-import ../playing { open_game, text_of }
+import ../playing { click_each, open_game, text_of }
 import ../rules/games { left_alone }
 
 with test_tabs
@@ -40,7 +40,7 @@ test "the chronicle has the newest news first" {
 
 test "leaving the site's tab drops its plan, and picking a site goes back there" {
   tab = open_game()
-  for target in ["Lay cable…", "Chronicle", "Viola"] { tab.click(target) }
+  click_each(tab, ["Lay cable…", "Chronicle", "Viola"])
   expect text_of(tab, ".site h2") == "Viola" and tab.is_visible("Lay cable…")
 }
 

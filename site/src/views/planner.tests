@@ -1,6 +1,8 @@
 import json
 import test_tabs { BrowserTab, css }
-import ../playing { open_game, save_key, selected_site, skip_years, text_of }
+import ../playing {
+  click_each, has_speed, is_paused, open_game, selected_site, skip_years, store_save, text_of,
+}
 import ../rules/games { left_alone, pass_time, rich_landing }
 import ../rules/history { History }
 
@@ -14,9 +16,7 @@ test "a cable costs and carries what its quote says" {
   expect text_of(tab, "#plan p") == "It's 1,928 km, so 42% of the power will get through."
   tab.click("Lay for ¢3,856")
   expect text_of(tab, "#credits, #cables button") == "¢2,144 | Katherine 42% | Take up for ¢1,928"
-  tab.click("Katherine 42%")
-  tab.click("Lay cable…")
-  tab.click("Gertrude")
+  click_each(tab, ["Katherine 42%", "Lay cable…", "Gertrude"])
   expect tab.is_visible("A cable already joins these sites.") and tab.is_disabled("Lay for ¢3,856")
 }
 
@@ -25,18 +25,16 @@ test "a plan that's dropped costs nothing, and picks select again" {
   tab.click("Lay cable…")
   tab.click("Gertrude")
   expect tab.is_visible("Pick a site on the globe or the map.")
-  tab.click("Ursula")
-  tab.click("Cancel")
-  tab.click("Viola")
+  click_each(tab, ["Ursula", "Cancel", "Viola"])
   expect selected_site(tab) == "Viola" and text_of(tab, "#credits") == "¢6,000"
 }
 
 test "a plan pauses the clock, keeps its site's panel, and is dropped by following advice" {
   tab = open_game(from: left_alone(17))
   tab.click("Play")
-  expect tab.attribute("Play", "aria-pressed") == some("true")
+  expect has_speed(tab, "Play")
   tab.click("Lay cable…")
-  expect tab.attribute("Pause", "aria-pressed") == some("true")
+  expect is_paused(tab)
   tab.click("Viola")
   expect text_of(tab, ".site h2, #plan h3") == "Gertrude | Cable from Gertrude to Viola"
   tab.click(css(".advice:first-child"))
@@ -45,9 +43,7 @@ test "a plan pauses the clock, keeps its site's panel, and is dropped by followi
 
 fn plan_move_south() -> BrowserTab {
   tab = open_game()
-  for target in ["Katherine", "Build habitat", "Gertrude", "Move people…", "Katherine"] {
-    tab.click(target)
-  }
+  click_each(tab, ["Katherine", "Build habitat", "Gertrude", "Move people…", "Katherine"])
 
   tab
 }
@@ -75,13 +71,13 @@ test "the form quotes the warmth that the site's panel shows when the party has 
   history.carry_out(:build(:habitat, :katherine))
   history.carry_out(:lay_cable(:gertrude, :katherine))
   tab = open_game(from: history)
-  for target in ["Move people…", "Katherine"] { tab.click(target) }
+  click_each(tab, ["Move people…", "Katherine"])
   tab.type("How many", "5")
   expect tab.is_visible("Homes there would get 70% of their power.")
   history.carry_out(:move(:gertrude, :katherine, 5))
   pass_time(edit history, quarters: 5)
-  tab.store(:local, save_key, json.encode(history))
-  for target in ["Cancel", "Katherine"] { tab.click(target) }
+  store_save(tab, json.encode(history))
+  click_each(tab, ["Cancel", "Katherine"])
   expect text_of(tab, ".habitat small") == "5/40 beds · 70% power"
 }
 
@@ -114,7 +110,7 @@ test "a move that's refused for beds suggests a fifth habitat, but not a sixth" 
   for _ in 0..157 { roll.add_child(:ursula, 0) }
   crowded = json.encode(history).replace(json.encode(history.colony.roll), json.encode(roll))
   tab = open_game(from: json.decode<History>(crowded))
-  for target in ["Move people…", "Ursula"] { tab.click(target) }
+  click_each(tab, ["Move people…", "Ursula"])
   tab.type("How many", "44")
   expect text_of(tab, "#plan p[role=status]") == reason
   expect tab.is_disabled(css("#plan .primary"))

@@ -1,5 +1,5 @@
 import test_tabs { BrowserTab, css, wait }
-import ../playing { open_game, text_of }
+import ../playing { click_each, open_game, text_of }
 import ../rules/games { left_alone }
 
 with test_tabs
@@ -35,9 +35,7 @@ test "the forecast shows the cold to come, and changes with what's built" {
   wait(250ms)
   expect level_at(tab, 5, 125.0) == some(:thriving)
   expect level_at(tab, 40, 143.5) == some(:freezing) and level_at(tab, 40, 140.0) is none
-  for target in ["Lay cable…", "Katherine", "Lay for ¢3,856", "Katherine", "Build solar field"] {
-    tab.click(target)
-  }
+  click_each(tab, ["Lay cable…", "Katherine", "Lay for ¢3,856", "Katherine", "Build solar field"])
 
   tab.point_at(css("#record"), x_of(tab, 40), 30.0)
 
@@ -47,15 +45,13 @@ test "the forecast shows the cold to come, and changes with what's built" {
 
 test "with everyone on the road, nobody is at home, and the forecast is for where they're bound" {
   tab = open_game(from: left_alone(15))
-  for target in [
+  click_each(tab, [
     "Calphurnia", "Build habitat", "Build habitat", "Build habitat", "Gertrude", "Move people…",
     "Calphurnia",
-  ] {
-    tab.click(target)
-  }
+  ])
 
   tab.type("How many", "120")
-  for target in ["Send for ¢20,040", "+1 year"] { tab.click(target) }
+  click_each(tab, ["Send for ¢20,040", "+1 year"])
   expect text_of(tab, "#population, #credits, #warmth") == "120 | ¢2,085 | –"
   for (year, reading) in [
     (16, "Year 16: nobody at home"),

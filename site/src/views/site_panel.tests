@@ -1,5 +1,5 @@
 import test_tabs { css }
-import ../playing { last_toast, open_game, skip_years, text_of }
+import ../playing { click_each, last_toast, open_game, skip_years, text_of }
 import ../rules/games { landing_with, left_alone }
 
 with test_tabs
@@ -67,9 +67,7 @@ test "a refit costs what its button says, and can't be paid for twice" {
 test "orders can be undone until time moves on" {
   tab = open_game()
   expect tab.is_disabled("Undo")
-  tab.click("Build habitat")
-  tab.click("Build ice mine")
-  tab.click("Undo")
+  click_each(tab, ["Build habitat", "Build ice mine", "Undo"])
   expect text_of(tab, "#credits, .site li b")
     == "¢3,600 | 3 solar fields | 3 ice mines | 4 habitats"
   skip_years(tab, 1)
