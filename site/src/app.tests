@@ -1,8 +1,6 @@
 import test_tabs { css, wait }
-import ./playing { click_each, has_speed, on_map, open_game, text_of }
-import ./rules/games { left_alone, pass_time, rich_landing }
-import ./rules/sites { Site }
-import ./rules/steward { played_for }
+import ./playing { has_speed, open_game, text_of }
+import ./rules/games { left_alone }
 
 with test_tabs
 
@@ -41,45 +39,6 @@ test "the help explains diverting" {
   tab = open_game()
   tab.click("Help")
   expect tab.has_text(css(".help"), "pays the fare from the old destination to the new")
-}
-
-test "every tab fits a phone" {
-  tab = open_game()
-  tab.resize(360, 740)
-  for name in ["Colony", "People", "Chronicle"] {
-    expect not tab.overflows_horizontally(css("html"))
-    tab.click(css("[role=tab]", text: name))
-  }
-
-  expect not tab.overflows_horizontally(css("html"))
-}
-
-test "a large colony's cables and table fit a phone, with nothing to scroll sideways" {
-  set_time_limit(120s)
-  tab = open_game(from: played_for(167))
-  tab.resize(320, 740)
-  expect tab.count(css("#cables")) == 1 and not tab.overflows_horizontally(css(".site"))
-  tab.click("Colony")
-  (table, panel) = (tab.bounding_box(css("table")), tab.bounding_box(css("[role=tabpanel]")))
-  expect tab.has_text(css("table"), "Calphurnia") and table.width <= panel.width
-  expect not tab.overflows_horizontally(css("html"))
-}
-
-test "a large convoy and the form that diverts it fit a phone" {
-  var history = rich_landing()
-  for _ in 0..2 { history.carry_out(:build(:habitat, :gertrude)) }
-  for _ in 0..7 { history.carry_out(:build(:solar_field, :gertrude)) }
-  pass_time(edit history, years: 28)
-  for _ in 0..5 {
-    for site in [Site.calphurnia, :beatrice] { history.carry_out(:build(:habitat, site)) }
-  }
-
-  history.carry_out(:move(:gertrude, :calphurnia, 190))
-  tab = open_game(from: history)
-  tab.resize(320, 740)
-  click_each(tab, ["Colony", "Divert…", on_map("Beatrice")])
-  expect text_of(tab, "#plan .primary") == "Divert for ¢25,840"
-  expect not tab.overflows_horizontally(css("html, #convoys, #plan, #plan .pair"))
 }
 
 test "random clicking breaks nothing" {

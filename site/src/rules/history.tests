@@ -1,12 +1,4 @@
 import ./games { convoy_game, diversion, left_alone, pass_time }
-import ./prosperity { Prosperity, prosperity }
-
-expect prosperity(69, 99) == :freezing and prosperity(70, 99) == :chilly
-
-expect prosperity(90, 5) == :poor
-  and prosperity(90, 6) == :steady
-  and prosperity(100, 13) == :steady
-  and prosperity(100, 14) == :thriving
 
 test "a year's record has a band for each latitude that people live at" {
   history = left_alone(1, orders: [:build(:habitat, :ursula), :move(:gertrude, :ursula, 1)])

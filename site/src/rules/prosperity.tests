@@ -3,6 +3,13 @@ import ./ice { Ice }
 import ./survey { Census, Headcount }
 import ./works { Works }
 
+expect prosperity(69, 99) == :freezing and prosperity(70, 99) == :chilly
+
+expect prosperity(90, 5) == :poor
+  and prosperity(90, 6) == :steady
+  and prosperity(100, 13) == :steady
+  and prosperity(100, 14) == :thriving
+
 const midsummer = 13 * 4
 
 // Ursula's 20 miners have all the power that they need, and earn ¢544 a year. Imogen has 150 kW.
