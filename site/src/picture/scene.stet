@@ -1,6 +1,6 @@
 // Everything that one frame of the globe shows.
 import ../rules/equipment { Cable }
-import ../rules/roll { Convoy }
+import ../rules/journey { Convoy }
 import ../rules/sites { Site }
 import ../rules/survey { Day, Survey }
 import ../rules/vector { Vector }

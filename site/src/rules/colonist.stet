@@ -1,9 +1,9 @@
 // One person: where they are, and how age and the cold treat them.
 import json { Json }
-import ./calendar { Quarter, in_years, last_quarter, quarters_a_year, whole_years }
+import ./calendar { Quarter, last_quarter, quarters_a_year, whole_years }
+import ./journey { Journey }
 import ./sites { Site }
 import ./sky { Percent }
-import ./vector { Vector }
 
 // A home's warmth is the share of the power it needs that it gets, over a day.
 pub const warm_enough_to_live = 70
@@ -11,25 +11,6 @@ pub const warm_enough_for_children = 90
 
 const adult_age = 18
 const quarters_between_children = 30 * quarters_a_year
-
-// When a convoy was last diverted, and where it was then, in whole degrees. The number keeps it
-// apart from any other convoy that ends up on the same course.
-pub data Turn { number: Size, when: Quarter, latitude: Int, longitude: Int }
-
-pub data Journey { from: Site, to: Site, left: Quarter, arrives: Quarter, turn: Turn? = none }
-  where from != to and left < arrives
-
-// Where and when the travelers began to head for `to`.
-pub fn Journey.last_leg(self) -> (Vector, Quarter) {
-  turn = @turn else return (@from.zenith(), @left)
-  (Vector.at(F64(turn.latitude), F64(turn.longitude)), turn.when)
-}
-
-pub fn Journey.position(self, year: F64) -> Vector {
-  (start, since) = @last_leg()
-  part = (year - in_years(since)) / in_years(@arrives - since)
-  start.along(@to.zenith(), part.clamp(0.0, 1.0))
-}
 
 pub type Place = settled(Site) | moving(Journey)
 

@@ -1,9 +1,10 @@
 // The whole game: the player's orders, and the passing of time.
 import json { Json }
 import ./calendar { Quarter, last_quarter }
-import ./colonist { Colonist, Journey }
+import ./colonist { Colonist }
 import ./equipment { Building, Cable, Kind, cable_price, habitat_beds }
 import ./ice { Ice }
+import ./journey { Journey }
 import ./orders { Order, Party, Refusal, fare, journey_quarters }
 import ./roll {
   Roll, accounts_for_everyone, counts_deaths_fairly, founders, loses_no_traveler, moves_its_beds,

@@ -1,9 +1,9 @@
 // What the coming years would be like, with today's people and nothing new built or refitted, and
 // the warmth that's quoted for an arrival.
 import ./calendar { Quarter, game_years, quarters_a_year, whole_years }
-import ./colonist { Journey }
 import ./colony { Colony }
 import ./ice { Ice }
+import ./journey { Journey }
 import ./orders { Order, Party, journey_quarters }
 import ./roll { Warmths }
 import ./sites { Site }

@@ -1,6 +1,6 @@
 // What the player can ask for, and why the answer may be no.
-import ./colonist { Journey }
 import ./equipment { Kind }
+import ./journey { Journey }
 import ./sites { Site, distance }
 import ./works { Area }
 

@@ -1,7 +1,8 @@
 // The roll of everyone who is alive. Only this file can add, remove or move a person.
 import json { Json }
 import ./calendar { Quarter, in_years, quarters_a_year }
-import ./colonist { Colonist, Fate, Journey, Place, Turn, warm_enough_for_children }
+import ./colonist { Colonist, Fate, Place, warm_enough_for_children }
+import ./journey { Convoy, Journey, Turn }
 import ./sites { Site, site_count }
 import ./sky { Percent }
 
@@ -453,9 +454,6 @@ pub fn Roll.add_child(edit self, home: Site, now: Quarter) {
   @people.push(Colonist { id: @ever_lived, born: now, place: :settled(home) })
   @ever_lived += 1
 }
-
-// Those who set out on the same journey travel together.
-pub data Convoy { journey: Journey, people: Size }
 
 // The soonest to arrive comes first.
 pub fn Roll.convoys(self) -> List<Convoy> {

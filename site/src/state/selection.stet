@@ -1,7 +1,7 @@
 // Which site the player is looking at, and any cable, move or diversion that they're planning.
 import widgets/dialog
-import ../rules/colonist { Journey }
 import ../rules/colony { landing_site }
+import ../rules/journey { Journey }
 import ../rules/sites { Site }
 import ./camera
 import ./clock

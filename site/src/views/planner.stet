@@ -1,7 +1,8 @@
 // The forms for the orders that need a site to be picked: a cable, a move and a diversion.
 import icons { Icon }
-import ../rules/colonist { Journey, warm_enough_for_children }
+import ../rules/colonist { warm_enough_for_children }
 import ../rules/forecast { warmth_if_diverted, warmth_on_arrival }
+import ../rules/journey { Journey }
 import ../rules/network { share_after }
 import ../rules/orders { Order, Party, fare, journey_quarters }
 import ../rules/sites { Site, distance }
