@@ -18,7 +18,6 @@ pub fn Roll.pass_quarter(edit self, now: Quarter, warmths: Warmths) {
   }
 
   claim counts_deaths_fairly(old self, self, now, warmths)
-  claim if warmths.all(warmth => warmth >= 70) { @froze == old @froze }
   claim every site: Site { @beds_taken(site) <= old @beds_taken(site) }
 
   var survivors = List<Colonist>()

@@ -27,7 +27,8 @@ spec fn is_share(gone: Int, party: Int, adults: Int, residents: Int) -> Bool {
   }
 }
 
-// Children never set out alone from a site where an adult lives.
+// Children never set out alone from a site where an adult lives. This follows from the share, but
+// is kept since it names the harm with no arithmetic, and would catch a slip in `is_share`.
 pub spec fn sends_an_adult(
   before: [Colonist],
   after: [Colonist],
