@@ -7,7 +7,15 @@ import ./camera
 import ./clock
 import ./game
 
-pub type Purpose = cable | move | divert(Journey)
+pub type Purpose = cable(from: Site) | move(from: Site) | divert(Journey)
+
+// A diversion starts on the road, and not at any site.
+fn Purpose.starts_at(self, site: Site) -> Bool {
+  match self {
+    :cable(from) | :move(from) => from == site
+    :divert(_) => false
+  }
+}
 
 pub data Plan { purpose: Purpose, to: Site? = none }
 
@@ -22,13 +30,19 @@ pub var tab = Tab.site
 pub var site = landing_site
 pub var plan: Plan? = none
 
-// While there's a plan, a pick chooses its far end.
+// While there's a plan, a pick chooses its far end, which can't be where it starts.
 pub fn pick(picked: Site) {
   if edit @plan is some(plan) {
-    if picked != @site or plan.purpose is :divert(_) { plan.to = picked }
+    if not plan.purpose.starts_at(picked) { plan.to = picked }
   } else {
     (@site, @tab) = (picked, :site)
   }
+}
+
+// This is for a pick from the map or a table, which may be of a site that the globe isn't showing.
+pub fn pick_and_face(picked: Site) {
+  pick(picked)
+  camera.look_at(picked)
 }
 
 pub fn open(chosen: Tab) {
@@ -36,10 +50,10 @@ pub fn open(chosen: Tab) {
   @tab = chosen
 }
 
+// Unlike a pick, this always opens the site's panel, so it gives up any plan.
 pub fn go_to(chosen: Site) {
   drop_plan()
-  pick(chosen)
-  camera.look_at(chosen)
+  pick_and_face(chosen)
 }
 
 // The clock stops, so that the globe and the figures hold still while the player decides.

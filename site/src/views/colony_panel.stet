@@ -3,7 +3,6 @@ import fields
 import extra/data_table { column }
 import ../rules/colonist { warm_enough_for_children }
 import ../rules/sites { Site }
-import ../state/camera
 import ../state/game
 import ../state/selection
 import ../words { kilowatts, money }
@@ -45,10 +44,7 @@ pub view ColonyPanel() {
         match field {
           "site" => <button
             class="link"
-            on.click={
-              selection.pick(row.site)
-              camera.look_at(row.site)
-            }
+            on.click={selection.pick_and_face(row.site)}
           >
             {row.site.title}
           </button>

@@ -7,7 +7,7 @@ pub view Convoys() {
   <section id="convoys" tabindex="-1">
     <h2>"Convoys"</h2>
     if selection.plan is some(plan) and plan.purpose is :divert(journey) {
-      <PlanForm key={journey} from={journey.to} plan={plan}/>
+      <PlanForm key={journey} plan={plan}/>
     }
     if game.convoys.is_empty() { <p class="muted">"Nobody is on the road."</p> }
     <ul class="list">

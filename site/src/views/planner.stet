@@ -8,20 +8,20 @@ import ../rules/orders { Order, Party, fare, journey_quarters }
 import ../rules/sites { Site, distance }
 import ../rules/sky { Percent }
 import ../state/game
-import ../state/selection { Plan }
+import ../state/selection { Plan, Purpose }
 import ../words { money }
 
-pub view Planner(from: Site) {
+pub view Planner(site: Site) {
   if selection.plan is some(plan) {
-    <PlanForm from={from} plan={plan}/>
+    <PlanForm plan={plan}/>
   } else {
     <div class="pair">
-      <button disabled={game.colony.is_over()} on.click={selection.begin_plan(:cable)}>
+      <button disabled={game.colony.is_over()} on.click={selection.begin_plan(:cable(site))}>
         <Icon name={icons.cable}/>"Lay cable…"
       </button>
       <button
-        disabled={game.colony.is_over() or game.survey.at(from).heads.residents == 0}
-        on.click={selection.begin_plan(:move)}
+        disabled={game.colony.is_over() or game.survey.at(site).heads.residents == 0}
+        on.click={selection.begin_plan(:move(site))}
       >
         <Icon name={icons.truck}/>"Move people…"
       </button>
@@ -29,24 +29,25 @@ pub view Planner(from: Site) {
   }
 }
 
-// For a diversion, `from` is where the convoy is bound now.
-pub view PlanForm(from: Site, plan: Plan) {
-  live title = match plan.purpose {
-    :cable => "Cable"
-    :move => "Move"
-    :divert(_) => "Divert"
+fn heading(purpose: Purpose) -> Text {
+  match purpose {
+    :cable(from) => "Cable from {from.title}"
+    :move(from) => "Move from {from.title}"
+    :divert(journey) => "Divert from {journey.to.title}"
   }
+}
 
+pub view PlanForm(plan: Plan) {
   <section id="plan" aria-label="Plan" tabindex="-1" autofocus>
     if plan.to is some(to) {
-      <h3>"{@title} from {from.title} to {to.title}"</h3>
+      <h3>"{heading(plan.purpose)} to {to.title}"</h3>
       match plan.purpose {
-        :cable => <CableQuote from={from} to={to}/>
-        :move => <MoveQuote key={to} from={from} to={to}/>
+        :cable(from) => <CableQuote from={from} to={to}/>
+        :move(from) => <MoveQuote key={to} from={from} to={to}/>
         :divert(journey) => <DiversionQuote journey={journey} to={to}/>
       }
     } else {
-      <h3>"{@title} from {from.title} to…"</h3>
+      <h3>"{heading(plan.purpose)} to…"</h3>
       <p>"Pick a site on the globe or the map."</p>
       <button on.click={selection.drop_plan()}>"Cancel"</button>
     }
@@ -80,8 +81,11 @@ view DiversionQuote(journey: Journey, to: Site) {
   live fares = game.colony.roll.travelers(journey).with_noun("fare", "fares")
   live months = 3 * (game.colony.arrival_if_diverted(journey, to) - game.colony.now)
 
-  <Confirmation order={some(Order.divert(journey, to))} verb="Divert">
-    if to != journey.to {
+  // The fare is for the way between the two destinations, so there's none if they're the same.
+  live has_fare = to != journey.to
+
+  <Confirmation order={some(Order.divert(journey, to))} verb="Divert" shows_price={@has_fare}>
+    if @has_fare {
       <p>
         "It costs {@fares} of {money(fare(journey.to, to))}, and they'd arrive in {@months} months."
       </p>
@@ -98,7 +102,7 @@ view Warmth(warmth: Percent) {
   </p>
 }
 
-view Confirmation(order: Order?, verb: Str, children: view()) {
+view Confirmation(order: Order?, verb: Str, children: view(), shows_price: Bool = true) {
   live refusal = if order is some(given) { game.colony.refusal(given) } else { none }
 
   fn confirm() {
@@ -113,7 +117,7 @@ view Confirmation(order: Order?, verb: Str, children: view()) {
     <div class="pair">
       <button type="button" on.click={selection.drop_plan()}>"Cancel"</button>
       <button class="primary" disabled={order is none or @refusal is not none}>
-        if order is some(given) and @refusal is not some(:already_bound) {
+        if shows_price and order is some(given) {
           "{verb} for {money(game.colony.price(given))}"
         } else {
           {verb}

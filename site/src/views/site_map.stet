@@ -4,7 +4,6 @@ import ../rules/colonist { warm_enough_for_children }
 import ../rules/ice { Stage, tonnes_a_percent }
 import ../rules/sites { Band, Site }
 import ../rules/sky { band_light }
-import ../state/camera
 import ../state/game
 import ../state/selection
 import ../words { tonnes }
@@ -50,10 +49,7 @@ view SiteButton(site: Site) {
     aria-pressed={selection.site == site}
     aria-description={@ice_text}
     data-tip="{site.title}: {@ice_text}"
-    on.click={
-      selection.pick(site)
-      camera.look_at(site)
-    }
+    on.click={selection.pick_and_face(site)}
   >
     // All the bars have one scale, which the richest deposit fills, so that sites can be compared.
     <i class="gauge">

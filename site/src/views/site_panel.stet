@@ -33,7 +33,7 @@ pub view SitePanel(site: Site) {
         "Refit all {money(game.colony.price(:refit(:everywhere)))}"
       </OrderButton>
     </div>
-    <Planner from={site}/>
+    <Planner site={site}/>
     <Cables site={site}/>
     <Residents site={site}/>
   </div>
