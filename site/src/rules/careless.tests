@@ -4,10 +4,11 @@ import json
 import ./advice { Advice, Urgency, advice_for }
 import ./colony { Colony }
 import ./equipment { Kind }
-import ./forecast { census_after_arrivals, forecast, warmth_if_diverted, warmth_on_arrival }
+import ./forecast { census_after_arrivals, forecast }
 import ./games { pass_time, rich_landing, warmth_at, with_ice }
 import ./history { History }
 import ./orders { Order }
+import ./quote { warmth_on_arrival }
 import ./sites { Site }
 import ./sky { Percent }
 import ./survey { Survey }
@@ -50,12 +51,8 @@ fn give(edit history: History, order: Order) {
   if history.colony.refusal(order) is not none { return }
   before = copy history.colony
   history.carry_out(order)
-  if order is :move(from, to, party) {
-    expect warmth_on_arrival(before, from, to, party) == warmth_found(before, history)
-  }
-
-  if order is :divert(journey, to) {
-    expect warmth_if_diverted(before, journey, to) == warmth_found(before, history)
+  if order is :move(_, _, _) | :divert(_, _) {
+    expect warmth_on_arrival(before, order) == warmth_found(before, history)
   }
 }
 

@@ -93,9 +93,13 @@ pub fn Colony.price(self, order: Order) -> Int {
   }
 }
 
-// This may be after the game has ended.
+// This, like a diversion's arrival, may be after the game has ended.
+pub fn Colony.arrival_if_moved(self, from: Site, to: Site) -> Int {
+  @now + journey_quarters(from, to)
+}
+
 pub fn Colony.arrival_if_diverted(self, journey: Journey, to: Site) -> Int {
-  max(@now + journey_quarters(journey.to, to), journey.arrives)
+  max(@arrival_if_moved(journey.to, to), journey.arrives)
 }
 
 // What an order needs, apart from money.
@@ -138,7 +142,7 @@ pub fn Colony.refusal(self, order: Order) -> Refusal? {
     :refit(_) if @price(order) == 0 => :nothing_worn
     :move(from, _, party) if party > @roll.residents(from) => :too_few_people(@roll.residents(from))
     :move(_, to, party) if party > @free_beds(to) => @lack_of_beds(to)
-    :move(from, to, _) if @now + journey_quarters(from, to) > last_quarter => :too_late
+    :move(from, to, _) if @arrival_if_moved(from, to) > last_quarter => :too_late
     :divert(journey, _) if @roll.travelers(journey) == 0 => :no_convoy
     :divert(journey, to) if to == journey.to => :already_bound
     // Whoever moves leaves one settlement and arrives at another.
@@ -229,12 +233,8 @@ pub fn Colony.carry_out(edit self, order: Order) {
     :lay_cable(from, to) => @works.cables.push(Cable { from, to, new_since: @now })
     :take_up_cable(from, to) => @works.take_up_cable(from, to)
     :refit(area) => @works.refit(area, @now)
-    :move(from, to, party) => @roll.send(party, Journey {
-      from,
-      to,
-      left: @now,
-      arrives: @now + journey_quarters(from, to),
-    })
+    :move(from, to, party) =>
+      @roll.send(party, Journey { from, to, left: @now, arrives: @arrival_if_moved(from, to) })
     :divert(journey, to) => @roll.divert(journey, to, @now, @arrival_if_diverted(journey, to))
   }
 }

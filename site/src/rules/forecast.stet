@@ -1,10 +1,7 @@
-// What the coming years would be like, with today's people and nothing new built or refitted, and
-// the warmth that's quoted for an arrival.
-import ./calendar { Quarter, game_years, quarters_a_year, whole_years }
+// What the coming years would be like, with today's people and nothing new built or refitted.
+import ./calendar { game_years, quarters_a_year, whole_years }
 import ./colony { Colony }
 import ./ice { Ice }
-import ./journey { Journey }
-import ./orders { Order, Party, journey_quarters }
 import ./roll { Warmths }
 import ./sites { Site }
 import ./sky { Percent }
@@ -51,26 +48,4 @@ pub fn census_after_arrivals(colony: Colony) -> Census {
   }
 
   census
-}
-
-// How warm the homes at `to` would be when a party from `from` got there.
-pub fn warmth_on_arrival(colony: Colony, from: Site, to: Site, party: Party) -> Percent {
-  require colony.refusal(:move(from, to, party)) is none
-
-  warmth_after(colony, :move(from, to, party), to, colony.now + journey_quarters(from, to))
-}
-
-// How warm the homes at `to` would be when a convoy that's diverted now got there.
-pub fn warmth_if_diverted(colony: Colony, journey: Journey, to: Site) -> Percent {
-  require colony.refusal(:divert(journey, to)) is none
-
-  warmth_after(colony, :divert(journey, to), to, colony.arrival_if_diverted(journey, to))
-}
-
-// A quote is a promise, so unlike the forecast it plays the game forward, with every birth, death
-// and arrival. There are no dice, and no journey takes over seven quarters.
-fn warmth_after(take colony: Colony, order: Order, site: Site, when: Quarter) -> Percent {
-  colony.carry_out(order) catch _ { panic("only an order that would be carried out is quoted") }
-  for _ in colony.now..when { colony.pass_quarter() }
-  colony.survey().day().at(site).warmth
 }

@@ -42,10 +42,7 @@ pub view ColonyPanel() {
     <data_table.Table table={@table} label="Sites" cards={false}>
       view cell(row, field) {
         match field {
-          "site" => <button
-            class="link"
-            on.click={selection.pick_and_face(row.site)}
-          >
+          "site" => <button class="link" on.click={selection.pick_and_face(row.site)}>
             {row.site.title}
           </button>
           "warmth" if row.people == 0 => "–"

@@ -1,12 +1,11 @@
 // The forms for the orders that need a site to be picked: a cable, a move and a diversion.
 import icons { Icon }
 import ../rules/colonist { warm_enough_for_children }
-import ../rules/forecast { warmth_if_diverted, warmth_on_arrival }
 import ../rules/journey { Journey }
 import ../rules/network { share_after }
 import ../rules/orders { Order, Party, fare, journey_quarters }
+import ../rules/quote { warmth_on_arrival }
 import ../rules/sites { Site, distance }
-import ../rules/sky { Percent }
 import ../state/game
 import ../state/selection { Plan, Purpose }
 import ../words { money }
@@ -71,9 +70,7 @@ view MoveQuote(from: Site, to: Site) {
     <p>
       "It costs {money(fare(from, to))} each, and takes {3 * journey_quarters(from, to)} months."
     </p>
-    if @party is some(people) and game.colony.refusal(:move(from, to, people)) is none {
-      <Warmth warmth={warmth_on_arrival(game.colony, from, to, people)}/>
-    }
+    if @party is some(people) { <WarmthOnArrival order={:move(from, to, people)}/> }
   </Confirmation>
 }
 
@@ -90,16 +87,16 @@ view DiversionQuote(journey: Journey, to: Site) {
         "It costs {@fares} of {money(fare(journey.to, to))}, and they'd arrive in {@months} months."
       </p>
     }
-    if game.colony.refusal(:divert(journey, to)) is none {
-      <Warmth warmth={warmth_if_diverted(game.colony, journey, to)}/>
-    }
+    <WarmthOnArrival order={:divert(journey, to)}/>
   </Confirmation>
 }
 
-view Warmth(warmth: Percent) {
-  <p class.danger={warmth < warm_enough_for_children}>
-    "Homes there would get {warmth}% of their power."
-  </p>
+view WarmthOnArrival(order: Order) {
+  if warmth_on_arrival(game.colony, order) is some(warmth) {
+    <p class.danger={warmth < warm_enough_for_children}>
+      "Homes there would get {warmth}% of their power."
+    </p>
+  }
 }
 
 view Confirmation(order: Order?, verb: Str, children: view(), shows_price: Bool = true) {
