@@ -1,11 +1,12 @@
 // What the coming years would be like, with today's people and nothing new built or refitted.
-import ./calendar { game_years, quarters_a_year, whole_years }
+import ./calendar { Quarter, game_years, quarters_a_year, whole_years }
 import ./colony { Colony }
 import ./ice { Ice }
 import ./roll { Warmths }
 import ./sites { Site }
 import ./sky { Percent }
 import ./survey { Census, Day, Headcount, Survey }
+import ./works { Works }
 
 // This is half an orbit, so the next equinox is always in view.
 pub const forecast_years = 42
@@ -14,16 +15,26 @@ pub data Outlook { year: Int, warmths: Warmths, yearly_income: Size }
 
 pub fn Outlook.least_warmth(self) -> Percent { @warmths.min() else panic("there are no sites") }
 
+// Today's people, works and ice, held still so that they can be looked at in another year's light.
+pub type Snapshot { works: read Works, census: Census, ice: Ice }
+
+pub fn Snapshot.new(colony: Colony) -> Snapshot {
+  Snapshot { works: colony.works, census: census_after_arrivals(colony), ice: colony.ice }
+}
+
+// The works are as worn as they'd be by then.
+pub fn Snapshot.survey(self, when: Quarter) -> Survey { Survey(@works, @census, @ice, when) }
+
 pub fn forecast(colony: Colony) -> List<Outlook> {
   if colony.is_over() { return [] }
-  census = census_after_arrivals(colony)
   this_year = whole_years(colony.now)
-  var outlooks = List<Outlook>(), ice = copy colony.ice
-  var survey = Survey(colony.works, census, ice, colony.now)
+  var outlooks = List<Outlook>(), snapshot = Snapshot(colony)
+  var survey = snapshot.survey(colony.now)
   var day = survey.day()
   for year in this_year + 1..=min(this_year + forecast_years, game_years) {
-    for _ in survey.now..year * quarters_a_year { mine_for_a_quarter(edit ice, survey, day) }
-    survey = Survey(colony.works, census, ice, year * quarters_a_year)
+    new_year = year * quarters_a_year
+    for _ in survey.now..new_year { mine_for_a_quarter(edit snapshot.ice, survey, day) }
+    survey = snapshot.survey(new_year)
     day = survey.day()
     outlooks.push(Outlook { year, warmths: day.warmths(), yearly_income: day.yearly_income() })
   }

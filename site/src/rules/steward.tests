@@ -1,7 +1,7 @@
 // A simple player, which shows that the game can be won with the orders that a person has.
 import ./calendar { last_quarter }
 import ./equipment { Kind }
-import ./forecast { census_after_arrivals }
+import ./forecast { Snapshot }
 import ./games { pass_time }
 import ./history { History }
 import ./orders { Order, Party }
@@ -47,8 +47,7 @@ fn best_farm(survey: Survey, town: Site) -> Site? {
 fn secure(edit history: History, years_ahead: Int, mining: Int) -> Bool {
   then = min(history.colony.now + 4 * years_ahead, last_quarter)
   loop {
-    survey =
-      Survey(history.colony.works, census_after_arrivals(history.colony), history.colony.ice, then)
+    survey = Snapshot(history.colony).survey(then)
     day = survey.day()
     town =
       towns.first_where(it => day.at(it).warmth < 92 or day.at(it).mining < mining) else return true
