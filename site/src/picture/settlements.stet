@@ -2,7 +2,7 @@
 // for its mines. A tag underneath says if the site is thin or worked out.
 import browser
 import math { pi, tau }
-import ../rules/colonist { warm_enough_for_children }
+import ../rules/cold { counts_as_cold }
 import ../rules/equipment { Kind }
 import ../rules/sites { Site }
 import ../rules/sky { Percent, light, sun_height }
@@ -118,7 +118,7 @@ fn draw_fields(pen: Pen, count: Int, caught: Percent) {
 fn draw_dome(pen: Pen, residents: Int, warmth: Percent) {
   rgb = if residents == 0 {
     "93 115 153"
-  } else if warmth < warm_enough_for_children {
+  } else if counts_as_cold(warmth) {
     "240 80 110"
   } else {
     "255 176 112"

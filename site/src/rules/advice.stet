@@ -2,11 +2,14 @@
 import ./calendar { in_years }
 import ./cold { Cold, Severity }
 import ./colony { Colony }
-import ./equipment { Kind, condition, mine_crew }
+import ./equipment { Kind, condition, is_badly_worn, mine_crew }
 import ./ice { Deposit }
 import ./sites { Site }
 import ./sky { sun_latitude }
 import ./survey { Day, Survey }
+
+// Mines that get this share of their power call for no advice.
+const enough_power_for_mines = 75
 
 pub type Urgency = hint | warning | danger
 
@@ -81,7 +84,7 @@ fn ice_remedy(survey: Survey, site: Site) -> Text {
 
 fn dim_mines(day: Day) -> Advice? {
   site = try Site.all.min_by(site => day.at(site).mining)
-  if day.at(site).mining >= 75 { return none }
+  if day.at(site).mining >= enough_power_for_mines { return none }
   Advice {
     urgency: :hint,
     headline: "Mines at {site.title} get {day.at(site).mining}% of their power.",
@@ -121,7 +124,7 @@ fn full_beds(colony: Colony) -> Advice? {
 fn wear(colony: Colony) -> Advice? {
   oldest = try colony.works.buildings.min_by(building => building.new_since)
   state = condition(oldest.new_since, colony.now)
-  if state > 75 { return none }
+  if not is_badly_worn(state) { return none }
   Advice {
     urgency: :hint,
     headline: "Some equipment at {oldest.site.title} is worn to {state}%.",

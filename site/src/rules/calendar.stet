@@ -9,3 +9,5 @@ pub type Quarter = Int where 0 <= it <= last_quarter
 pub fn whole_years(quarters: Int) -> Int { quarters / quarters_a_year }
 
 pub fn in_years(quarters: Int) -> F64 { F64(quarters) / F64(quarters_a_year) }
+
+pub fn in_months(quarters: Int) -> Int { 3 * quarters }

@@ -8,6 +8,9 @@ import ./sites { Site }
 import ./sky { Percent }
 import ./survey { Day }
 
+// The page shows these homes as cold, well before they're deadly.
+pub fn counts_as_cold(warmth: Percent) -> Bool { warmth < warm_enough_for_children }
+
 // Homes are safe until their cold is this near.
 const years_of_warning = 10
 
@@ -46,7 +49,7 @@ pub fn find_colds(colony: Colony, day: Day, outlooks: [Outlook]) -> List<Cold> {
 
 // The coldest comes first.
 fn cold_sites(warmths: Warmths) -> List<Site> {
-  sites = Site.all.filter(site => warmths[Int(site)] < warm_enough_for_children)
+  sites = Site.all.filter(site => counts_as_cold(warmths[Int(site)]))
   sites.sorted_by(site => warmths[Int(site)])
 }
 

@@ -36,6 +36,9 @@ pub fn condition(new_since: Quarter, now: Quarter) -> Condition {
   (100 - whole_years(now - new_since)).clamp(worst_condition, 100)
 }
 
+// The page points out equipment that's this worn, though any wear can be refitted.
+pub fn is_badly_worn(state: Condition) -> Bool { state <= 75 }
+
 pub proof fn nothing_improves_with_age(new_since: Quarter, now: Quarter, later: Quarter) {
   claim if now <= later { condition(new_since, later) <= condition(new_since, now) }
 }

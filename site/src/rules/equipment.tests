@@ -18,3 +18,5 @@ test "age makes homes hungrier, cables lossier and refits dearer" {
   expect cable.effective_km(0) == 826 and cable.effective_km(200) == 1239
   expect refit_cost(1200, 100) == 0 and refit_cost(1200, 75) == 300
 }
+
+expect is_badly_worn(75) and not is_badly_worn(76)

@@ -1,5 +1,6 @@
 // A colony together with its past: the yearly record of prosperity, and a chronicle in words.
 import json { Json }
+import ../words { colonists }
 import ./calendar { Quarter, in_years, quarters_a_year }
 import ./colony { Colony, is_order_done, is_quarter_passed }
 import ./ice { Ice }
@@ -32,8 +33,6 @@ pub fn History.new() -> History {
   landing = Entry { when: 0, text: "{founders} founders land near the north pole." }
   History { colony: Colony(), chronicle: [landing] }
 }
-
-pub fn colonists(count: Int) -> Text { count.with_noun("colonist", "colonists") }
 
 pub fn History.carry_out(edit self, order: Order) {
   claim fails == ((old @colony).refusal(order) is not none)

@@ -1,7 +1,7 @@
 // The whole colony at a glance: its convoys, where its power goes, and each site it has built on.
 import fields
 import extra/data_table { column }
-import ../rules/colonist { warm_enough_for_children }
+import ../rules/cold { counts_as_cold }
 import ../rules/sites { Site }
 import ../state/game
 import ../state/selection
@@ -46,9 +46,7 @@ pub view ColonyPanel() {
             {row.site.title}
           </button>
           "warmth" if row.people == 0 => "–"
-          "warmth" => <span class.danger={row.warmth < warm_enough_for_children}>
-            "{row.warmth}%"
-          </span>
+          "warmth" => <span class.danger={counts_as_cold(row.warmth)}>"{row.warmth}%"</span>
           "made" => "{row.made.with_commas()}"
           "income" => "{row.income.with_commas()}"
           "ice" => "{row.ice.with_commas()}"

@@ -1,4 +1,5 @@
 // The convoys that are on the road, and the form that diverts one.
+import ../rules/calendar { in_months }
 import ../state/game
 import ../state/selection
 import ./planner { PlanForm }
@@ -15,7 +16,7 @@ pub view Convoys() {
         journey = convoy.journey
         people = convoy.people.with_noun("person", "people")
         route = "{people} from {journey.from.title}, bound for {journey.to.title}"
-        time = "{3 * (journey.arrives - game.colony.now)} months left"
+        time = "{in_months(journey.arrives - game.colony.now)} months left"
         <li>
           <div><span>{route}</span><small>{time}</small></div>
           <button

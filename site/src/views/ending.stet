@@ -1,9 +1,9 @@
 // The verdict. It isn't a dialog, so that the globe and the record stay in view.
 import ../rules/colony { Outcome, landing_site }
-import ../rules/history { colonists }
 import ../rules/roll { founders }
 import ../state/game
 import ../state/selection
+import ../words { colonists }
 import ./people_panel { Tally }
 
 table rank(population: Size) -> Str {

@@ -1,6 +1,7 @@
 // The forms for the orders that need a site to be picked: a cable, a move and a diversion.
 import icons { Icon }
-import ../rules/colonist { warm_enough_for_children }
+import ../rules/calendar { in_months }
+import ../rules/cold { counts_as_cold }
 import ../rules/journey { Journey }
 import ../rules/network { share_after }
 import ../rules/orders { Order, Party, fare, journey_quarters }
@@ -68,7 +69,7 @@ view MoveQuote(from: Site, to: Site) {
   <Confirmation order={@party.map(people => Order.move(from, to, people))} verb="Send">
     <label>"How many" <input inputmode="numeric" value={edit @party}/></label>
     <p>
-      "It costs {money(fare(from, to))} each, and takes {3 * journey_quarters(from, to)} months."
+      "It costs {money(fare(from, to))} each, and takes {in_months(journey_quarters(from, to))} months."
     </p>
     if @party is some(people) { <WarmthOnArrival order={:move(from, to, people)}/> }
   </Confirmation>
@@ -76,7 +77,7 @@ view MoveQuote(from: Site, to: Site) {
 
 view DiversionQuote(journey: Journey, to: Site) {
   live fares = game.colony.roll.travelers(journey).with_noun("fare", "fares")
-  live months = 3 * (game.colony.arrival_if_diverted(journey, to) - game.colony.now)
+  live months = in_months(game.colony.arrival_if_diverted(journey, to) - game.colony.now)
 
   // The fare is for the way between the two destinations, so there's none if they're the same.
   live has_fare = to != journey.to
@@ -93,9 +94,7 @@ view DiversionQuote(journey: Journey, to: Site) {
 
 view WarmthOnArrival(order: Order) {
   if warmth_on_arrival(game.colony, order) is some(warmth) {
-    <p class.danger={warmth < warm_enough_for_children}>
-      "Homes there would get {warmth}% of their power."
-    </p>
+    <p class.danger={counts_as_cold(warmth)}>"Homes there would get {warmth}% of their power."</p>
   }
 }
 

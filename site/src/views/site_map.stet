@@ -1,6 +1,6 @@
 // A flat map with a button for every site, including those on the far side of the globe.
 import ../rules/calendar { in_years }
-import ../rules/colonist { warm_enough_for_children }
+import ../rules/cold { counts_as_cold }
 import ../rules/ice { Stage, tonnes_a_percent }
 import ../rules/sites { Band, Site }
 import ../rules/sky { band_light }
@@ -43,7 +43,7 @@ view SiteButton(site: Site) {
     class.built={@here.is_built()}
     class.making={game.day.at(site).made > 0}
     class.settled={@here.heads.residents > 0}
-    class.cold={game.day.at(site).warmth < warm_enough_for_children}
+    class.cold={counts_as_cold(game.day.at(site).warmth)}
     style.left="{(site.longitude + 185) * 100 / 385}%"
     aria-label={site.title}
     aria-pressed={selection.site == site}

@@ -1,7 +1,7 @@
 // The selected site: its sky, its buildings and its people.
 import icons { Icon }
 import ../rules/calendar { game_years, in_years, whole_years }
-import ../rules/equipment { Kind, field_kilowatts, habitat_beds, mine_crew }
+import ../rules/equipment { Kind, field_kilowatts, habitat_beds, is_badly_worn, mine_crew }
 import ../rules/sites { Site }
 import ../rules/sky { band_light, daylight, next_turn_of_night }
 import ../state/game
@@ -105,7 +105,7 @@ view Buildings(kind: Kind, site: Site) {
       if @stock.count > 0 {
         <span
           class="condition"
-          class.warning={@stock.state <= 75}
+          class.warning={is_badly_worn(@stock.state)}
           tabindex="0"
           data-tip="Condition, which falls a point each year"
         >

@@ -1,7 +1,7 @@
 // The colony's main figures, and the controls for time.
 import icons { Icon }
 import ../rules/calendar { game_years, in_years }
-import ../rules/colonist { warm_enough_for_children }
+import ../rules/cold { counts_as_cold }
 import ../rules/sky { sun_latitude }
 import ../state/clock { Speed }
 import ../state/commands
@@ -28,7 +28,7 @@ pub view TopBar() {
       </div>
       <div tabindex="0" data-tip="The share of their power that the coldest homes get">
         <dt>"Warmth"</dt>
-        <dd id="warmth" class.danger={@warmth < warm_enough_for_children}>
+        <dd id="warmth" class.danger={counts_as_cold(@warmth)}>
           if @is_anyone_home { "{@warmth}%" } else { "–" }
         </dd>
       </div>
