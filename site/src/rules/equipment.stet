@@ -1,7 +1,7 @@
 // What the colony can buy, what it costs, and how it ages.
 import json { Json }
 import ./calendar { Quarter, whole_years }
-import ./sites { Kilometers, Site, distance }
+import ./sites { Site, distance }
 import ./sky { Height, light }
 
 // `most` is how many a site has room for.

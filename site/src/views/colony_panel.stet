@@ -5,7 +5,7 @@ import ../rules/cold { counts_as_cold }
 import ../rules/sites { Site }
 import ../state/game
 import ../state/selection
-import ../words { kilowatts, money }
+import ../words { kilowatts }
 import ./convoys { Convoys }
 
 data SiteRow { site: Site, people: Int, made: Int, warmth: Int, income: Int, ice: Int }

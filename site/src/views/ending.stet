@@ -1,5 +1,5 @@
 // The verdict. It isn't a dialog, so that the globe and the record stay in view.
-import ../rules/colony { Outcome, landing_site }
+import ../rules/colony { Outcome }
 import ../rules/roll { founders }
 import ../state/game
 import ../state/selection

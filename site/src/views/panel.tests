@@ -1,4 +1,4 @@
-import test_tabs { css, role }
+import test_tabs { css }
 import ../playing { click_each, open_game, text_of }
 import ../rules/games { left_alone }
 
