@@ -1,8 +1,27 @@
-import test_tabs { css, wait }
-import ./playing { has_speed, open_game, text_of }
+import test_tabs { becomes_true, css, wait }
+import ./playing { has_speed, is_paused, last_toast, open_game, text_of }
 import ./rules/games { left_alone }
 
 with test_tabs
+
+test "the first clicks in README.md give its figures" {
+  set_time_limit(120s)
+  tab = open_game()
+  expect text_of(tab, "#year, #population, #credits, #income")
+    == "0 of 168 | 100 | ¢6,000 | ¢1,920/yr"
+  expect tab.is_visible("40 adults at Gertrude have no work.")
+  tab.click(css("button", text: "¢1,800"))
+  expect text_of(tab, "#credits, #income") == "¢4,200 | ¢2,508/yr"
+  tab.click(css("button", text: "¢1,200"))
+  expect text_of(tab, "#credits, #income") == "¢3,000 | ¢2,560/yr"
+  expect text_of(tab, ".ice_mine small") == "80/80 miners · 100% power"
+  tab.click("+1 year")
+  expect text_of(tab, "#population, #credits") == "104 | ¢5,560"
+  tab.click("Fast")
+  expect becomes_true(15s, () => is_paused(tab))
+  expect text_of(tab, "#year, #credits") == "20 of 168 | ¢48,232"
+  expect last_toast(tab) == "Paused. Homes at Gertrude go cold by year 30."
+}
 
 test "the keys do what the help says" {
   tab = open_game()
